@@ -1,0 +1,35 @@
+# Notes
+
+## Open questions about the spec
+- **What is a shaft in the report?** It could be a source of noise, such as a lift, or a path for it,
+  such as a duct. It's taken to be both, and sound is taken to travel the shaft's whole height.
+- **How long is a wall?** It's taken to be the number of cells over which the two rooms face each
+  other, and not the length between the centers of its corners. So two rooms whose insides are
+  diagonal to each other touch only at a corner, even if the wall's line runs past both.
+- **Whose is a room that can't be read** (no label, two labels, or one that's not in the table)? It
+  might be the hallway, or span two homes, so it joins no apartment. That can list too much, where
+  the other choice could hide a bedroom's wall.
+- **Can an apartment have two floors?** The spec groups rooms only through doors, so it can't, and
+  the floor inside a duplex is listed as if it were between neighbors.
+
+## Rules that must always hold
+1. Wherever a noisy room meets someone else's bedroom, at a wall, a floor or a shaft, I'm told.
+2. I'm not sent to a boundary inside one apartment, or to one that carries no noise to a quiet room.
+3. Each shared boundary is counted once, at its full size in whole grid units.
+4. Rooms that touch only at a corner share nothing.
+5. A door to a common hallway never merges apartments.
+6. An enclosure with two room labels is reported as a possible missing wall.
+7. Floors line up on the marked column, wherever on the page I typed them.
+
+## Other rules that a user would notice
+- A door counts toward the length of the wall that it's in.
+- A wall may be any number of cells thick. Where it's thicker than one, a line across it counts
+  unless it runs alongside a third room or the outdoors, as it would down the length of a wall.
+- A door in a thick wall has to be drawn all the way through it.
+- A diagonal wall is measured by its steps, across and down.
+- An enclosure with several labels is noisy if any of them is, and quiet if any of them is.
+- Floors are stacked only if their numbers are consecutive. A gap in the numbers is a warning.
+- Shafts on consecutive floors are one shaft if they overlap by at least one cell. Shafts that are
+  side by side stay separate, though a noisy one is a source of noise for the other.
+- A character takes as many cells as it takes columns in a terminal, and a reported column counts
+  cells. A tab in a drawing is refused, since its width isn't known.
