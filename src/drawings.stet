@@ -1,0 +1,162 @@
+// Reads the text of a plan file as one drawing for each floor.
+import unicode
+import ./grid { Grid, Point }
+import ./source { InputError, Place }
+
+pub type Mark = space | wall | door | column
+
+// Words with single spaces between them, such as "living room 2". `at` is its first cell.
+pub data Phrase { text: Text, at: Point }
+
+pub data Drawing {
+  number: i32,
+  heading: Place,
+  marks: Grid<Mark>,
+  line_numbers: List<Int>,  // One for each row, since lines that only hold a comment aren't rows.
+  phrases: List<Phrase>,
+  column: Point,
+}
+
+pub fn Drawing.place(self, point: Point) -> Place {
+  Place { file: @heading.file, line: @line_numbers[point.y], column: point.x + 1 }
+}
+
+// A floor's heading and the lines below it, with their comments removed.
+data Section { number: i32, heading: Place, lines: List<Line> = [] }
+data Line { text: Text, place: Place }
+
+pub fn parse(file: Str, text: Str) -> List<Drawing> { sections(file, text).map(s => draw(s)) }
+
+fn sections(file: Str, text: Str) -> List<Section> {
+  var found = List<Section>()
+  for index, whole_line in text.trim_prefix("\u{feff}").lines() {
+    place = Place { file, line: index + 1 }
+    (before_comment, comment) = whole_line.cut(';')
+    line = before_comment.trim_end()
+    if line.is_empty() and (comment is not none or found.is_empty()) { continue }
+
+    if floor_number(line, place) is some(number) {
+      found.push(Section { number, heading: place })
+    } else {
+      edit section = found.last()
+        else fail InputError { place, message: `expected a heading such as "floor 1" first` }
+      section.lines.push(Line { text: line, place })
+    }
+  }
+
+  if found.is_empty() {
+    fail InputError { place: Place { file, line: 1 }, message: "this file has no floors" }
+  }
+
+  found
+}
+
+// Returns none if the line isn't a heading.
+fn floor_number(line: Str, place: Place) -> i32? {
+  words = line.words().list()
+  if not (try words.first()).equals_no_case_ascii("floor") { return none }
+  if words is [_, digits] and digits.to_int() is some(whole) and i32.of(whole) is some(number) {
+    return number
+  }
+
+  fail InputError { place, message: `a heading is "floor" and a whole number, as in "floor 1"` }
+}
+
+fn draw(section: Section) -> Drawing {
+  var marks = Grid<Mark> {}, phrases = List<Phrase>(), column: Point? = none
+  for y, line in section.lines {
+    row = read_row(line, y, edit phrases)
+    for x, mark in row {
+      if mark is not :column { continue }
+      if column is not none {
+        fail InputError {
+          place: Place { ..line.place, column: x + 1 },
+          message: "floor {section.number} has a second @, but only one column can be marked",
+        }
+      }
+
+      column = Point { x, y }
+    }
+
+    marks.rows.push(row)
+  }
+
+  Drawing {
+    number: section.number,
+    heading: section.heading,
+    marks,
+    line_numbers: section.lines.map(line => line.place.line),
+    phrases,
+    column: column else fail InputError {
+      place: section.heading,
+      message: "floor {section.number} has no @ to mark the column that it's aligned on",
+    },
+  }
+}
+
+// A character takes as many cells as it does on screen, so what lines up there lines up here.
+fn read_row(line: Line, y: Int, edit phrases: List<Phrase>) -> List<Mark> {
+  chars = line.text.char_list()
+  var row = List<Mark>(), is_in_phrase = false
+  for index, char in chars {
+    x = row.size
+    if is_in_phrase and continues_phrase(chars, index) {
+      phrases[phrases.size - 1].text.push_char(char)
+    } else {
+      is_in_phrase = unicode.is_letter(char) or unicode.is_digit(char)
+      if is_in_phrase { phrases.push(Phrase { text: "{char}", at: Point { x, y } }) }
+    }
+
+    mark = if is_in_phrase {
+      Mark.space
+    } else {
+      mark_for(char) else fail InputError {
+        place: Place { ..line.place, column: x + 1 },
+        message: refusal(char),
+      }
+    }
+
+    row.grow_by(cell_count(char), mark)
+  }
+
+  row
+}
+
+// A few letters have no width on screen. They get a cell anyway, since a phrase can start with one.
+fn cell_count(char: Char) -> Size {
+  width = unicode.char_width(char)
+  if width == 0 and unicode.is_letter(char) { 1 } else { width }
+}
+
+fn continues_phrase(chars: [Char], index: Size) -> Bool {
+  char = chars[index]
+  if char is ' ' | '-' | '_' | '\'' | '’' {
+    return chars.get(index + 1) is some(next)
+      and (unicode.is_letter(next) or unicode.is_digit(next))
+  }
+
+  unicode.is_letter(char)
+    or unicode.is_digit(char)
+    or unicode.category(char) is :nonspacing_mark | :spacing_mark
+}
+
+fn mark_for(char: Char) -> Mark? {
+  match char {
+    ' ' | '.' | '\u{a0}' | '\u{3000}' => :space
+    '+' | '-' | '|' | '#' | '=' | '\u{2500}'..='\u{259f}' => :wall  // Box drawing and blocks.
+    '/' | '\\' => :door
+    '@' => :column
+    else => none
+  }
+}
+
+fn refusal(char: Char) -> Text {
+  if char == '\t' { return "a tab has no fixed width, so use spaces" }
+  shown = if unicode.is_printable(char) {
+    "\"{char}\""
+  } else {
+    "U+{Int(char).hex(4).upper_ascii()}"
+  }
+
+  "{shown} isn't a wall (+ - | # =), a door (/), the column (@) or part of a label"
+}

@@ -1,0 +1,47 @@
+fn phrases_in(row: Str) -> List<(Text, Int)> {
+  parse("plan", "floor 1\n@\n{row}")[0].phrases.map(phrase => (phrase.text, phrase.at.x))
+}
+
+fn error_in(text: Str) -> Text {
+  _ = parse("plan", text) catch e { return e.text() }
+  "no error"
+}
+
+test "each heading starts a floor" {
+  floors = parse("plan", "\u{feff}; A tower\r\n\r\nFloor -1\r\n@-+\r\n\r\nfloor 2 ; top\r\n .|/@")
+  expect floors.map(floor => floor.number) == [-1, 2]
+  expect floors[0].marks.rows == [[:column, :wall, :wall], []]
+  expect floors[1].marks.rows == [[:space, :space, :wall, :door, :column]]
+  expect floors[1].column == Point { x: 4, y: 0 }
+}
+
+test "a comment's line leaves no gap in the walls" {
+  floor = parse("plan", "floor 1\n|\n  ; the lift goes here\n│@ ; and not here")[0]
+  expect floor.marks.rows == [[:wall], [:wall, :column]]
+  expect floor.place(floor.column).text() == "plan:4:2"
+}
+
+test "a phrase ends at a wall, a door or two spaces" {
+  expect phrases_in("|living room 2|bed/wc  hall")
+    == [("living room 2", 1), ("bed", 15), ("wc", 19), ("hall", 23)]
+  expect phrases_in("--walk-in--maid's room |") == [("walk-in", 2), ("maid's room", 11)]
+}
+
+test "cells follow the width on screen" {
+  expect phrases_in("|寝室|cafe\u{301}|wc") == [("寝室", 1), ("cafe\u{301}", 6), ("wc", 11)]
+}
+
+test "a mistake is refused with its place" {
+  expect error_in("; nothing") == "plan:1:1: this file has no floors"
+  expect error_in("\n@--+") == `plan:2:1: expected a heading such as "floor 1" first`
+  expect error_in(each("floor", "floor two", "floor 1 2", "floor 99999999999"))
+    == `plan:1:1: a heading is "floor" and a whole number, as in "floor 1"`
+  expect error_in("floor 1\n+-+")
+    == "plan:1:1: floor 1 has no @ to mark the column that it's aligned on"
+  expect error_in("floor 1\n@-+\n+-@")
+    == "plan:3:3: floor 1 has a second @, but only one column can be marked"
+  expect error_in("floor 1\n@\t|") == "plan:2:2: a tab has no fixed width, so use spaces"
+  expect error_in("floor 1\n@__")
+    == `plan:2:2: "_" isn't a wall (+ - | # =), a door (/), the column (@) or part of a label`
+  expect error_in("floor 1\n@\u{1b}").starts_with("plan:2:2: U+001B isn't a wall")
+}
