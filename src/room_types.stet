@@ -1,0 +1,109 @@
+// The engineers' table of room types, and the labels that name them.
+import csv
+import unicode
+import ./source { InputError, Place }
+
+pub table Sound | is_noisy: Bool | is_quiet: Bool {
+  noisy         | true           | false
+  quiet         | false          | true
+  both          | true           | true
+  neutral       | false          | false
+}
+
+// Only a private room can be part of an apartment.
+pub type Use = private | common | shaft
+
+pub data RoomType { sound: Sound, use: Use }
+
+// `room_type` is none if the table doesn't have the label.
+pub data Label { text: Text, room_type: RoomType? }
+
+pub type RoomTypes { by_name: Map<Text, RoomType> = Map(), most_words: Size = 0 }
+
+pub fn parse(file: Str, text: Str) -> RoomTypes {
+  read_table(file, text) catch csv.ParseError(e) {
+    fail InputError { place: Place { file, line: e.line }, message: "{e.kind.message()}" }
+  }
+}
+
+fn read_table(file: Str, text: Str) -> RoomTypes {
+  var reader = csv.named_reader(text, ',')
+  reader.rename_columns(name => unicode.name_key(name))
+  if not ["room", "sound", "use"].all(column => reader.names.has(column)) {
+    fail InputError {
+      place: Place { file, line: 1 },
+      message: "the first line has to name the columns room, sound and use",
+    }
+  }
+
+  var types = RoomTypes {}
+  while reader.next() {
+    if reader.row.all(cell => cell.is_blank()) { continue }
+    types.add_row(reader, Place { file, line: reader.line })
+  }
+
+  types
+}
+
+fn RoomTypes.add_row(edit self, reader: csv.Reader, place: Place) {
+  words = unicode.words(cell(reader, "room")).map(word => Text(word))
+  name = words.join(" ")
+  if name.is_empty() { fail InputError { place, message: "the room has no name" } }
+  if @by_name.has(name) {
+    fail InputError { place, message: "\"{name}\" is listed twice" }
+  }
+
+  sound = Sound.from_name(cell(reader, "sound"))
+    else fail InputError { place, message: "sound has to be noisy, quiet, both or neutral" }
+  use = Use.from_name(cell(reader, "use"))
+    else fail InputError { place, message: "use has to be private, common or shaft" }
+  if use is :shaft and sound.is_quiet {
+    fail InputError { place, message: "a shaft has to be noisy or neutral" }
+  }
+
+  @by_name[name] = RoomType { sound, use }
+  @most_words = max(@most_words, words.size)
+}
+
+fn cell(reader: csv.Reader, column: Str) -> Text {
+  unicode.name_key(reader.get(column) else panic("the columns were checked"))
+}
+
+// A phrase is usually one label, but "bed kitchen" is two if the table has each and not the pair.
+// A phrase with any word left over is one unknown label, so "dining hall" is never taken for
+// "hall".
+pub fn RoomTypes.labels_in(self, phrase: Str) -> List<Label> {
+  words = phrase.words().list()
+  var labels = List<Label>(), start = 0
+  while start < words.size {
+    (word_count, room_type) =
+      @longest_name(words[start..]) else return [Label { text: phrase, room_type: none }]
+    var end = start + word_count
+    while end < words.size and is_room_number(words[end]) { end += 1 }
+    labels.push(Label { text: words[start..end].join(" "), room_type })
+    start = end
+  }
+
+  labels
+}
+
+// Finds the longest name in the table that `words` begins with, and says how many words it has.
+fn RoomTypes.longest_name(self, words: [Str]) -> (Int, RoomType)? {
+  for word_count in reverse 1..=min(words.size, @most_words) {
+    name = unicode.name_key(words[..word_count].join(" "))
+    if (@by_name.get(name) else @by_name.get(without_number(name))) is some(room_type) {
+      return (word_count, room_type)
+    }
+  }
+
+  none
+}
+
+// Such as "2" or "2b".
+pub fn is_room_number(word: Str) -> Bool { word.get(0) is some(first) and first.is_digit() }
+
+// Turns "bed2" or "bed-2" into "bed".
+fn without_number(name: Str) -> Str {
+  (stem, _) = unicode.split_suffix_where(name, char => char is '0'..='9' | '-' | '_')
+  stem
+}

@@ -1,0 +1,60 @@
+const sample = """
+  room,sound,use
+  bed,quiet,private
+  living,neutral,private
+  Living  Room,noisy,private
+  hall,neutral,common
+  café,both,common
+  """
+
+// Gives each label with its sound.
+fn labels(phrase: Str) -> List<Text> {
+  parse("types", sample)
+    .labels_in(phrase)
+    .map(label => { "{label.text}: {label.room_type?.sound.name else "unknown"}" })
+}
+
+fn error_in(text: Str) -> Text {
+  _ = parse("types", text) catch e { return e.text() }
+  "no error"
+}
+
+test "a label matches whatever its case, and may have a number" {
+  label = each("bed", "BED", "bed2", "bed-2", "Bed 2", "bed 2b")
+  expect labels(label) == ["{label}: quiet"]
+  expect labels("CAFE\u{301}") == ["CAFE\u{301}: both"]
+}
+
+test "the longest name wins" {
+  expect labels("living room") == ["living room: noisy"]
+  expect labels("living") == ["living: neutral"]
+}
+
+test "two names in one phrase are two labels" {
+  expect labels("bed 1 living room") == ["bed 1: quiet", "living room: noisy"]
+}
+
+test "a phrase with a word that isn't in the table is unknown" {
+  phrase = each("dining hall", "bed kitchn", "bedroom")
+  expect labels(phrase) == ["{phrase}: unknown"]
+}
+
+test "a table may come from a spreadsheet" {
+  types =
+    parse("types", "\u{feff}Use, Note, Room, Sound\r\nShaft,\"a, b\", Lift , NOISY\r\n,,,\r\n")
+  expect types.labels_in("lift")[0].room_type == RoomType { sound: :noisy, use: :shaft }
+}
+
+test "a mistake in the table is refused with its line" {
+  header = "room,sound,use\n"
+  expect error_in(each("", "room,sound\nbed,quiet"))
+    == "types:1:1: the first line has to name the columns room, sound and use"
+  expect error_in("{header},quiet,private") == "types:2:1: the room has no name"
+  expect error_in("{header}bed,quiet,private\nBED,noisy,private")
+    == `types:3:1: "bed" is listed twice`
+  expect error_in("{header}bed,loud,private")
+    == "types:2:1: sound has to be noisy, quiet, both or neutral"
+  expect error_in("{header}bed,quiet,") == "types:2:1: use has to be private, common or shaft"
+  expect error_in("{header}duct,quiet,shaft") == "types:2:1: a shaft has to be noisy or neutral"
+  expect error_in("{header}bed,quiet").starts_with("types:2:1: ")
+}
