@@ -76,8 +76,12 @@ pub fn RoomTypes.labels_in(self, phrase: Str) -> List<Label> {
   words = phrase.words().list()
   var labels = List<Label>(), start = 0
   while start < words.size {
-    (word_count, room_type) =
-      @longest_name(words[start..]) else return [Label { text: phrase, room_type: none }]
+    (word_count, room_type) = @longest_name(words[start..]) else {
+      // A number by itself, such as an apartment's, isn't a label.
+      if words.all(word => is_room_number(word)) { return [] }
+      return [Label { text: phrase, room_type: none }]
+    }
+
     var end = start + word_count
     while end < words.size and is_room_number(words[end]) { end += 1 }
     labels.push(Label { text: words[start..end].join(" "), room_type })
@@ -100,7 +104,7 @@ fn RoomTypes.longest_name(self, words: [Str]) -> (Int, RoomType)? {
 }
 
 // Such as "2" or "2b".
-pub fn is_room_number(word: Str) -> Bool { word.get(0) is some(first) and first.is_digit() }
+fn is_room_number(word: Str) -> Bool { word.get(0) is some(first) and first.is_digit() }
 
 // Turns "bed2" or "bed-2" into "bed".
 fn without_number(name: Str) -> Str {

@@ -39,6 +39,8 @@ test "a phrase with a word that isn't in the table is unknown" {
   expect labels(phrase) == ["{phrase}: unknown"]
 }
 
+test "a number by itself isn't a label" { expect labels(each("204", "2b", "3 4")) == [] }
+
 test "a table may come from a spreadsheet" {
   types =
     parse("types", "\u{feff}Use, Note, Room, Sound\r\nShaft,\"a, b\", Lift , NOISY\r\n,,,\r\n")

@@ -1,0 +1,82 @@
+// Puts the floors in order, and gives each room its labels.
+import ./drawings { Drawing }
+import ./layout { Layout }
+import ./room_types { RoomTypes }
+import ./rooms { Flaw, Room }
+import ./source { InputError, Place }
+
+pub data Floor { number: i32, layout: Layout }
+
+// Something in the plans that may make the report wrong.
+pub data Warning { place: Place, problem: Problem }
+
+pub type Problem =
+  | flawed_room(flaw: Flaw, name: Text)
+  | label_outdoors(Text)
+  | no_rooms(floor: i32)
+  | missing_floor(below: i32, above: i32)
+
+// Floors and rooms are listed from the bottom up. Elsewhere, a room is its position in `rooms`.
+pub data Building { floors: List<Floor> = [], rooms: List<Room> = [], warnings: List<Warning> = [] }
+
+pub fn assemble(take drawings: List<Drawing>, types: RoomTypes) -> Building {
+  drawings.sort_by(drawing => drawing.number)
+  var building = Building {}
+  for index, drawing in drawings {
+    if index > 0 { building.check_order(drawings[index - 1], drawing) }
+    building.add_floor(drawing, types)
+  }
+
+  building.warnings.extend(room_warnings(building.rooms))
+  building.warnings.sort_by(w => (w.place.file[..], w.place.line, w.place.column))
+  building
+}
+
+fn Building.check_order(edit self, below: Drawing, above: Drawing) {
+  if above.number == below.number {
+    fail InputError {
+      place: above.heading,
+      message: "floor {above.number} is already drawn at {below.heading.text()}",
+    }
+  }
+
+  if not is_next_floor(below.number, above.number) {
+    @warn(above.heading, :missing_floor(below.number, above.number))
+  }
+}
+
+pub fn is_next_floor(below: i32, above: i32) -> Bool { Int(below) + 1 == above }
+
+fn Building.add_floor(edit self, drawing: Drawing, types: RoomTypes) {
+  (floor_layout, enclosures) = layout.find_rooms(drawing, @rooms.size)
+  if enclosures.is_empty() { @warn(drawing.heading, :no_rooms(drawing.number)) }
+  for enclosure in enclosures {
+    place = drawing.place(enclosure.corner)
+    @rooms.push(Room { floor: drawing.number, labels: [], place, area: enclosure.area })
+  }
+
+  for phrase in drawing.phrases {
+    labels = types.labels_in(phrase.text)
+    if labels.is_empty() { continue }
+    place = drawing.place(phrase.at)
+    if floor_layout.at(phrase.at) is :room(index) {
+      edit room = @rooms[index]
+      if room.labels.is_empty() { room.place = place }
+      room.labels.extend(labels)
+    } else {
+      @warn(place, :label_outdoors(phrase.text))
+    }
+  }
+
+  @floors.push(Floor { number: drawing.number, layout: floor_layout })
+}
+
+fn Building.warn(edit self, place: Place, problem: Problem) {
+  @warnings.push(Warning { place, problem })
+}
+
+fn room_warnings(rooms: [Room]) -> List<Warning> {
+  rooms.filter_map(room => {
+    Warning { place: room.place, problem: :flawed_room(try room.flaw(), room.name()) }
+  })
+}

@@ -1,0 +1,66 @@
+import ./samples { building_of }
+
+fn problems(plan: Str) -> List<(Text, Problem)> {
+  building_of(plan).warnings.map(warning => (warning.place.text(), warning.problem))
+}
+
+test "rooms get their labels, from the lowest floor up" {
+  plan = """
+    floor 10
+    @-----+-----+
+    | 101 | kit |
+    | bed /     |
+    +-----+-----+
+    floor 9
+    @---+
+    |gym|
+    +---+
+    """
+  tower = building_of(plan)
+  expect tower.rooms.map(room => "{room.floor} {room.name()} {room.place.text()} {room.area}")
+    == ["9 gym plan:8:2 3", "10 bed plan:4:3 10", "10 kit plan:3:9 10"]
+  expect tower.warnings == []
+}
+
+test "an enclosure with two labels may be missing a wall, and sounds like both" {
+  plan = "floor 1\n@---+---+\n|bed|   |\n|    kit|\n+---+---+"
+  expect problems(plan) == [("plan:3:2", :flawed_room(:missing_wall, "bed + kit"))]
+  room = building_of(plan).rooms[0]
+  expect room.is_noisy() and room.is_quiet() and room.use() is none
+}
+
+test "two labels count even if they're alike, adjacent or unknown" {
+  (row, name) =
+    each(("bed  bed", "bed + bed"), ("bed kit ", "bed + kit"), ("bed  xyz", "bed + xyz"))
+  expect problems("floor 1\n@--------+\n|{row}|\n+--------+")
+    == [("plan:3:2", :flawed_room(:missing_wall, name))]
+}
+
+test "rooms that can't be read, or aren't closed, are reported" {
+  plan = """
+    floor 1
+    @---+---+---+
+    |   |bde|bed|
+    +---+---+- -+
+    """
+  expect problems(plan) == [
+    ("plan:3:2", :flawed_room(:no_label, "(no label)")),
+    ("plan:3:6", :flawed_room(:unknown_label, "bde")),
+    ("plan:3:10", :label_outdoors("bed")),
+  ]
+}
+
+test "an empty floor and a gap in the numbers are reported" {
+  expect problems("floor -2147483648\n@\nfloor 2147483647\n@") == [
+    ("plan:1:1", :no_rooms(-2147483648)),
+    ("plan:3:1", :missing_floor(-2147483648, 2147483647)),
+    ("plan:3:1", :no_rooms(2147483647)),
+  ]
+}
+
+test "a floor can't be drawn twice" {
+  expect building_of("floor 1\n@\nfloor 2\n@\nfloor 1\n@") fails InputError {
+    place: Place { file: "plan", line: 5, column: 1 },
+    message: "floor 1 is already drawn at plan:1:1",
+  }
+}

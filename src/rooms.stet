@@ -1,0 +1,34 @@
+// What a room's labels say about it.
+import ./room_types { Label, Use }
+import ./source { Place }
+
+// `place` is where its first label is, or its first cell if it has none.
+pub data Room { floor: i32, labels: List<Label>, place: Place, area: Int }
+
+pub type Flaw = no_label | unknown_label | missing_wall
+
+pub fn Room.flaw(self) -> Flaw? {
+  match @labels {
+    [] => :no_label
+    [label] => if label.room_type is none { :unknown_label } else { none }
+    else => :missing_wall
+  }
+}
+
+// A room with a flaw has no known use. It might be the hallway, or parts of two apartments.
+pub fn Room.use(self) -> Use? {
+  [label] = @labels else return none
+  label.room_type?.use
+}
+
+pub fn Room.is_noisy(self) -> Bool {
+  @labels.any(label => label.room_type is some(known) and known.sound.is_noisy)
+}
+
+pub fn Room.is_quiet(self) -> Bool {
+  @labels.any(label => label.room_type is some(known) and known.sound.is_quiet)
+}
+
+pub fn Room.name(self) -> Text {
+  if @labels.is_empty() { "(no label)" } else { @labels.map(label => label.text).join(" + ") }
+}
