@@ -1,0 +1,81 @@
+import ./samples { building_of }
+
+fn names(tower: Building, rooms: Pair) -> Text {
+  "{tower.rooms[rooms.first].name()}-{tower.rooms[rooms.second].name()}"
+}
+
+fn measured(plan: Str) -> List<Text> {
+  tower = building_of(plan)
+  measure(tower).boundaries.map(boundary => "{names(tower, boundary.rooms)} {boundary.units}")
+}
+
+fn walls(drawing: Str) -> List<Text> { measured("floor 1\n{drawing}") }
+
+fn doors(drawing: Str) -> List<Text> {
+  tower = building_of("floor 1\n{drawing}")
+  measure(tower).doors.map(rooms => names(tower, rooms))
+}
+
+test "rooms share their sides and not their corners" {
+  drawing = """
+    @---+-----+
+    | a | b   |
+    |   /     |
+    +---+-----+
+    | c | d   |
+    +---+-----+
+    """
+  expect walls(drawing) == ["a-b 2", "a-c 3", "b-d 5", "c-d 1"]
+  expect doors(drawing) == ["a-b"]
+}
+
+test "a wall that turns corners is one boundary" {
+  drawing = """
+    @-------+
+    | a     |
+    | +---+ |
+    | | b | |
+    | +---+ |
+    |       |
+    +-------+
+    """
+  expect walls(drawing) == ["a-b 8"]
+}
+
+test "rooms at the two ends of a wall don't share it" {
+  drawing = """
+    @---+---+---+
+    | a | b | c |
+    |   +---+   |
+    |   | d |   |
+    +---+---+---+
+    """
+  expect walls(drawing) == ["a-b 1", "a-d 1", "b-c 1", "b-d 3", "c-d 1"]
+  expect walls("@---+   +---+\n| a +---+ b |\n+---+   +---+") == []
+}
+
+test "a thick wall is as long as a thin one" {
+  drawing = """
+    @---++---+
+    | a || b |
+    |   //   |
+    +-/-++---+
+    ##########
+    # c      #
+    ##########
+    """
+  expect walls(drawing) == ["a-b 2", "a-c 3", "b-c 3"]
+  expect doors(drawing) == ["a-b"]
+}
+
+test "a stub of wall doesn't shorten the wall that it joins" {
+  expect walls("@----+---+\n| a  | b |\n|  --+   |\n|    |   |\n+----+---+") == ["a-b 3"]
+}
+
+test "a thick diagonal wall is measured by its steps" {
+  expect walls("@#########\n#a###    #\n#  ###  b#\n#   ###  #\n##########") == ["a-b 3"]
+}
+
+test "rooms that face each other across the outdoors share nothing" {
+  expect walls("@---+ +---+\n| a / / b |\n+---+ +---+") == []
+}
