@@ -68,3 +68,22 @@ fn Pair.is_side_or_wall(self, cell: Cell) -> Bool {
     :room(room) => room == @first or room == @second
   }
 }
+
+// Returns a pair for each cell of a room that's directly under a cell of another, once the two
+// floors' marked columns are lined up.
+pub fn through_ceiling(lower: Layout, upper: Layout) -> List<Pair> {
+  var contacts = List<Pair>()
+  for y, row in lower.cells.rows {
+    for x in 0..row.size {
+      if cross_ceiling(lower, upper, Point { x, y }) is some(rooms) { contacts.push(rooms) }
+    }
+  }
+
+  contacts
+}
+
+fn cross_ceiling(lower: Layout, upper: Layout, start: Point) -> Pair? {
+  :room(below) = lower.at(start) else return none
+  :room(above) = upper.at(start.minus(lower.column).plus(upper.column)) else return none
+  pair_of(below, above)
+}

@@ -79,3 +79,32 @@ test "a thick diagonal wall is measured by its steps" {
 test "rooms that face each other across the outdoors share nothing" {
   expect walls("@---+ +---+\n| a / / b |\n+---+ +---+") == []
 }
+
+test "floors line up on the column and not on the page" {
+  plan = """
+    floor 1
+    +---+---+
+    | a | b |
+    |   |   |
+    +---@---+
+
+    floor 2
+
+         +-+-----+
+         |c| d   |
+         +---@---+
+    """
+  expect measured(plan) == ["a-b 2", "a-c 1", "a-d 1", "b-d 3", "c-d 1"]
+}
+
+test "a ceiling's area is in cells, and rooms that only meet along an edge have none" {
+  room = "+---+\n| a |\n|   |\n+---@"
+  expect measured("floor 1\n{room}\nfloor 2\n{room}") == ["a-a 6"]
+  expect measured("floor 1\n{room}\nfloor 2\n+---+\n| b |\n@---+") == []
+}
+
+test "only consecutive floors are stacked" {
+  room = "@-+\n|a|\n+-+"
+  expect measured("floor 0\n{room}\nfloor -1\n{room}") == ["a-a 1"]
+  expect measured("floor 1\n{room}\nfloor 3\n{room}") == []
+}
