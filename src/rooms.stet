@@ -21,6 +21,8 @@ pub fn Room.use(self) -> Use? {
   label.room_type?.use
 }
 
+pub fn Room.is_private(self) -> Bool { @use() == :private }
+
 pub fn Room.is_noisy(self) -> Bool {
   @labels.any(label => label.room_type is some(known) and known.sound.is_noisy)
 }
