@@ -1,0 +1,107 @@
+// Words the results.
+import printf
+import unicode
+import ./building { Warning }
+import ./contacts { Pair }
+import ./findings { Finding, Stack }
+
+// The rooms, with the name of each apartment, which is keyed by its first room.
+pub type Report { stack: Stack, apartment_names: Map<Size, Text> }
+
+// Names each apartment by its floor and a letter, in reading order.
+pub fn Report.new(take stack: Stack) -> Report {
+  var apartment_names = Map<Size, Text>(), counts = Map<i32, Int>()
+  for index, room in stack.rooms {
+    if not room.is_private() or stack.apartments[index] != index { continue }
+    edit count = counts.get_or_insert(room.floor, 0)
+    count += 1
+    apartment_names[index] = "{room.floor}{letters(count)}"
+  }
+
+  Report { stack, apartment_names }
+}
+
+// Counts from A to Z and then from AA, as a spreadsheet's columns do.
+fn letters(number: Int) -> Text {
+  if number == 0 { return "" }
+  "{letters((number - 1) / 26)}{Char(u8(Int('A') + (number - 1) % 26))}"
+}
+
+expect [1, 26, 27, 702, 703].map(number => letters(number)) == ["A", "Z", "AA", "ZZ", "AAA"]
+
+pub fn Report.text(self, found: [Finding], warnings: [Warning]) -> Text {
+  [
+    @direct_section("Walls, by length in grid units", found.filter(f => f.route is :wall)),
+    @direct_section("Floors, by area in grid cells", found.filter(f => f.route is :floor)),
+    section("Warnings", warnings.map(warning => "  {warning_text(warning)}\n").join("")),
+    @summary(found.size, warnings.size),
+  ].join("")
+}
+
+fn section(title: Str, body: Str) -> Text {
+  if body.is_empty() { "" } else { "{title}\n{body}\n" }
+}
+
+// Lines up the cells, and indents them by the gap after an empty first column.
+fn indented_table(rows: [List<Text>], alignments: List<unicode.Align>) -> Text {
+  blank: List<Text> = [""]
+  left: List<unicode.Align> = [:left]
+  unicode.format_table(rows.map(row => blank + row), left + alignments)
+}
+
+// Each line has the noisy room first.
+fn Report.direct_section(self, title: Str, found: [Finding]) -> Text {
+  rows = found.map(finding => {
+    Pair { first, second } = finding.boundary.rooms
+    (source, listener) = if @stack.disturbs(first, second) {
+      (first, second)
+    } else {
+      (second, first)
+    }
+
+    var row = @boundary_row(source, listener, finding.boundary.units)
+    if @stack.disturbs(listener, source) { row.push("both ways") }
+    row
+  })
+
+  section(title, indented_table(rows, [:right]))
+}
+
+fn Report.boundary_row(self, room: Size, other: Size, units: Int) -> List<Text> {
+  ["{units}", @describe(room), @position(room, other), @describe(other)]
+}
+
+fn Report.position(self, room: Size, other: Size) -> Text {
+  difference = Int(@stack.rooms[room].floor) - @stack.rooms[other].floor
+  if difference == 0 { "beside" } else if difference > 0 { "above" } else { "below" }
+}
+
+fn Report.describe(self, index: Size) -> Text {
+  room = @stack.rooms[index]
+  owner = @apartment_names.get(@stack.apartments[index]) else "floor {room.floor}"
+  "{owner} {room.name()} ({room.place.text()})"
+}
+
+fn warning_text(warning: Warning) -> Text {
+  message = match warning.problem {
+    :flawed_room(:missing_wall, name) =>
+      "possible missing wall: one enclosure has the labels {name}"
+    :flawed_room(:no_label, _) => "this room has no label, so it wasn't checked"
+    :flawed_room(:unknown_label, name) =>
+      "\"{name}\" isn't in the table of room types, so this room wasn't checked"
+    :label_outdoors(label) => "\"{label}\" isn't in an enclosed room: is there a gap in a wall?"
+    :no_rooms(floor) => "floor {floor} has no enclosed rooms"
+    :missing_floor(below, above) =>
+      "floor {Int(below) + 1} is missing, so nothing was checked between {below} and {above}"
+  }
+
+  printf.replace_control_chars("{warning.place.text()}: {message}")
+}
+
+fn Report.summary(self, finding_count: Int, warning_count: Int) -> Text {
+  rooms = @stack.rooms.size.with_noun("room")
+  apartments = @apartment_names.size.with_noun("apartment")
+  shared = @stack.boundaries.size.with_noun("shared boundary", "shared boundaries")
+  needing = "{finding_count.with_commas()} needing attention"
+  "{rooms}, {apartments}, {shared}: {needing}, {warning_count.with_noun("warning")}\n"
+}
