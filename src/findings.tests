@@ -36,3 +36,35 @@ test "a door doesn't make a common room mine" {
 test "a missing wall hides nothing about the rooms around it" {
   expect found(floor(1, "bed/kit  bed/kit")) == ["wall bed-kit + bed 1", "wall kit + bed-kit 1"]
 }
+
+test "a noisy shaft is listed where it meets a bedroom" {
+  expect found(floor(1, "lift|bed") + floor(2, "lift|way")) == ["shaft(0) lift-bed 1"]
+}
+
+test "a shaft carries noise to someone else's bedroom on any floor" {
+  plan = floor(1, "duct|kit") + floor(2, "duct|way") + floor(3, "duct|bed")
+  expect found(plan) == ["shaft(0) duct-kit 1", "shaft(0) duct-bed 1"]
+}
+
+test "a shaft that only joins my own rooms isn't listed" {
+  plan = """
+    floor 1
+    @---+---+
+    |kit/bed|
+    +---+---+
+    | duct  |
+    +-------+
+    """
+  expect found(plan) == []
+  expect found(floor(1, "duct|den")) == []
+}
+
+test "a shaft that's broken by a floor, or moves aside, is two shafts" {
+  expect found(floor(1, "duct|kit") + floor(2, "way |way") + floor(3, "duct|bed")) == []
+  expect found(floor(1, "duct|kit |way") + floor(2, "way |duct|bed"))
+    == ["shaft(4) kit-duct 4", "shaft(4) duct-bed 1"]
+}
+
+test "a lift is heard through the duct beside it" {
+  expect found(floor(1, "lift|duct|bed")) == ["shaft(1) lift-duct 1", "shaft(1) duct-bed 1"]
+}

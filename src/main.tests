@@ -37,6 +37,41 @@ test "the report lists walls and floors, with the noisy room first" with scenari
   })
 }
 
+test "each shaft has a section of its own" with scenarios {
+  plan = """
+    floor 1
+    @---+----+---+----+
+    |kit|duct|way|lift|
+    +---+----+---+----+
+    floor 2
+    @---+----+---+----+
+    |way|duct|den|way |
+    +---+----+---+----+
+    floor 3
+    @---+----+
+    |way|bed |
+    +---+----+
+    floor 4
+    @-----+---+
+    |lift |bed|
+    +-----+---+
+    """
+  expected = """
+    Shaft: duct on floors 1 to 2, which carries noise
+      1  1A kit (p:3:2)   beside  floor 1 duct (p:3:6)  noisy
+      1  2A den (p:7:11)  beside  floor 2 duct (p:7:6)  both
+      4  3A bed (p:11:6)  above   floor 2 duct (p:7:6)  quiet
+
+    Shaft: lift on floor 4, which makes and carries noise
+      1  3A bed (p:11:6)  below   floor 4 lift (p:15:2)  quiet
+      1  4A bed (p:15:8)  beside  floor 4 lift (p:15:2)  quiet
+
+    """
+  with_plan(plan, () => {
+    expect run_command("-t types p").stdout.starts_with(expected)
+  })
+}
+
 test "floors may be in several files, in any order" with scenarios {
   with_plan("floor 2\n@---+\n|bed|\n+---+", () => {
     write_file("q", "floor 1\n@---+\n|bed|\n+---+")

@@ -4,6 +4,8 @@ import unicode
 import ./building { Warning }
 import ./contacts { Pair }
 import ./findings { Finding, Stack }
+import ./rooms { Room }
+import ./survey { Boundary }
 
 // The rooms, with the name of each apartment, which is keyed by its first room.
 pub type Report { stack: Stack, apartment_names: Map<Size, Text> }
@@ -33,6 +35,7 @@ pub fn Report.text(self, found: [Finding], warnings: [Warning]) -> Text {
   [
     @direct_section("Walls, by length in grid units", found.filter(f => f.route is :wall)),
     @direct_section("Floors, by area in grid cells", found.filter(f => f.route is :floor)),
+    @shaft_sections(found),
     section("Warnings", warnings.map(warning => "  {warning_text(warning)}\n").join("")),
     @summary(found.size, warnings.size),
   ].join("")
@@ -65,6 +68,46 @@ fn Report.direct_section(self, title: Str, found: [Finding]) -> Text {
   })
 
   section(title, indented_table(rows, [:right]))
+}
+
+fn Report.shaft_sections(self, found: [Finding]) -> Text {
+  var rows_by_shaft = Map<Size, List<List<Text>>>()
+  for finding in found {
+    :shaft(shaft) = finding.route else continue
+    rows_by_shaft.get_or_insert(shaft, []).push(@shaft_row(shaft, finding.boundary))
+  }
+
+  var parts_by_shaft = Map<Size, List<Room>>()
+  for index, room in @stack.rooms {
+    if room.is_shaft() {
+      parts_by_shaft.get_or_insert(@stack.shafts[index], []).push(room)
+    }
+  }
+
+  var text = ""
+  for shaft, parts in parts_by_shaft {
+    rows = rows_by_shaft.get(shaft) else continue
+    text.add(section(shaft_title(parts), indented_table(rows, [:right])))
+  }
+
+  text
+}
+
+// `parts` are the shaft's rooms, from the bottom up.
+fn shaft_title(parts: [Room]) -> Text {
+  (bottom, top) = (parts[0].floor, parts[parts.size - 1].floor)
+  height = if bottom == top { "floor {bottom}" } else { "floors {bottom} to {top}" }
+  noise = if parts.any(part => part.is_noisy()) { "makes and carries" } else { "carries" }
+  "Shaft: {parts[0].name()} on {height}, which {noise} noise"
+}
+
+fn Report.shaft_row(self, shaft: Size, boundary: Boundary) -> List<Text> {
+  Pair { first, second } = boundary.rooms
+  (inside, outside) = if @stack.shafts[first] == shaft { (first, second) } else { (second, first) }
+  room = @stack.rooms[outside]
+  var row = @boundary_row(outside, inside, boundary.units)
+  row.push(if not room.is_quiet() { "noisy" } else if room.is_noisy() { "both" } else { "quiet" })
+  row
 }
 
 fn Report.boundary_row(self, room: Size, other: Size, units: Int) -> List<Text> {

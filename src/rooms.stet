@@ -23,6 +23,8 @@ pub fn Room.use(self) -> Use? {
 
 pub fn Room.is_private(self) -> Bool { @use() == :private }
 
+pub fn Room.is_shaft(self) -> Bool { @use() == :shaft }
+
 pub fn Room.is_noisy(self) -> Bool {
   @labels.any(label => label.room_type is some(known) and known.sound.is_noisy)
 }
