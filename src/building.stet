@@ -13,6 +13,7 @@ pub data Warning { place: Place, problem: Problem }
 pub type Problem =
   | flawed_room(flaw: Flaw, name: Text)
   | label_outdoors(Text)
+  | blocked_door
   | no_rooms(floor: i32)
   | missing_floor(below: i32, above: i32)
 
@@ -68,6 +69,7 @@ fn Building.add_floor(edit self, drawing: Drawing, types: RoomTypes) {
     }
   }
 
+  for door in floor_layout.blocked_doors() { @warn(drawing.place(door), :blocked_door) }
   @floors.push(Floor { number: drawing.number, layout: floor_layout })
 }
 

@@ -50,6 +50,16 @@ test "rooms that can't be read, or aren't closed, are reported" {
   ]
 }
 
+test "a door at a junction, or halfway through a wall, is reported" {
+  plan = """
+    floor 1
+    @---/---++-//-+
+    |bed|kit/|hall|
+    +---+---++----+
+    """
+  expect problems(plan) == [("plan:2:5", :blocked_door), ("plan:3:9", :blocked_door)]
+}
+
 test "an empty floor and a gap in the numbers are reported" {
   expect problems("floor -2147483648\n@\nfloor 2147483647\n@") == [
     ("plan:1:1", :no_rooms(-2147483648)),

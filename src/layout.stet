@@ -12,6 +12,22 @@ pub data Layout { cells: Grid<Cell>, column: Point }
 
 pub fn Layout.at(self, point: Point) -> Cell { @cells.get(point) else :outdoors }
 
+// Returns the doors that nobody could walk through, such as one at the corner of a room, or one
+// that only goes halfway through a thick wall.
+pub fn Layout.blocked_doors(self) -> List<Point> {
+  var blocked = List<Point>()
+  for y, row in @cells.rows {
+    for x, cell in row {
+      if cell is not :door { continue }
+      is_blocked_across = [x - 1, x + 1].any(beside => @at(Point { x: beside, y }) is :wall)
+      is_blocked_down = [y - 1, y + 1].any(beside => @at(Point { x, y: beside }) is :wall)
+      if is_blocked_across and is_blocked_down { blocked.push(Point { x, y }) }
+    }
+  }
+
+  blocked
+}
+
 // Cells that only meet at a corner aren't neighbors, so a diagonal wall doesn't leak.
 const neighbor_steps = [
   Point { x: 1, y: 0 },
