@@ -1,4 +1,4 @@
-// noisy-neighbor --types TABLE PLAN...
+// noisy-neighbor --types TABLE [--all] PLAN...
 //
 // Reads the files, and prints the boundaries that need attention.
 import cli
@@ -15,6 +15,7 @@ import ./source { InputError }
 data Options {
   plans: Plans,     // text files that hold the floor plans
   types: cli.File,  // a CSV table of room types, with the columns room, sound and use
+  all: Bool,        // also list every room and every shared boundary
 }
 
 type Plans = List<cli.File> where it.size > 0
@@ -40,8 +41,10 @@ fn check(options: Options) -> Outcome {
   plans = building.assemble(floors, types)
   stack = Stack.of(plans)
   found = stack.findings()
+  wording = Report(stack)
+  inventory = if options.all { wording.inventory() } else { "" }
   Outcome {
-    text: Report(stack).text(found, plans.warnings),
+    text: inventory + wording.text(found, plans.warnings),
     exit: if found.is_empty() and plans.warnings.is_empty() {
       :all_clear
     } else {

@@ -72,6 +72,36 @@ test "each shaft has a section of its own" with scenarios {
   })
 }
 
+test "--all lists every room by apartment, and every boundary" with scenarios {
+  plan = """
+    floor 1
+    @---+----+
+    |bed|way |
+    +-/-+-/--+
+    |kit/hall|
+    +---+----+
+    """
+  expected = """
+    All rooms, by area in grid cells
+      3  1A bed (p:3:2)       quiet  private
+      3  1A kit (p:5:2)       noisy  private
+      4  1A hall (p:5:6)             private
+      4  floor 1 way (p:3:6)         common
+
+    All shared boundaries
+      1  1A bed (p:3:2)       beside  floor 1 way (p:3:6)
+      3  1A bed (p:3:2)       beside  1A kit (p:5:2)
+      4  floor 1 way (p:3:6)  beside  1A hall (p:5:6)
+      1  1A kit (p:5:2)       beside  1A hall (p:5:6)
+
+    4 rooms, 1 apartment, 4 shared boundaries: 0 needing attention, 0 warnings
+
+    """
+  with_plan(plan, () => {
+    expect run_command("-t types --all p") == CommandResult { stdout: expected }
+  })
+}
+
 test "floors may be in several files, in any order" with scenarios {
   with_plan("floor 2\n@---+\n|bed|\n+---+", () => {
     write_file("q", "floor 1\n@---+\n|bed|\n+---+")

@@ -41,6 +41,28 @@ pub fn Report.text(self, found: [Finding], warnings: [Warning]) -> Text {
   ].join("")
 }
 
+// Everything that was read and measured, so that it can be checked against the plans.
+pub fn Report.inventory(self) -> Text {
+  var order = List.filled_by(@stack.rooms.size, index => index)
+  order.sort_by(index => @stack.apartments[index])
+  rooms = order.map(index => @room_row(index))
+  boundaries = @stack.boundaries.map(
+    shared => @boundary_row(shared.rooms.first, shared.rooms.second, shared.units)
+  )
+  section("All rooms, by area in grid cells", indented_table(rooms, [:right]))
+    + section("All shared boundaries", indented_table(boundaries, [:right]))
+}
+
+fn Report.room_row(self, index: Size) -> List<Text> {
+  room = @stack.rooms[index]
+  ["{room.area}", @describe(index), sound_text(room), room.use()?.name else "unknown"]
+}
+
+fn sound_text(room: Room) -> Text {
+  if room.is_noisy() and room.is_quiet() { return "both" }
+  if room.is_noisy() { "noisy" } else if room.is_quiet() { "quiet" } else { "" }
+}
+
 fn section(title: Str, body: Str) -> Text {
   if body.is_empty() { "" } else { "{title}\n{body}\n" }
 }
@@ -104,9 +126,8 @@ fn shaft_title(parts: [Room]) -> Text {
 fn Report.shaft_row(self, shaft: Size, boundary: Boundary) -> List<Text> {
   Pair { first, second } = boundary.rooms
   (inside, outside) = if @stack.shafts[first] == shaft { (first, second) } else { (second, first) }
-  room = @stack.rooms[outside]
   var row = @boundary_row(outside, inside, boundary.units)
-  row.push(if not room.is_quiet() { "noisy" } else if room.is_noisy() { "both" } else { "quiet" })
+  row.push(sound_text(@stack.rooms[outside]))
   row
 }
 
