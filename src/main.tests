@@ -152,3 +152,23 @@ test "a reader that goes away ends the tool with 141" with scenarios {
     expect process.wait_for_exit(1m) == 141
   })
 }
+
+test "a damaged plan or table gets a report or a refusal" (
+  position: u16,
+  typed: Char?,
+  is_in_table: Bool,
+) with scenarios {
+  var chars = (if is_in_table { samples.types_csv } else { two_floors }).char_list()
+  index = Int(position) % chars.size
+  if typed is some(char) { chars[index] = char } else { chars.truncate(index) }
+  with_plan(two_floors, () => {
+    write_file(if is_in_table { "types" } else { "p" }, chars.map(char => "{char}").join(""))
+    outcome = run_command("-t types --all p")
+    if outcome.exit_code == 2 {
+      expect outcome.stdout == "" and outcome.stderr.starts_with("noisy-neighbor: ")
+    } else {
+      is_clear = outcome.stdout.ends_with(": 0 needing attention, 0 warnings\n")
+      expect outcome.stderr == "" and outcome.exit_code == if is_clear { 0 } else { 1 }
+    }
+  })
+}

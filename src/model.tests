@@ -1,0 +1,208 @@
+// Compares the program with a plain model, on generated buildings. The model knows each room as a
+// rectangle and works from its coordinates, while the program only sees the typed plan.
+import ./findings { Stack }
+import ./samples { building_of }
+import ./survey
+
+table Kind   | text: Str | is_noisy: Bool | is_quiet: Bool | is_private: Bool | is_shaft: Bool {
+  bed        | "bed"     | false          | true           | true             | false
+  kit        | "kit"     | true           | false          | true             | false
+  den        | "den"     | true           | true           | true             | false
+  hall       | "hall"    | false          | false          | true             | false
+  way        | "way"     | false          | false          | false            | false
+  gym        | "gym"     | true           | false          | false            | false
+  lift       | "lift"    | true           | false          | false            | true
+  duct       | "duct"    | false          | false          | false            | true
+  unlabeled  | ""        | false          | false          | false            | false
+  two_labels | "bed kit" | true           | true           | false            | false
+}
+
+type Small = Int where 0 <= it <= 3
+
+data RoomChoice { kind: Kind, extra_width: Small, has_right_door: Bool, has_lower_door: Bool }
+data RowChoice { rooms: [RoomChoice; 3], extra_height: Small, indent: Small }
+data FloorChoice { rows: [RowChoice; 3], drop: Small, margin: Small }
+
+// The inside of a room, measured from the column. `right` and `bottom` are just past it.
+data Block { choice: RoomChoice, floor: Int, left: Int, right: Int, top: Int, bottom: Int }
+
+fn blocks_of(floors: [FloorChoice]) -> List<Block> {
+  var blocks = List<Block>()
+  for floor, plan in floors {
+    var top = 2 + plan.drop
+    for row in plan.rows {
+      var left = 2 + row.indent
+      bottom = top + 1 + row.extra_height
+      for choice in row.rooms {
+        right = left + 7 + choice.extra_width
+        blocks.push(Block { choice, floor, left, right, top, bottom })
+        left = right + 1
+      }
+
+      top = bottom + 1
+    }
+  }
+
+  blocks
+}
+
+fn has_door(a: Block, b: Block) -> Bool {
+  if a.floor != b.floor { return false }
+  (a.choice.has_right_door and b.top == a.top and b.left == a.right + 1)
+    or (a.choice.has_lower_door and b.top == a.bottom + 1 and b.left <= a.left < b.right)
+}
+
+fn typed_floor(blocks: [Block], floor: Int, margin: Int) -> Text {
+  var page = List.filled(22, List.filled(42, u8(' ')))
+  page[0][0] = '@'
+  for block in blocks.filter(block => block.floor == floor) {
+    for y in block.top - 1..=block.bottom {
+      for x in block.left - 1..=block.right {
+        if not (block.top <= y < block.bottom and block.left <= x < block.right) {
+          page[y][x] = '#'
+        }
+      }
+    }
+
+    for at, letter in block.choice.kind.text.bytes { page[block.top][block.left + at] = letter }
+  }
+
+  for a in blocks.filter(block => block.floor == floor) {
+    for b in blocks.filter(block => has_door(a, block)) {
+      if b.top == a.top { page[a.top][a.right] = '/' } else { page[a.bottom][a.left] = '/' }
+    }
+  }
+
+  lines = page.map(line => " ".repeat(margin) + line.utf8_lossy())
+  "floor {floor}\n{"\n".repeat(margin)}{lines.join("\n")}\n"
+}
+
+fn shared_units(a: Block, b: Block) -> Int {
+  across = max(min(a.right, b.right) - max(a.left, b.left), 0)
+  down = max(min(a.bottom, b.bottom) - max(a.top, b.top), 0)
+  if (a.floor - b.floor).abs() == 1 { return across * down }
+  if a.floor != b.floor { return 0 }
+  if a.right + 1 == b.left or b.right + 1 == a.left { return down }
+  if a.bottom + 1 == b.top or b.bottom + 1 == a.top { across } else { 0 }
+}
+
+// Gives each block the lowest index that it can reach.
+fn lowest_reachable(blocks: [Block], is_linked: fn(Block, Block) -> Bool) -> List<Int> {
+  var lowest = List.filled_by(blocks.size, index => Int(index)), has_changed = true
+  while has_changed {
+    has_changed = false
+    for i, a in blocks {
+      for j, b in blocks {
+        if lowest[j] < lowest[i] and (is_linked(a, b) or is_linked(b, a)) {
+          lowest[i] = lowest[j]
+          has_changed = true
+        }
+      }
+    }
+  }
+
+  lowest
+}
+
+data Model { blocks: List<Block>, apartments: List<Int>, shafts: List<Int> }
+
+fn Model.of(blocks: [Block]) -> Model {
+  Model {
+    blocks,
+    apartments: lowest_reachable(blocks, (a, b) => {
+      a.choice.kind.is_private and b.choice.kind.is_private and has_door(a, b)
+    }),
+    shafts: lowest_reachable(blocks, (a, b) => {
+      a.choice.kind.is_shaft
+        and b.choice.kind.is_shaft
+        and a.floor != b.floor
+        and shared_units(a, b) > 0
+    }),
+  }
+}
+
+fn Model.clash(self, i: Int, j: Int) -> Bool {
+  (a, b) = (@blocks[i].choice.kind, @blocks[j].choice.kind)
+  @apartments[i] != @apartments[j] and ((a.is_noisy and b.is_quiet) or (a.is_quiet and b.is_noisy))
+}
+
+// Whether `outside` clashes with any part of the shaft of `inside`, or with any room along it.
+fn Model.clashes_through(self, inside: Int, outside: Int) -> Bool {
+  if not @blocks[inside].choice.kind.is_shaft or @shafts[inside] == @shafts[outside] {
+    return false
+  }
+
+  for part, block in @blocks {
+    if @shafts[part] != @shafts[inside] { continue }
+    for index, other in @blocks {
+      if (index == part or shared_units(block, other) > 0) and @clash(outside, index) {
+        return true
+      }
+    }
+  }
+
+  false
+}
+
+fn Model.route(self, i: Int, j: Int) -> Text? {
+  if @clashes_through(i, j) { return "shaft({@shafts[i]})" }
+  if @clashes_through(j, i) { return "shaft({@shafts[j]})" }
+  if not @clash(i, j) { return none }
+  if @blocks[i].floor == @blocks[j].floor { "wall" } else { "floor" }
+}
+
+test "the program agrees with the model" (floors: [FloorChoice; 3]) {
+  blocks = blocks_of(floors)
+  model = Model.of(blocks)
+  var boundaries = List<(Int, Int, Int)>(), found = List<Text>()
+  for i in 0..blocks.size {
+    for j in i + 1..blocks.size {
+      units = shared_units(blocks[i], blocks[j])
+      if units == 0 { continue }
+      boundaries.push((i, j, units))
+      if model.route(i, j) is some(route) { found.push("{i} {j} {units} {route}") }
+    }
+  }
+
+  tower = building_of([2, 0, 1].map(n => typed_floor(blocks, n, floors[n].margin)).join(""))
+  stack = Stack.of(tower)
+  expect stack.apartments.map(first => Int(first)) == model.apartments
+  expect stack.boundaries.map(b => (Int(b.rooms.first), Int(b.rooms.second), b.units)) == boundaries
+  expect stack.findings().map(finding => {
+    pair = finding.boundary.rooms
+    "{pair.first} {pair.second} {finding.boundary.units} {finding.route}"
+  }) == found
+
+  expect tower.warnings.count(warning => warning.problem is :flawed_room(:missing_wall, _))
+    == blocks.count(block => block.choice.kind is :two_labels)
+}
+
+// Walls of any shape, which the rectangles above leave out.
+table Scribble | text: Str {
+  space        | " "
+  wall         | "#"
+  door         | "/"
+}
+
+// Describes each boundary by the areas of its rooms, since their order depends on the view.
+fn scribbled_boundaries(at: fn(Int, Int) -> Scribble) -> List<(Int, Int, Int, Bool)> {
+  var plan = "floor 1\n@#######\n"
+  for y in 0..6 {
+    plan.add("#{[0, 1, 2, 3, 4, 5].map(x => at(x, y).text).join("")}#\n")
+  }
+
+  tower = building_of(plan + "########")
+  measured = survey.measure(tower)
+  measured.boundaries
+    .map(boundary => {
+      (a, b) = (tower.rooms[boundary.rooms.first].area, tower.rooms[boundary.rooms.second].area)
+      (min(a, b), max(a, b), boundary.units, measured.doors.has(boundary.rooms))
+    })
+    .sorted()
+}
+
+test "turning or mirroring a plan changes no measurement" (cells: [[Scribble; 6]; 6]) {
+  upright = scribbled_boundaries((x, y) => cells[y][x])
+  expect scribbled_boundaries((x, y) => cells[5 - x][y]) == upright
+  expect scribbled_boundaries((x, y) => cells[y][5 - x]) == upright
+}
