@@ -6,10 +6,37 @@ import ./survey { Boundary }
 
 // For each room, gives the first room of its apartment. A room that isn't private is alone.
 pub fn apartments(rooms: [Room], doors: [Pair]) -> List<Size> {
+  require every door in doors { door.second < rooms.size }
+  claim result.size == rooms.size
+
+  // A door between two private rooms puts them in one apartment.
+  claim every door in doors {
+    if is_home(rooms[door.first]) and is_home(rooms[door.second]) {
+      result[door.first] == result[door.second]
+    }
+  }
+
+  // Take any set of rooms whose every door to the rest has a hallway, or another room that isn't
+  // private, on one side. No apartment is partly in that set and partly out of it.
+  claim every side: Set<Int> {
+    if (every door in doors {
+      if is_home(rooms[door.first]) and is_home(rooms[door.second]) {
+        side.has(door.first) == side.has(door.second)
+      }
+    }) {
+      every room in 0..rooms.size { side.has(result[room]) == side.has(room) }
+    }
+  }
+
   join(
     rooms.size,
     doors.filter(door => rooms[door.first].is_private() and rooms[door.second].is_private()),
   )
+}
+
+// The room has just one label, and the table says that it's private.
+spec fn is_home(room: Room) -> Bool {
+  room.labels.size == 1 and room.labels[0].room_type is some(known) and known.use is :private
 }
 
 // For each room, gives the lowest room of its shaft. A room that isn't in a shaft is alone.
@@ -24,7 +51,35 @@ fn is_shaft_opening(a: Room, b: Room) -> Bool {
 
 // For each room, gives the first room that it's connected to by a chain of links.
 fn join(room_count: Size, links: [Pair]) -> List<Size> {
+  claim result.size == room_count
+  claim every link in links {
+    if link.second < room_count { result[link.first] == result[link.second] }
+  }
+
+  claim every side: Set<Int> {
+    if never_leave(links, side) {
+      every room in 0..room_count { side.has(result[room]) == side.has(room) }
+    }
+  }
+
   var sets = UnionFind.new()
-  for link in links { _ = sets.union(link.first, link.second) }
+  for at, link in links {
+    invariant every done in links[..at] {
+      sets.smallest_in_set(done.first) == sets.smallest_in_set(done.second)
+    }
+
+    invariant every side: Set<Int> {
+      if never_leave(links, side) {
+        every room: Int { side.has(sets.smallest_in_set(room)) == side.has(room) }
+      }
+    }
+
+    _ = sets.union(link.first, link.second)
+  }
+
   sets.labels(room_count)
+}
+
+spec fn never_leave(links: [Pair], side: Set<Int>) -> Bool {
+  every link in links { side.has(link.first) == side.has(link.second) }
 }
