@@ -25,8 +25,27 @@ pub fn measure(building: Building) -> Survey {
 
 // Adds up the units of each pair of rooms, and lists the pairs in order.
 fn tally(units: [Pair]) -> List<Boundary> {
+  // No pair is listed twice or left out, and each has exactly its own units.
+  claim every i in 0..result.size {
+    every j in 0..i { result[i].rooms != result[j].rooms }
+  }
+
+  claim every unit in units { result.any(boundary => boundary.rooms == unit) }
+  claim every boundary in result {
+    boundary.units > 0 and boundary.units == units.count(unit => unit == boundary.rooms)
+  }
+
   var counts = Map<Pair, Int>()
-  for rooms in units { counts.increment(rooms) }
+  for at, rooms in units {
+    invariant every pair: Pair {
+      (counts.get(pair) else 0) == units[..at].count(unit => unit == pair)
+    }
+
+    invariant every _, count in counts { count > 0 }
+
+    counts.increment(rooms)
+  }
+
   counts.entry_list()
     .map(entry => Boundary { rooms: entry.key, units: entry.value })
     .sorted_by(boundary => (boundary.rooms.first, boundary.rooms.second))
