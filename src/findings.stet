@@ -13,6 +13,9 @@ pub data Stack {
   apartments: List<Size>,
   shafts: List<Size>,
 }
+  where apartments.size == rooms.size,
+    shafts.size == rooms.size,
+    every boundary in boundaries { boundary.rooms.second < rooms.size }
 
 pub fn Stack.of(building: Building) -> Stack {
   measured = survey.measure(building)
@@ -30,18 +33,69 @@ pub type Route = wall | floor | shaft(Size)
 pub data Finding { boundary: Boundary, route: Route }
 
 pub fn Stack.findings(self) -> List<Finding> {
-  touches = @touches()
-  sources = @apartments_by_shaft(touches.filter(touch => @rooms[touch.room].is_noisy()))
-  listeners = @apartments_by_shaft(touches.filter(touch => @rooms[touch.room].is_quiet()))
-  exposure = Exposure { sources, listeners }
+  // The boundaries that need attention are listed once each, with their sizes, and no others are.
+  claim result.map(finding => finding.boundary)
+    == @boundaries.filter(boundary => @needs_attention(boundary.rooms))
+
+  // Nobody is sent to soundproof a wall or a floor inside one apartment.
+  claim every finding in result {
+    pair = finding.boundary.rooms
+    finding.route is :shaft(_) or @apartments[pair.first] != @apartments[pair.second]
+  }
+
+  exposure = @exposure()
   @boundaries.filter_map(boundary => Finding {
     boundary,
     route: try @route(boundary.rooms, exposure),
   })
 }
 
+spec fn Stack.needs_attention(self, pair: Pair) -> Bool {
+  Pair { first, second } = pair
+  if second >= @rooms.size { return false }
+  if @rooms[first].is_shaft() or @rooms[second].is_shaft() {
+    @clashes_through(first, second) or @clashes_through(second, first)
+  } else {
+    @clash(first, second)
+  }
+}
+
+// One room is noisy and the other is quiet, and they aren't in the same apartment.
+spec fn Stack.clash(self, a: Int, b: Int) -> Bool {
+  0 <= a < @rooms.size
+    and 0 <= b < @rooms.size
+    and @apartments[a] != @apartments[b]
+    and ((@rooms[a].is_noisy() and @rooms[b].is_quiet())
+      or (@rooms[a].is_quiet() and @rooms[b].is_noisy()))
+}
+
+// `outside` clashes with some room that the shaft of `inside` reaches.
+spec fn Stack.clashes_through(self, inside: Int, outside: Int) -> Bool {
+  0 <= inside < @rooms.size
+    and 0 <= outside < @rooms.size
+    and @rooms[inside].is_shaft()
+    and @shafts[inside] != @shafts[outside]
+    and any room in 0..@rooms.size { @reaches(@shafts[inside], room) and @clash(outside, room) }
+}
+
+spec fn Stack.reaches(self, shaft: Int, room: Int) -> Bool {
+  @is_part(shaft, room) or any boundary in @boundaries { @borders(shaft, room, boundary.rooms) }
+}
+
+spec fn Stack.borders(self, shaft: Int, room: Int, pair: Pair) -> Bool {
+  (@is_part(shaft, pair.first) and pair.second == room)
+    or (@is_part(shaft, pair.second) and pair.first == room)
+}
+
+spec fn Stack.is_part(self, shaft: Int, room: Int) -> Bool {
+  0 <= room < @rooms.size and @rooms[room].is_shaft() and @shafts[room] == shaft
+}
+
 // Returns none if the boundary needs no attention.
 fn Stack.route(self, pair: Pair, exposure: Exposure) -> Route? {
+  proved require pair.second < @rooms.size, @is_described_by(exposure)
+  claim (result is not none) == @needs_attention(pair)
+
   Pair { first, second } = pair
   if @rooms[first].is_shaft() or @rooms[second].is_shaft() {
     return @shaft_route(first, second, exposure) else @shaft_route(second, first, exposure)
@@ -53,6 +107,9 @@ fn Stack.route(self, pair: Pair, exposure: Exposure) -> Route? {
 
 // A shaft's side matters if noise gets in there and reaches someone else, or the other way around.
 fn Stack.shaft_route(self, inside: Size, outside: Size, exposure: Exposure) -> Route? {
+  proved require inside < @rooms.size, outside < @rooms.size, @is_described_by(exposure)
+  claim (result is not none) == @clashes_through(inside, outside)
+
   shaft = @shafts[inside]
   if not @rooms[inside].is_shaft() or @shafts[outside] == shaft { return none }
 
@@ -67,12 +124,24 @@ fn Stack.shaft_route(self, inside: Size, outside: Size, exposure: Exposure) -> R
 data Touch { shaft: Size, room: Size }
 
 fn Stack.touches(self) -> List<Touch> {
+  claim every touch: Touch { result.has(touch) == @reaches(touch.shaft, touch.room) }
+
   var touches = List<Touch>()
   for index, room in @rooms {
+    invariant every touch: Touch {
+      touches.has(touch) == (touch.room < index and @is_part(touch.shaft, touch.room))
+    }
+
     if room.is_shaft() { touches.push(Touch { shaft: @shafts[index], room: index }) }
   }
 
-  for boundary in @boundaries {
+  for at, boundary in @boundaries {
+    invariant every touch: Touch {
+      touches.has(touch)
+        == (@is_part(touch.shaft, touch.room)
+          or any done in @boundaries[..at] { @borders(touch.shaft, touch.room, done.rooms) })
+    }
+
     Pair { first, second } = boundary.rooms
     if @rooms[first].is_shaft() { touches.push(Touch { shaft: @shafts[first], room: second }) }
     if @rooms[second].is_shaft() { touches.push(Touch { shaft: @shafts[second], room: first }) }
@@ -85,16 +154,54 @@ fn Stack.touches(self) -> List<Touch> {
 // Keeping these saves comparing every two rooms along a tall shaft.
 data Exposure { sources: Map<Size, Set<Size>>, listeners: Map<Size, Set<Size>> }
 
+fn Stack.exposure(self) -> Exposure {
+  claim @is_described_by(result)
+
+  touches = @touches()
+  sources = @apartments_by_shaft(touches.filter(touch => @rooms[touch.room].is_noisy()))
+  listeners = @apartments_by_shaft(touches.filter(touch => @rooms[touch.room].is_quiet()))
+  Exposure { sources, listeners }
+}
+
+spec fn Stack.is_described_by(self, exposure: Exposure) -> Bool {
+  every shaft: Size, apartment: Size {
+    holds(exposure.sources, shaft, apartment) == (any room in 0..@rooms.size {
+      @reaches(shaft, room) and @apartments[room] == apartment and @rooms[room].is_noisy()
+    })
+      and holds(exposure.listeners, shaft, apartment) == (any room in 0..@rooms.size {
+        @reaches(shaft, room) and @apartments[room] == apartment and @rooms[room].is_quiet()
+      })
+  }
+}
+
 fn Stack.apartments_by_shaft(self, touches: [Touch]) -> Map<Size, Set<Size>> {
+  proved require every touch in touches { touch.room < @rooms.size }
+  claim every shaft: Size, apartment: Size {
+    holds(result, shaft, apartment) == any touch in touches {
+      touch.shaft == shaft and @apartments[touch.room] == apartment
+    }
+  }
+
   var by_shaft = Map<Size, Set<Size>>()
-  for touch in touches {
+  for at, touch in touches {
+    invariant every shaft: Size, apartment: Size {
+      holds(by_shaft, shaft, apartment)
+        == any done in touches[..at] { done.shaft == shaft and @apartments[done.room] == apartment }
+    }
+
     by_shaft.get_or_insert(touch.shaft, Set()).add(@apartments[touch.room])
   }
 
   by_shaft
 }
 
+spec fn holds(by_shaft: Map<Size, Set<Size>>, shaft: Size, apartment: Size) -> Bool {
+  by_shaft.get(shaft) is some(apartments) and apartments.has(apartment)
+}
+
 fn has_other(by_shaft: Map<Size, Set<Size>>, shaft: Size, apartment: Size) -> Bool {
+  claim result == any other: Size { other != apartment and holds(by_shaft, shaft, other) }
+
   by_shaft.get(shaft) is some(apartments) and apartments.any(other => other != apartment)
 }
 

@@ -26,10 +26,14 @@ pub fn Room.is_private(self) -> Bool { @use() == :private }
 pub fn Room.is_shaft(self) -> Bool { @use() == :shaft }
 
 pub fn Room.is_noisy(self) -> Bool {
+  claim result == any label in @labels { label.room_type?.sound is some(:noisy | :both) }
+
   @labels.any(label => label.room_type is some(known) and known.sound.is_noisy)
 }
 
 pub fn Room.is_quiet(self) -> Bool {
+  claim result == any label in @labels { label.room_type?.sound is some(:quiet | :both) }
+
   @labels.any(label => label.room_type is some(known) and known.sound.is_quiet)
 }
 
