@@ -21,6 +21,13 @@ pub type Problem =
 pub data Building { floors: List<Floor> = [], rooms: List<Room> = [], warnings: List<Warning> = [] }
 
 pub fn assemble(take drawings: List<Drawing>, types: RoomTypes) -> Building {
+  // Every enclosure with two labels or more is reported as a possible missing wall.
+  claim if succeeds {
+    every room in result.rooms {
+      if room.labels.size >= 2 { warns_of_missing_wall(result.warnings, room.place) }
+    }
+  }
+
   drawings.sort_by(drawing => drawing.number)
   var building = Building {}
   for index, drawing in drawings {
@@ -31,6 +38,12 @@ pub fn assemble(take drawings: List<Drawing>, types: RoomTypes) -> Building {
   building.warnings.extend(room_warnings(building.rooms))
   building.warnings.sort_by(w => (w.place.file[..], w.place.line, w.place.column))
   building
+}
+
+spec fn warns_of_missing_wall(warnings: [Warning], place: Place) -> Bool {
+  any warning in warnings {
+    warning.place == place and warning.problem is :flawed_room(:missing_wall, _)
+  }
 }
 
 fn Building.check_order(edit self, below: Drawing, above: Drawing) {
@@ -78,6 +91,10 @@ fn Building.warn(edit self, place: Place, problem: Problem) {
 }
 
 fn room_warnings(rooms: [Room]) -> List<Warning> {
+  claim every room in rooms {
+    if room.labels.size >= 2 { warns_of_missing_wall(result, room.place) }
+  }
+
   rooms.filter_map(room => {
     Warning { place: room.place, problem: :flawed_room(try room.flaw(), room.name()) }
   })
