@@ -4,8 +4,9 @@
 - **What is a shaft in the report?** It could be a source of noise, such as a lift, or a path for it,
   such as a duct. It's taken to be both, and sound is taken to travel the shaft's whole height.
 - **How long is a wall?** It's taken to be the number of cells over which the two rooms face each
-  other, and not the length between the centers of its corners. So two rooms whose insides are
-  diagonal to each other touch only at a corner, even if the wall's line runs past both.
+  other, and not the length between the centers of its corners. Rooms that are one cell out of line
+  have no such cells, but their outlines share more than a corner, so that counts as 1. A floor's
+  area is the cells that are inside both rooms, so a strip that's only under a wall doesn't count.
 - **Whose is a room that can't be read** (no label, two labels, or one that's not in the table)? It
   might be the hallway, or span two homes, so it joins no apartment. That can list too much, where
   the other choice could hide a bedroom's wall.

@@ -121,6 +121,35 @@ fn Pair.is_side_or_wall(self, cell: Cell) -> Bool {
   }
 }
 
+// Returns the rooms that are on the two sides of a thin wall, one cell out of line with each other.
+// They may have no cells face to face, yet their outlines share more than a corner:
+//
+//   +---+
+//   | a +---+
+//   +---+ b |
+//       +---+
+pub fn staggered(floor: Layout) -> Set<Pair> {
+  var pairs = Set<Pair>()
+  for y, row in floor.cells.rows {
+    for x, cell in row {
+      :room(near) = cell else continue
+      for direction in Direction.all {
+        wall = direction.ahead(Point { x, y }, 1)
+        if floor.at(wall) is not (:wall | :door) { continue }
+        for beside in [wall.plus(direction.sideways), wall.minus(direction.sideways)] {
+          if floor.at(beside) is :wall | :door
+              and floor.at(direction.ahead(beside, 1)) is :room(far)
+              and pair_of(near, far) is some(rooms) {
+            pairs.add(rooms)
+          }
+        }
+      }
+    }
+  }
+
+  pairs
+}
+
 // Returns a pair for each cell of a room that's directly under a cell of another, once the two
 // floors' marked columns are lined up.
 pub fn through_ceiling(lower: Layout, upper: Layout) -> List<Pair> {

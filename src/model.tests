@@ -78,12 +78,17 @@ fn typed_floor(blocks: [Block], floor: Int, margin: Int) -> Text {
 }
 
 fn shared_units(a: Block, b: Block) -> Int {
-  across = max(min(a.right, b.right) - max(a.left, b.left), 0)
-  down = max(min(a.bottom, b.bottom) - max(a.top, b.top), 0)
-  if (a.floor - b.floor).abs() == 1 { return across * down }
+  across = min(a.right, b.right) - max(a.left, b.left)
+  down = min(a.bottom, b.bottom) - max(a.top, b.top)
+  if (a.floor - b.floor).abs() == 1 { return max(across, 0) * max(down, 0) }
   if a.floor != b.floor { return 0 }
-  if a.right + 1 == b.left or b.right + 1 == a.left { return down }
-  if a.bottom + 1 == b.top or b.bottom + 1 == a.top { across } else { 0 }
+  if a.right + 1 == b.left or b.right + 1 == a.left { return wall_length(down) }
+  if a.bottom + 1 == b.top or b.bottom + 1 == a.top { wall_length(across) } else { 0 }
+}
+
+// At an overlap of 0 the outlines still share one unit, and at -1 they only share a corner.
+fn wall_length(overlap: Int) -> Int {
+  if overlap < 0 { 0 } else { max(overlap, 1) }
 }
 
 // Gives each block the lowest index that it can reach.

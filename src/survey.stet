@@ -10,10 +10,15 @@ pub data Survey { boundaries: List<Boundary>, doors: List<Pair> }
 pub fn measure(building: Building) -> Survey {
   var units = List<Pair>(), doors = List<Pair>()
   for index, floor in building.floors {
+    var only_staggered = contacts.staggered(floor.layout)
     for contact in contacts.through_walls(floor.layout) {
       units.push(contact.rooms)
       if contact.is_door { doors.push(contact.rooms) }
+      _ = only_staggered.swap_remove(contact.rooms)
     }
+
+    // These share the shortest wall that can be drawn, which counts as one unit.
+    units.extend(only_staggered.keys())
 
     if building.floors.get(index + 1) is some(above) and is_next_floor(floor.number, above.number) {
       units.append(contacts.through_ceiling(floor.layout, above.layout))

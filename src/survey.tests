@@ -29,6 +29,23 @@ test "rooms share their sides and not their corners" {
   expect doors(drawing) == ["a-b"]
 }
 
+test "rooms that are one cell out of line still share a unit of wall" {
+  drawing = """
+    @---+   +---+
+    | a +---+ c |
+    +---+ b +---+
+        +--++--+
+           | d |
+           +---+
+    """
+  expect walls(drawing) == ["a-b 1", "c-b 1", "c-d 2", "b-d 1"]  // c and d have a double wall.
+}
+
+test "rooms that touch at one point share nothing, however it's drawn" {
+  expect walls("@---+\n| a |\n+---+---+\n    | b |\n    +---+") == []
+  expect walls("@###\n#a ###\n### b#\n  ####") == []
+}
+
 test "a wall that turns corners is one boundary" {
   drawing = """
     @-------+
