@@ -1,0 +1,53 @@
+#!/usr/bin/env python3
+"""Runs the built program on plans far larger than any real building, and checks its totals."""
+import os
+import subprocess
+
+with open("types", "w") as table:
+    table.write("room,sound,use\nbed,quiet,private\nkit,noisy,private\nduct,neutral,shaft\n")
+
+
+def expect_summary(floors, expected):
+    with open("plan", "w") as plan:
+        for number, lines in enumerate(floors):
+            plan.write(f"floor {number}\n" + "\n".join(lines) + "\n")
+    command = [os.environ["PROGRAM"], "--types", "types", "--all", "plan"]
+    run = subprocess.run(command, capture_output=True, text=True, timeout=120)
+    assert run.returncode == 1, (run.returncode, run.stderr)
+    summary = run.stdout.splitlines()[-1]
+    assert summary == expected, summary
+
+
+def summary(rooms, apartments, shared, listed, warnings):
+    return (
+        f"{rooms:,} rooms, {apartments:,} apartments, {shared:,} shared boundaries: "
+        f"{listed:,} needing attention, {warnings:,} warnings"
+    )
+
+
+def checkerboard(floor, side):
+    edge = "+-----" * side + "+"
+    lines = ["@" + edge[1:]]
+    for row in range(side):
+        labels = ["bed" if (floor + row + column) % 2 else "kit" for column in range(side)]
+        lines += ["| " + " | ".join(labels) + " |", "|     " * side + "|", edge]
+    return lines
+
+
+# Bedrooms and kitchens alternate in all three directions, so every boundary is listed.
+floors, side = 100, 30
+rooms = floors * side * side
+shared = floors * 2 * side * (side - 1) + (floors - 1) * side * side
+tower = [checkerboard(floor, side) for floor in range(floors)]
+expect_summary(tower, summary(rooms, rooms, shared, shared, 0))
+
+# Every kitchen on a tall shaft is heard in every bedroom, but each side is listed only once.
+floors = 20_000
+tower = [["@---+----+---+", "|bed|duct|kit|", "+---+----+---+"]] * floors
+shared = 2 * floors + 3 * (floors - 1)
+expect_summary(tower, summary(3 * floors, 2 * floors, shared, 2 * floors, 0))
+
+# Two rooms of a million cells each, one above the other, with a wall of a million cells behind.
+side = 1000
+hall = ["#" * (side + 2)] * side + ["#" + " " * side + "#"] * side + ["@" + "#" * (side + 1)]
+expect_summary([hall, hall], summary(2, 0, 1, 0, 2).replace("boundaries", "boundary"))
