@@ -172,3 +172,16 @@ test "a damaged plan or table gets a report or a refusal" (
     }
   })
 }
+
+const example_types: [u8] = embed "../examples/types.csv"
+const example_plan: [u8] = embed "../examples/tower.plan"
+const example_report: [u8] = embed "../examples/tower.report"
+
+test "the example gives the report that's kept beside it" with scenarios {
+  with_plan("", () => {
+    write_file("types.csv", example_types)
+    write_file("tower.plan", example_plan)
+    expect run_command("--types types.csv tower.plan")
+      == CommandResult { exit_code: 1, stdout: example_report.utf8_lossy() }
+  })
+}
