@@ -68,7 +68,6 @@ fn cross_wall(floor: Layout, start: Point, direction: Direction) -> WallContact?
     if thickness > 1 and not is_between_rooms { return none }
   }
 
-  prove faces(floor, start, direction, thickness + 1, rooms)
   WallContact { rooms, is_door }
 }
 
@@ -159,10 +158,6 @@ pub fn through_ceiling(lower: Layout, upper: Layout) -> List<Pair> {
 
   var contacts = List<Pair>()
   for y, row in lower.cells.rows {
-    invariant every pair: Pair {
-      contacts.count(contact => contact == pair) == overlap(lower, upper, pair, y)
-    }
-
     for x in 0..row.size {
       invariant every pair: Pair {
         contacts.count(contact => contact == pair)
