@@ -13,10 +13,7 @@ fn pair_of(a: Size, b: Size) -> Pair? {
 pub data WallContact { rooms: Pair, is_door: Bool }
 
 // Walls are only crossed rightward and downward, so each unit is found from one side and not both.
-table Direction | sideways: Point {
-  right         | Point { x: 0, y: 1 }
-  down          | Point { x: 1, y: 0 }
-}
+type Direction = right | down
 
 pub fn through_walls(floor: Layout) -> List<WallContact> {
   var contacts = List<WallContact>()
@@ -59,12 +56,11 @@ fn cross_wall(floor: Layout, start: Point, direction: Direction) -> WallContact?
 
   var is_door = true
   for depth in 1..thickness + 1 {
-    point = direction.ahead(start, depth)
-    if floor.at(point) is :wall { is_door = false }
+    if floor.at(direction.ahead(start, depth)) is :wall { is_door = false }
 
     // With anything else beside it, the line is running down the length of another wall.
-    is_between_rooms = rooms.is_side_or_wall(floor.at(point.plus(direction.sideways)))
-      and rooms.is_side_or_wall(floor.at(point.minus(direction.sideways)))
+    is_between_rooms = rooms.is_side_or_wall(floor.at(direction.aside(start, depth, 1)))
+      and rooms.is_side_or_wall(floor.at(direction.aside(start, depth, -1)))
     if thickness > 1 and not is_between_rooms { return none }
   }
 
@@ -105,10 +101,12 @@ spec fn cell_at(floor: Layout, x: Int, y: Int) -> Cell {
   if 0 <= y < rows.size and 0 <= x < rows[y].size { rows[y][x] } else { :outdoors }
 }
 
-fn Direction.ahead(self, start: Point, distance: Int) -> Point {
+fn Direction.ahead(self, start: Point, distance: Int) -> Point { @aside(start, distance, 0) }
+
+fn Direction.aside(self, start: Point, distance: Int, side: Int) -> Point {
   match self {
-    :right => Point { x: start.x + distance, y: start.y }
-    :down => Point { x: start.x, y: start.y + distance }
+    :right => Point { x: start.x + distance, y: start.y + side }
+    :down => Point { x: start.x + side, y: start.y + distance }
   }
 }
 
@@ -120,25 +118,21 @@ fn Pair.is_side_or_wall(self, cell: Cell) -> Bool {
   }
 }
 
-// Returns the rooms that are on the two sides of a thin wall, one cell out of line with each other.
-// They may have no cells face to face, yet their outlines share more than a corner:
+// Returns the rooms that are on the two sides of a wall, one cell out of line with each other. They
+// may have no cells face to face, yet their outlines share more than a corner:
 //
-//   +---+
-//   | a +---+
-//   +---+ b |
-//       +---+
+//   +---+        +---+
+//   | a +---+    | a |+---+
+//   +---+ b |    +---+| b |
+//       +---+         +---+
 pub fn staggered(floor: Layout) -> Set<Pair> {
   var pairs = Set<Pair>()
   for y, row in floor.cells.rows {
     for x, cell in row {
-      :room(near) = cell else continue
+      if cell is not :room(_) { continue }
       for direction in Direction.all {
-        wall = direction.ahead(Point { x, y }, 1)
-        if floor.at(wall) is not (:wall | :door) { continue }
-        for beside in [wall.plus(direction.sideways), wall.minus(direction.sideways)] {
-          if floor.at(beside) is :wall | :door
-              and floor.at(direction.ahead(beside, 1)) is :room(far)
-              and pair_of(near, far) is some(rooms) {
+        for side in [-1, 1] {
+          if cross_stagger(floor, Point { x, y }, direction, side) is some(rooms) {
             pairs.add(rooms)
           }
         }
@@ -147,6 +141,30 @@ pub fn staggered(floor: Layout) -> Set<Pair> {
   }
 
   pairs
+}
+
+// Goes through the wall along two lines at once: the one that `start` is on, and the next one to
+// `side`. The far room has to be on the second, and all the rest of both has to be wall.
+fn cross_stagger(floor: Layout, start: Point, direction: Direction, side: Int) -> Pair? {
+  :room(near) = floor.at(start) else return none
+  var distance = 0
+  while floor.at(direction.aside(start, distance, side)) is :wall | :door {
+    distance += 1
+    if floor.at(direction.ahead(start, distance)) is not (:wall | :door) { return none }
+  }
+
+  :room(far) = floor.at(direction.aside(start, distance, side)) else return none
+  rooms = try pair_of(near, far)
+  if distance < 2 { return none }  // With no wall between them, the cells only meet at a corner.
+
+  for depth in 1..distance {
+    // With something else on both sides, the lines are running down the length of a double wall.
+    is_between_rooms = rooms.is_side_or_wall(floor.at(direction.aside(start, depth, -side)))
+      or rooms.is_side_or_wall(floor.at(direction.aside(start, depth, 2 * side)))
+    if distance > 2 and not is_between_rooms { return none }
+  }
+
+  rooms
 }
 
 // Returns a pair for each cell of a room that's directly under a cell of another, once the two

@@ -20,6 +20,17 @@ test "a noisy room beside someone else's bedroom is listed once" {
   expect found(floor(1, "{a}|{b}")) == ["wall {a}-{b} 1"]
 }
 
+test "a gym that's one cell out of line with a bedroom is listed, behind a thick wall too" {
+  plan = """
+    floor 1
+    @#######
+    # bed ########
+    ######## gym #
+          ########
+    """
+  expect found(plan) == ["wall bed-gym 1"]
+}
+
 test "a noisy room above or below a bedroom is listed" {
   (a, b) = each(("kit", "bed"), ("bed", "kit"))
   expect found(floor(1, a) + floor(2, b)) == ["floor {a}-{b} 3"]

@@ -41,6 +41,53 @@ test "rooms that are one cell out of line still share a unit of wall" {
   expect walls(drawing) == ["a-b 1", "c-b 1", "c-d 2", "b-d 1"]  // c and d have a double wall.
 }
 
+test "rooms that are one cell out of line share a unit of a wall of any thickness" {
+  thickness = each(1..=5)
+  wall = "#".repeat(thickness)
+  beside = """
+    @###{wall}
+    # a {wall}####
+    ####{wall} b #
+        {wall}####
+    """
+  expect walls(beside) == ["a-b 1"]
+  expect walls("  @###\n  #a #\n{"######\n".repeat(thickness)}# b#\n####") == ["a-b 1"]
+}
+
+test "rooms that are one cell out of line share a double wall, whatever is around it" {
+  expect walls("@---+\n| a |+---+\n+---+| b |\n     +---+") == ["a-b 1"]
+
+  drawing = """
+    @---+----+
+    |   | m  |
+    | a |+---+
+    +---+| b |
+    | n  |   |
+    +----+---+
+    """
+
+  // m and n are one column out of line, as a and b are one row.
+  expect walls(drawing) == ["a-m 1", "a-b 1", "a-n 3", "m-b 3", "m-n 1", "b-n 1"]
+}
+
+test "rooms that are two cells out of line share none of a thick wall" {
+  expect walls("@#####\n# a ##\n##########\n    ## b #\n    ######") == []
+}
+
+test "rooms at the two ends of a double wall don't share it, in line or not" {
+  expect walls("@---+\n| a +-----+---+\n+---+-----+ b |\n          +---+") == []
+
+  drawing = """
+    @---+---+---+
+    |   | b |   |
+    | a +---+ c |
+    |   +---+   |
+    |   | d |   |
+    +---+---+---+
+    """
+  expect walls(drawing) == ["a-b 1", "a-d 1", "b-c 1", "b-d 3", "c-d 1"]
+}
+
 test "rooms that touch at one point share nothing, however it's drawn" {
   expect walls("@---+\n| a |\n+---+---+\n    | b |\n    +---+") == []
   expect walls("@###\n#a ###\n### b#\n  ####") == []
