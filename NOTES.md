@@ -7,6 +7,9 @@
   other, and not the length between the centers of its corners. Rooms that are one cell out of line
   have no such cells, but their outlines share more than a corner, so that counts as 1. A floor's
   area is the cells that are inside both rooms, so a strip that's only under a wall doesn't count.
+- **Do rooms at the two ends of a very thick wall share it?** A block of wall three cells wide or
+  more can't be told from a thick wall that runs the other way. So they share its middle cells,
+  which can list too much, where the other choice could hide a bedroom's wall.
 - **Whose is a room that can't be read** (no label, two labels, or one that's not in the table)? It
   might be the hallway, or span two homes, so it joins no apartment. That can list too much, where
   the other choice could hide a bedroom's wall.

@@ -23,41 +23,57 @@ data RoomChoice { kind: Kind, extra_width: Small, has_right_door: Bool, has_lowe
 data RowChoice { rooms: [RoomChoice; 3], extra_height: Small, indent: Small }
 data FloorChoice { rows: [RowChoice; 3], drop: Small, margin: Small }
 
-// The inside of a room, measured from the column. `right` and `bottom` are just past it.
-data Block { choice: RoomChoice, floor: Int, left: Int, right: Int, top: Int, bottom: Int }
+// How thick the walls are that run down the page, and those that run across it.
+type Thickness = Int where 1 <= it <= 4
+data Walls { width: Thickness, height: Thickness }
 
-fn blocks_of(floors: [FloorChoice]) -> List<Block> {
+// The inside of a room, measured from the column. `right` and `bottom` are just past it.
+data Block {
+  choice: RoomChoice,
+  walls: Walls,
+  floor: Int,
+  left: Int,
+  right: Int,
+  top: Int,
+  bottom: Int,
+}
+
+fn blocks_of(floors: [FloorChoice], walls: Walls) -> List<Block> {
   var blocks = List<Block>()
   for floor, plan in floors {
-    var top = 2 + plan.drop
+    var top = 1 + walls.height + plan.drop
     for row in plan.rows {
-      var left = 2 + row.indent
+      var left = 1 + walls.width + row.indent
       bottom = top + 1 + row.extra_height
       for choice in row.rooms {
         right = left + 7 + choice.extra_width
-        blocks.push(Block { choice, floor, left, right, top, bottom })
-        left = right + 1
+        blocks.push(Block { choice, walls, floor, left, right, top, bottom })
+        left = right + walls.width
       }
 
-      top = bottom + 1
+      top = bottom + walls.height
     }
   }
 
   blocks
 }
 
+fn Block.is_left_of(self, other: Block) -> Bool { @right + @walls.width == other.left }
+
+fn Block.is_over(self, other: Block) -> Bool { @bottom + @walls.height == other.top }
+
 fn has_door(a: Block, b: Block) -> Bool {
   if a.floor != b.floor { return false }
-  (a.choice.has_right_door and b.top == a.top and b.left == a.right + 1)
-    or (a.choice.has_lower_door and b.top == a.bottom + 1 and b.left <= a.left < b.right)
+  (a.choice.has_right_door and b.top == a.top and a.is_left_of(b))
+    or (a.choice.has_lower_door and a.is_over(b) and b.left <= a.left < b.right)
 }
 
 fn typed_floor(blocks: [Block], floor: Int, margin: Int) -> Text {
-  var page = List.filled(22, List.filled(42, u8(' ')))
+  var page = List.filled(32, List.filled(50, u8(' ')))
   page[0][0] = '@'
   for block in blocks.filter(block => block.floor == floor) {
-    for y in block.top - 1..=block.bottom {
-      for x in block.left - 1..=block.right {
+    for y in block.top - block.walls.height..block.bottom + block.walls.height {
+      for x in block.left - block.walls.width..block.right + block.walls.width {
         if not (block.top <= y < block.bottom and block.left <= x < block.right) {
           page[y][x] = '#'
         }
@@ -69,7 +85,11 @@ fn typed_floor(blocks: [Block], floor: Int, margin: Int) -> Text {
 
   for a in blocks.filter(block => block.floor == floor) {
     for b in blocks.filter(block => has_door(a, block)) {
-      if b.top == a.top { page[a.top][a.right] = '/' } else { page[a.bottom][a.left] = '/' }
+      if b.top == a.top {
+        for x in a.right..b.left { page[a.top][x] = '/' }
+      } else {
+        for y in a.bottom..b.top { page[y][a.left] = '/' }
+      }
     }
   }
 
@@ -77,13 +97,41 @@ fn typed_floor(blocks: [Block], floor: Int, margin: Int) -> Text {
   "floor {floor}\n{"\n".repeat(margin)}{lines.join("\n")}\n"
 }
 
-fn shared_units(a: Block, b: Block) -> Int {
+fn shared_units(blocks: [Block], a: Block, b: Block) -> Int {
   across = min(a.right, b.right) - max(a.left, b.left)
   down = min(a.bottom, b.bottom) - max(a.top, b.top)
   if (a.floor - b.floor).abs() == 1 { return max(across, 0) * max(down, 0) }
   if a.floor != b.floor { return 0 }
-  if a.right + 1 == b.left or b.right + 1 == a.left { return wall_length(down) }
-  if a.bottom + 1 == b.top or b.bottom + 1 == a.top { wall_length(across) } else { 0 }
+  if a.top == b.top {
+    return if a.is_left_of(b) or b.is_left_of(a) { down } else { 0 }
+  }
+
+  if a.is_over(b) or b.is_over(a) { return wall_length(across) }
+  units_end_on(blocks, a, b)
+}
+
+// The first and last rows are at the two ends of the middle row's walls. They share the part of
+// such a wall that has more wall on both sides, so nothing unless it's three cells thick.
+fn units_end_on(blocks: [Block], a: Block, b: Block) -> Int {
+  (left, right) = (max(a.left, b.left), min(a.right, b.right))
+  middle = blocks.filter(block => {
+    block.floor == a.floor and min(a.top, b.top) < block.top < max(a.top, b.top)
+  })
+
+  if left == right {
+    return Int(is_deep_in_wall(middle, left - 1) or is_deep_in_wall(middle, left))
+  }
+
+  var units = 0
+  for x in left..right { units += Int(is_deep_in_wall(middle, x)) }
+  units
+}
+
+fn is_deep_in_wall(row: [Block], x: Int) -> Bool {
+  row.any(block => {
+    block.left - block.walls.width < x < block.left - 1
+      or block.right < x < block.right + block.walls.width - 1
+  })
 }
 
 // At an overlap of 0 the outlines still share one unit, and at -1 they only share a corner.
@@ -121,7 +169,7 @@ fn Model.of(blocks: [Block]) -> Model {
       a.choice.kind.is_shaft
         and b.choice.kind.is_shaft
         and a.floor != b.floor
-        and shared_units(a, b) > 0
+        and shared_units(blocks, a, b) > 0
     }),
   }
 }
@@ -140,7 +188,7 @@ fn Model.clashes_through(self, inside: Int, outside: Int) -> Bool {
   for part, block in @blocks {
     if @shafts[part] != @shafts[inside] { continue }
     for index, other in @blocks {
-      if (index == part or shared_units(block, other) > 0) and @clash(outside, index) {
+      if (index == part or shared_units(@blocks, block, other) > 0) and @clash(outside, index) {
         return true
       }
     }
@@ -157,12 +205,20 @@ fn Model.route(self, i: Int, j: Int) -> Text? {
 }
 
 test "the program agrees with the model" (floors: [FloorChoice; 3]) {
-  blocks = blocks_of(floors)
+  expect_agreement(floors, Walls { width: 1, height: 1 })
+}
+
+test "the program agrees with the model on thick walls" (floors: [FloorChoice; 3], walls: Walls) {
+  expect_agreement(floors, walls)
+}
+
+fn expect_agreement(floors: [FloorChoice], walls: Walls) {
+  blocks = blocks_of(floors, walls)
   model = Model.of(blocks)
   var boundaries = List<(Int, Int, Int)>(), found = List<Text>()
   for i in 0..blocks.size {
     for j in i + 1..blocks.size {
-      units = shared_units(blocks[i], blocks[j])
+      units = shared_units(blocks, blocks[i], blocks[j])
       if units == 0 { continue }
       boundaries.push((i, j, units))
       if model.route(i, j) is some(route) { found.push("{i} {j} {units} {route}") }

@@ -88,6 +88,19 @@ test "rooms at the two ends of a double wall don't share it, in line or not" {
   expect walls(drawing) == ["a-b 1", "a-d 1", "b-c 1", "b-d 3", "c-d 1"]
 }
 
+test "rooms at the two ends of a triple wall share its middle" {
+  drawing = """
+    @############
+    #   # b #   #
+    #   #####   #
+    # a ##### c #
+    #   #####   #
+    #   # d #   #
+    #############
+    """
+  expect walls(drawing) == ["a-b 1", "a-c 1", "a-d 1", "b-c 1", "b-d 3", "c-d 1"]
+}
+
 test "rooms that touch at one point share nothing, however it's drawn" {
   expect walls("@---+\n| a |\n+---+---+\n    | b |\n    +---+") == []
   expect walls("@###\n#a ###\n### b#\n  ####") == []
