@@ -2,7 +2,6 @@
 // rectangle and works from its coordinates, while the program only sees the typed plan.
 import ./findings { Stack }
 import ./samples { building_of }
-import ./survey
 
 table Kind   | text: Str | is_noisy: Bool | is_quiet: Bool | is_private: Bool | is_shaft: Bool {
   bed        | "bed"     | false          | true           | true             | false
@@ -236,34 +235,4 @@ fn expect_agreement(floors: [FloorChoice], walls: Walls) {
 
   expect tower.warnings.count(warning => warning.problem is :flawed_room(:missing_wall, _))
     == blocks.count(block => block.choice.kind is :two_labels)
-}
-
-// Walls of any shape, which the rectangles above leave out.
-table Scribble | text: Str {
-  space        | " "
-  wall         | "#"
-  door         | "/"
-}
-
-// Describes each boundary by the areas of its rooms, since their order depends on the view.
-fn scribbled_boundaries(at: fn(Int, Int) -> Scribble) -> List<(Int, Int, Int, Bool)> {
-  var plan = "floor 1\n@#######\n"
-  for y in 0..6 {
-    plan.add("#{[0, 1, 2, 3, 4, 5].map(x => at(x, y).text).join("")}#\n")
-  }
-
-  tower = building_of(plan + "########")
-  measured = survey.measure(tower)
-  measured.boundaries
-    .map(boundary => {
-      (a, b) = (tower.rooms[boundary.rooms.first].area, tower.rooms[boundary.rooms.second].area)
-      (min(a, b), max(a, b), boundary.units, measured.doors.has(boundary.rooms))
-    })
-    .sorted()
-}
-
-test "turning or mirroring a plan changes no measurement" (cells: [[Scribble; 6]; 6]) {
-  upright = scribbled_boundaries((x, y) => cells[y][x])
-  expect scribbled_boundaries((x, y) => cells[5 - x][y]) == upright
-  expect scribbled_boundaries((x, y) => cells[y][5 - x]) == upright
 }

@@ -1,0 +1,164 @@
+// Rooms and walls of any shape, which the rectangles in model.tests leave out. The model here works
+// on the typed characters, and looks at every two cells.
+import random
+import ./samples { building_of }
+import ./survey
+
+table Scribble | text: Str {
+  space        | " "
+  wall         | "#"
+  door         | "/"
+}
+
+// Describes each boundary by the areas of its rooms, since their order depends on the view.
+fn scribbled_boundaries(at: fn(Int, Int) -> Scribble) -> List<(Int, Int, Int, Bool)> {
+  var plan = "floor 1\n@#######\n"
+  for y in 0..6 {
+    plan.add("#{[0, 1, 2, 3, 4, 5].map(x => at(x, y).text).join("")}#\n")
+  }
+
+  tower = building_of(plan + "########")
+  measured = survey.measure(tower)
+  measured.boundaries
+    .map(boundary => {
+      (a, b) = (tower.rooms[boundary.rooms.first].area, tower.rooms[boundary.rooms.second].area)
+      (min(a, b), max(a, b), boundary.units, measured.doors.has(boundary.rooms))
+    })
+    .sorted()
+}
+
+test "turning or mirroring a plan changes no measurement" (cells: [[Scribble; 6]; 6]) {
+  upright = scribbled_boundaries((x, y) => cells[y][x])
+  expect scribbled_boundaries((x, y) => cells[5 - x][y]) == upright
+  expect scribbled_boundaries((x, y) => cells[y][5 - x]) == upright
+}
+
+// The characters of a floor, and the room of each cell that's in one.
+data Sheet { lines: List<Text>, rooms: Map<(Int, Int), Int> = Map(), areas: List<Int> = [] }
+
+fn Sheet.typed(self, x: Int, y: Int) -> u8? { (try @lines.get(y)).get(x) }
+
+fn Sheet.is_open(self, x: Int, y: Int) -> Bool { @typed(x, y) is some('.') }
+
+fn Sheet.is_solid(self, x: Int, y: Int) -> Bool { @typed(x, y) is some('#' | '/' | '@') }
+
+fn neighbors(x: Int, y: Int) -> [(Int, Int); 4] { [(x - 1, y), (x + 1, y), (x, y - 1), (x, y + 1)] }
+
+fn Sheet.of(lines: [Text]) -> Sheet {
+  var sheet = Sheet { lines }
+
+  // Each open cell takes the lowest number beside it until nothing changes. The outdoors is -1.
+  var numbers = Map<(Int, Int), Int>(), has_changed = true
+  for y, line in lines {
+    for x in 0..line.size {
+      if sheet.is_open(x, y) { numbers[(x, y)] = numbers.size }
+    }
+  }
+
+  while has_changed {
+    has_changed = false
+    for cell in numbers.keys() {
+      for (x, y) in neighbors(cell.0, cell.1) {
+        beside = if sheet.typed(x, y) is none { -1 } else { numbers.get((x, y)) else continue }
+        if numbers.get(cell) is some(number) and beside < number {
+          numbers[cell] = beside
+          has_changed = true
+        }
+      }
+    }
+  }
+
+  var room_numbers = numbers.values().filter(number => number >= 0).sorted()
+  room_numbers.dedup()
+  for cell, number in numbers {
+    if room_numbers.find(number) is some(room) { sheet.rooms[cell] = room }
+  }
+
+  sheet.areas = room_numbers.map(number => numbers.count((_, other) => other == number))
+  sheet
+}
+
+// The same sheet with rows for columns, so that the model only has to look to the right.
+fn Sheet.flipped(self) -> Sheet {
+  width = @lines.map(line => line.size).max() else 0
+  lines = List.filled_by(width, x => @lines.map(line => "{Char(line.get(x) else ' ')}").join(""))
+  Sheet { ..self, lines, rooms: Map.of_pairs(@rooms.map((cell, room) => ((cell.1, cell.0), room))) }
+}
+
+fn Sheet.is_foreign(self, x: Int, y: Int, a: Int, b: Int) -> Bool {
+  not @is_solid(x, y) and @rooms.get((x, y)) != a and @rooms.get((x, y)) != b
+}
+
+type Meeting = wall | door | stagger
+
+// How room a's cell meets room b's, which is further to the right.
+fn Sheet.meeting(self, a: Int, from: (Int, Int), b: Int, to: (Int, Int)) -> Meeting? {
+  (top, bottom) = (min(from.1, to.1), max(from.1, to.1))
+  if bottom - top > 1 or to.0 - from.0 < 2 { return none }
+  for y in top..=bottom {
+    for x in from.0..=to.0 {
+      if (x, y) != from and (x, y) != to and not @is_solid(x, y) { return none }
+    }
+  }
+
+  between = List.filled_by(to.0 - from.0 - 1, depth => from.0 + 1 + depth)
+  foreign_sides = between.map(x => [top - 1, bottom + 1].count(y => @is_foreign(x, y, a, b)))
+  if between.size > 1 and foreign_sides.any(sides => sides > bottom - top) { return none }
+  if top < bottom { return :stagger }
+  if between.all(x => @typed(x, top) is some('/')) { :door } else { :wall }
+}
+
+// Lists each two rooms that share a wall, with its length and whether it has a door.
+fn Sheet.walls(self) -> List<(Int, Int, Int, Bool)> {
+  var meetings = Map<(Int, Int), List<Meeting>>()
+  for view in [self, @flipped()] {
+    for from, a in view.rooms {
+      for to, b in view.rooms {
+        if a != b and view.meeting(a, from, b, to) is some(meeting) {
+          meetings.get_or_insert((min(a, b), max(a, b)), []).push(meeting)
+        }
+      }
+    }
+  }
+
+  meetings
+    .map((rooms, all) => {
+      (rooms.0, rooms.1, max(all.count(meeting => meeting is not :stagger), 1), all.has(:door))
+    })
+    .sorted()
+}
+
+// Draws lines of different lengths. The more of them that's wall, the thicker the walls are.
+fn scribble(edit rng: random.Rng) -> List<Text> {
+  (open_share, door_share) = (0.1 + 0.6 * rng.float(), rng.float())
+  var lines: List<Text> = ["@#########"]
+  for _ in 0..8 {
+    var line = ""
+    for _ in 0..rng.between(8, 10) {
+      line.push(
+        if rng.chance(open_share) { '.' } else if rng.chance(door_share) { '/' } else { '#' }
+      )
+    }
+
+    lines.push(line)
+  }
+
+  lines
+}
+
+test "rooms, walls and doors of any shape agree with the model" (seed: u64) {
+  var rng = random.new(seed)
+  for _ in 0..20 {
+    sheet = Sheet.of(scribble(edit rng))
+    tower = building_of("floor 1\n{sheet.lines.join("\n")}")
+    measured = survey.measure(tower)
+    walls = measured.boundaries.map(boundary => {
+      pair = boundary.rooms
+      (Int(pair.first), Int(pair.second), boundary.units, measured.doors.has(pair))
+    })
+
+    // The lines are on both sides so that a failure shows them.
+    expect (sheet.lines, tower.rooms.map(room => room.area)) == (sheet.lines, sheet.areas)
+    expect (sheet.lines, walls) == (sheet.lines, sheet.walls())
+  }
+}
