@@ -1,5 +1,6 @@
 // These tests run the real main on a simulated machine.
 import server/scenarios { CommandResult, run_command, start_command, write_file }
+import ./model_report { Tower }
 import ./samples
 
 fn with_plan(plan: Str, scene: fn()) {
@@ -127,6 +128,22 @@ test "warnings alone keep a plan from being all clear" with scenarios {
     """
   with_plan(plan, () => {
     expect run_command("-t types p") == CommandResult { exit_code: 1, stdout: expected }
+  })
+}
+
+test "the whole report and the exit code agree with the model" (generated: Tower, lists_all: Bool)
+    with scenarios {
+  var tower = generated
+  if each(false, true) { tower.silence() }
+  if each(false, true) { tower.mend() }
+  expected = tower.expected(lists_all)
+  files = tower.files()
+  with_plan("", () => {
+    for (name, plan) in files { write_file(name, plan) }
+    options = if lists_all { "-t types --all" } else { "-t types" }
+    outcome = run_command("{options} {files.map(file => file.0).join(" ")}")
+    expect outcome.stdout.lines().map(line => line.words().list().join(" ")) == expected.lines
+    expect outcome.stderr == "" and outcome.exit_code == expected.exit_code
   })
 }
 

@@ -3,31 +3,39 @@
 import ./findings { Stack }
 import ./samples { building_of }
 
-table Kind   | text: Str | is_noisy: Bool | is_quiet: Bool | is_private: Bool | is_shaft: Bool {
-  bed        | "bed"     | false          | true           | true             | false
-  kit        | "kit"     | true           | false          | true             | false
-  den        | "den"     | true           | true           | true             | false
-  hall       | "hall"    | false          | false          | true             | false
-  way        | "way"     | false          | false          | false            | false
-  gym        | "gym"     | true           | false          | false            | false
-  lift       | "lift"    | true           | false          | false            | true
-  duct       | "duct"    | false          | false          | false            | true
-  unlabeled  | ""        | false          | false          | false            | false
-  two_labels | "bed kit" | true           | true           | false            | false
+pub table Kind | text: Str | is_noisy: Bool | is_quiet: Bool | is_private: Bool | is_shaft: Bool {
+  bed          | "bed"     | false          | true           | true             | false
+  kit          | "kit"     | true           | false          | true             | false
+  den          | "den"     | true           | true           | true             | false
+  hall         | "hall"    | false          | false          | true             | false
+  way          | "way"     | false          | false          | false            | false
+  gym          | "gym"     | true           | false          | false            | false
+  lift         | "lift"    | true           | false          | false            | true
+  duct         | "duct"    | false          | false          | false            | true
+  unlabeled    | ""        | false          | false          | false            | false
+  misspelled   | "bde"     | false          | false          | false            | false
+  two_labels   | "bed kit" | true           | true           | false            | false
 }
 
-type Small = Int where 0 <= it <= 3
+pub type Small = Int where 0 <= it <= 3
 
-data RoomChoice { kind: Kind, extra_width: Small, has_right_door: Bool, has_lower_door: Bool }
-data RowChoice { rooms: [RoomChoice; 3], extra_height: Small, indent: Small }
-data FloorChoice { rows: [RowChoice; 3], drop: Small, margin: Small }
+pub data RoomChoice { kind: Kind, extra_width: Small, has_right_door: Bool, has_lower_door: Bool }
+pub data RowChoice { rooms: [RoomChoice; 3], extra_height: Small, indent: Small }
+
+pub data FloorChoice {
+  rows: [RowChoice; 3],
+  drop: Small,
+  margin: Small,
+  has_stray_label: Bool,
+  has_corner_door: Bool,
+}
 
 // How thick the walls are that run down the page, and those that run across it.
-type Thickness = Int where 1 <= it <= 4
-data Walls { width: Thickness, height: Thickness }
+pub type Thickness = Int where 1 <= it <= 4
+pub data Walls { width: Thickness, height: Thickness }
 
 // The inside of a room, measured from the column. `right` and `bottom` are just past it.
-data Block {
+pub data Block {
   choice: RoomChoice,
   walls: Walls,
   floor: Int,
@@ -37,9 +45,10 @@ data Block {
   bottom: Int,
 }
 
-fn blocks_of(floors: [FloorChoice], walls: Walls) -> List<Block> {
+pub fn blocks_of(floors: [FloorChoice], numbers: [Int], walls: Walls) -> List<Block> {
   var blocks = List<Block>()
-  for floor, plan in floors {
+  for index, plan in floors {
+    floor = numbers[index]
     var top = 1 + walls.height + plan.drop
     for row in plan.rows {
       var left = 1 + walls.width + row.indent
@@ -67,7 +76,7 @@ fn has_door(a: Block, b: Block) -> Bool {
     or (a.choice.has_lower_door and a.is_over(b) and b.left <= a.left < b.right)
 }
 
-fn typed_floor(blocks: [Block], floor: Int, margin: Int) -> Text {
+pub fn typed_floor(blocks: [Block], floor: Int, plan: FloorChoice) -> Text {
   var page = List.filled(32, List.filled(50, u8(' ')))
   page[0][0] = '@'
   for block in blocks.filter(block => block.floor == floor) {
@@ -92,8 +101,11 @@ fn typed_floor(blocks: [Block], floor: Int, margin: Int) -> Text {
     }
   }
 
-  lines = page.map(line => " ".repeat(margin) + line.utf8_lossy())
-  "floor {floor}\n{"\n".repeat(margin)}{lines.join("\n")}\n"
+  if plan.has_stray_label { page[0][2] = 'x' }
+  if plan.has_corner_door { page[1 + plan.drop][1 + plan.rows[0].indent] = '/' }
+
+  lines = page.map(line => " ".repeat(plan.margin) + line.utf8_lossy())
+  "floor {floor}\n{"\n".repeat(plan.margin)}{lines.join("\n")}\n"
 }
 
 fn shared_units(blocks: [Block], a: Block, b: Block) -> Int {
@@ -156,9 +168,9 @@ fn lowest_reachable(blocks: [Block], is_linked: fn(Block, Block) -> Bool) -> Lis
   lowest
 }
 
-data Model { blocks: List<Block>, apartments: List<Int>, shafts: List<Int> }
+pub data Model { blocks: List<Block>, apartments: List<Int>, shafts: List<Int> }
 
-fn Model.of(blocks: [Block]) -> Model {
+pub fn Model.of(blocks: [Block]) -> Model {
   Model {
     blocks,
     apartments: lowest_reachable(blocks, (a, b) => {
@@ -203,6 +215,23 @@ fn Model.route(self, i: Int, j: Int) -> Text? {
   if @blocks[i].floor == @blocks[j].floor { "wall" } else { "floor" }
 }
 
+// `route` is none if the boundary needs no attention.
+pub data Shared { first: Int, second: Int, units: Int, route: Text? }
+
+pub fn Model.boundaries(self) -> List<Shared> {
+  var all = List<Shared>()
+  for first in 0..@blocks.size {
+    for second in first + 1..@blocks.size {
+      units = shared_units(@blocks, @blocks[first], @blocks[second])
+      if units > 0 {
+        all.push(Shared { first, second, units, route: @route(first, second) })
+      }
+    }
+  }
+
+  all
+}
+
 test "the program agrees with the model" (floors: [FloorChoice; 3]) {
   expect_agreement(floors, Walls { width: 1, height: 1 })
 }
@@ -212,21 +241,16 @@ test "the program agrees with the model on thick walls" (floors: [FloorChoice; 3
 }
 
 fn expect_agreement(floors: [FloorChoice], walls: Walls) {
-  blocks = blocks_of(floors, walls)
+  blocks = blocks_of(floors, [0, 1, 2], walls)
   model = Model.of(blocks)
-  var boundaries = List<(Int, Int, Int)>(), found = List<Text>()
-  for i in 0..blocks.size {
-    for j in i + 1..blocks.size {
-      units = shared_units(blocks, blocks[i], blocks[j])
-      if units == 0 { continue }
-      boundaries.push((i, j, units))
-      if model.route(i, j) is some(route) { found.push("{i} {j} {units} {route}") }
-    }
-  }
+  shared = model.boundaries()
+  boundaries = shared.map(b => (b.first, b.second, b.units))
+  found = shared.filter_map(b => "{b.first} {b.second} {b.units} {try b.route}")
 
-  tower = building_of([2, 0, 1].map(n => typed_floor(blocks, n, floors[n].margin)).join(""))
+  tower = building_of([2, 0, 1].map(n => typed_floor(blocks, n, floors[n])).join(""))
   stack = Stack.of(tower)
   expect stack.apartments.map(first => Int(first)) == model.apartments
+  expect stack.shafts.map(lowest => Int(lowest)) == model.shafts
   expect stack.boundaries.map(b => (Int(b.rooms.first), Int(b.rooms.second), b.units)) == boundaries
   expect stack.findings().map(finding => {
     pair = finding.boundary.rooms
