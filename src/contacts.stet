@@ -1,4 +1,8 @@
 // Finds each grid unit at which two rooms meet.
+import ./geometry {
+  are_stacked, cell_from, door_at, faces, has_door, is_solid, overlap, row_overlap, row_units,
+  unit_at, facing_units, is_unit,
+}
 import ./grid { Point }
 import ./layout { Cell, Layout }
 
@@ -13,19 +17,47 @@ fn pair_of(a: Size, b: Size) -> Pair? {
 pub data WallContact { rooms: Pair, is_door: Bool }
 
 // Walls are only crossed rightward and downward, so each unit is found from one side and not both.
-type Direction = right | down
+pub type Direction = right | down
 
 pub fn through_walls(floor: Layout) -> List<WallContact> {
+  // Each unit of each wall is found exactly once.
+  claim every pair: Pair {
+    result.count(contact => contact.rooms == pair)
+      == facing_units(floor, pair, floor.cells.rows.size)
+  }
+
+  // The doors are exactly those that were drawn.
+  claim every pair: Pair { lists_door(result, pair) == has_door(floor, pair) }
+
   var contacts = List<WallContact>()
   for y, row in floor.cells.rows {
     for x in 0..row.size {
-      for direction in Direction.all {
-        if cross_wall(floor, Point { x, y }, direction) is some(contact) { contacts.push(contact) }
+      invariant every pair: Pair {
+        contacts.count(contact => contact.rooms == pair)
+          == facing_units(floor, pair, y) + row_units(floor, pair, y, x)
       }
+
+      invariant every pair: Pair {
+        if lists_door(contacts, pair) { has_door(floor, pair) }
+      }
+
+      invariant every pair: Pair, across: Int, down: Int, direction: Direction {
+        if (down < y or (down == y and across < x))
+            and door_at(floor, across, down, direction, pair) {
+          lists_door(contacts, pair)
+        }
+      }
+
+      if cross_wall(floor, Point { x, y }, :right) is some(contact) { contacts.push(contact) }
+      if cross_wall(floor, Point { x, y }, :down) is some(contact) { contacts.push(contact) }
     }
   }
 
   contacts
+}
+
+pub spec fn lists_door(contacts: [WallContact], pair: Pair) -> Bool {
+  any contact in contacts { contact.rooms == pair and contact.is_door }
 }
 
 // Goes in a straight line from a room's cell through the wall beside it, if there is one. A line
@@ -33,72 +65,68 @@ pub fn through_walls(floor: Layout) -> List<WallContact> {
 fn cross_wall(floor: Layout, start: Point, direction: Direction) -> WallContact? {
   // The two rooms face each other along one row or one column, with only wall or door between.
   claim if result is some(contact) {
-    any distance: Int { faces(floor, start, direction, distance, contact.rooms) }
+    any distance: Int {
+      faces(floor, start.x, start.y, direction, distance, contact.rooms)
+    }
   }
 
   // A wall that's one cell thick is never missed.
   claim every pair: Pair {
-    if faces(floor, start, direction, 2, pair) { result is some(contact) and contact.rooms == pair }
+    if faces(floor, start.x, start.y, direction, 2, pair) {
+      result is some(contact) and contact.rooms == pair
+    }
+  }
+
+  claim every pair: Pair {
+    (result is some(contact) and contact.rooms == pair)
+      == unit_at(floor, start.x, start.y, direction, pair)
+  }
+
+  claim every pair: Pair {
+    (result is some(contact) and contact.rooms == pair and contact.is_door)
+      == door_at(floor, start.x, start.y, direction, pair)
   }
 
   :room(near) = floor.at(start) else return none
-  var thickness = 0
-  while floor.at(direction.ahead(start, thickness + 1)) is :wall | :door {
-    invariant thickness >= 0 and every depth in 1..thickness + 1 {
-      cell_ahead(floor, start, direction, depth) is :wall | :door
+  var distance = 1
+  while floor.at(direction.ahead(start, distance)) is :wall | :door {
+    invariant distance >= 1 and every depth in 1..distance {
+      is_solid(cell_from(floor, start.x, start.y, direction, depth, 0))
     }
 
-    thickness += 1
+    distance += 1
   }
 
-  :room(far) = floor.at(direction.ahead(start, thickness + 1)) else return none
+  prove every pair: Pair, other: Int {
+    if faces(floor, start.x, start.y, direction, other, pair) { other == distance }
+  }
+
+  if distance == 1 { return none }
+  :room(far) = floor.at(direction.ahead(start, distance)) else return none
   rooms = try pair_of(near, far)
+  prove faces(floor, start.x, start.y, direction, distance, rooms)
 
   var is_door = true
-  for depth in 1..thickness + 1 {
+  for depth in 1..distance {
+    invariant is_door == every done in 1..depth {
+      cell_from(floor, start.x, start.y, direction, done, 0) is :door
+    }
+
+    invariant distance == 2 or every done in 1..depth {
+      geometry.is_flanked(floor, start.x, start.y, direction, done, rooms)
+    }
+
     if floor.at(direction.ahead(start, depth)) is :wall { is_door = false }
 
     // With anything else beside it, the line is running down the length of another wall.
     is_between_rooms = rooms.is_side_or_wall(floor.at(direction.aside(start, depth, 1)))
       and rooms.is_side_or_wall(floor.at(direction.aside(start, depth, -1)))
-    if thickness > 1 and not is_between_rooms { return none }
+    prove is_between_rooms == geometry.is_flanked(floor, start.x, start.y, direction, depth, rooms)
+    if distance > 2 and not is_between_rooms { return none }
   }
 
+  prove is_unit(floor, start.x, start.y, direction, distance, rooms)
   WallContact { rooms, is_door }
-}
-
-spec fn faces(
-  floor: Layout,
-  start: Point,
-  direction: Direction,
-  distance: Int,
-  rooms: Pair,
-) -> Bool {
-  distance >= 1
-    and are_rooms(
-      cell_at(floor, start.x, start.y),
-      cell_ahead(floor, start, direction, distance),
-      rooms,
-    )
-    and every depth in 1..distance { cell_ahead(floor, start, direction, depth) is :wall | :door }
-}
-
-spec fn are_rooms(a: Cell, b: Cell, rooms: Pair) -> Bool {
-  (a == :room(rooms.first) and b == :room(rooms.second))
-    or (a == :room(rooms.second) and b == :room(rooms.first))
-}
-
-spec fn cell_ahead(floor: Layout, start: Point, direction: Direction, distance: Int) -> Cell {
-  if direction is :right {
-    cell_at(floor, start.x + distance, start.y)
-  } else {
-    cell_at(floor, start.x, start.y + distance)
-  }
-}
-
-spec fn cell_at(floor: Layout, x: Int, y: Int) -> Cell {
-  rows = floor.cells.rows
-  if 0 <= y < rows.size and 0 <= x < rows[y].size { rows[y][x] } else { :outdoors }
 }
 
 fn Direction.ahead(self, start: Point, distance: Int) -> Point { @aside(start, distance, 0) }
@@ -197,31 +225,4 @@ fn cross_ceiling(lower: Layout, upper: Layout, start: Point) -> Pair? {
   :room(below) = lower.at(start) else return none
   :room(above) = upper.at(start.minus(lower.column).plus(upper.column)) else return none
   pair_of(below, above)
-}
-
-// The number of cells at which the rooms are stacked, in the first `height` rows of the lower
-// floor.
-spec fn overlap(lower: Layout, upper: Layout, rooms: Pair, height: Int) -> Int {
-  if not 0 < height <= lower.cells.rows.size { return 0 }
-  y = height - 1
-  overlap(lower, upper, rooms, y) + row_overlap(lower, upper, rooms, y, lower.cells.rows[y].size)
-}
-
-spec fn row_overlap(lower: Layout, upper: Layout, rooms: Pair, y: Int, width: Int) -> Int {
-  if width <= 0 { return 0 }
-  x = width - 1
-  row_overlap(lower, upper, rooms, y, x)
-    + if are_stacked(lower, upper, rooms, x, y) { 1 } else { 0 }
-}
-
-// One room has the lower floor's cell, and the other has the cell that's at the same offset from
-// the upper floor's column.
-spec fn are_stacked(lower: Layout, upper: Layout, rooms: Pair, x: Int, y: Int) -> Bool {
-  across = x - lower.column.x
-  down = y - lower.column.y
-  are_rooms(
-    cell_at(lower, x, y),
-    cell_at(upper, upper.column.x + across, upper.column.y + down),
-    rooms,
-  )
 }

@@ -1,0 +1,139 @@
+// What it means for two rooms to share something, in terms of the cells of their floors. Only
+// claims use these definitions. They share no code with contacts.stet, which is proved against
+// them.
+import ./contacts { Direction, Pair }
+import ./layout { Cell, Layout }
+
+pub spec fn cell_at(floor: Layout, x: Int, y: Int) -> Cell {
+  rows = floor.cells.rows
+  if 0 <= y < rows.size and 0 <= x < rows[y].size { rows[y][x] } else { :outdoors }
+}
+
+// The cell that's `ahead` of (x, y) in that direction, and then `side` cells to one side.
+pub spec fn cell_from(
+  floor: Layout,
+  x: Int,
+  y: Int,
+  direction: Direction,
+  ahead: Int,
+  side: Int,
+) -> Cell {
+  if direction is :right {
+    cell_at(floor, x + ahead, y + side)
+  } else {
+    cell_at(floor, x + side, y + ahead)
+  }
+}
+
+pub spec fn is_solid(cell: Cell) -> Bool { cell is :wall | :door }
+
+pub spec fn are_rooms(a: Cell, b: Cell, rooms: Pair) -> Bool {
+  (a == :room(rooms.first) and b == :room(rooms.second))
+    or (a == :room(rooms.second) and b == :room(rooms.first))
+}
+
+// The outdoors, or a third room.
+pub spec fn is_foreign(cell: Cell, rooms: Pair) -> Bool {
+  cell is :outdoors or (cell is :room(room) and room != rooms.first and room != rooms.second)
+}
+
+// One room has the cell (x, y), and the other is straight ahead of it, with only wall or door
+// between.
+pub spec fn faces(
+  floor: Layout,
+  x: Int,
+  y: Int,
+  direction: Direction,
+  distance: Int,
+  rooms: Pair,
+) -> Bool {
+  distance >= 2
+    and are_rooms(cell_at(floor, x, y), cell_from(floor, x, y, direction, distance, 0), rooms)
+    and every depth in 1..distance { is_solid(cell_from(floor, x, y, direction, depth, 0)) }
+}
+
+// A line across a thin wall is always a unit of it. A longer one mustn't pass anything foreign.
+pub spec fn is_unit(
+  floor: Layout,
+  x: Int,
+  y: Int,
+  direction: Direction,
+  distance: Int,
+  rooms: Pair,
+) -> Bool {
+  faces(floor, x, y, direction, distance, rooms)
+    and (distance == 2
+      or every depth in 1..distance { is_flanked(floor, x, y, direction, depth, rooms) })
+}
+
+pub spec fn is_flanked(
+  floor: Layout,
+  x: Int,
+  y: Int,
+  direction: Direction,
+  depth: Int,
+  rooms: Pair,
+) -> Bool {
+  not is_foreign(cell_from(floor, x, y, direction, depth, -1), rooms)
+    and not is_foreign(cell_from(floor, x, y, direction, depth, 1), rooms)
+}
+
+pub spec fn unit_at(floor: Layout, x: Int, y: Int, direction: Direction, rooms: Pair) -> Bool {
+  opaque
+  any distance: Int { is_unit(floor, x, y, direction, distance, rooms) }
+}
+
+// The number of units of wall between the rooms that start in the floor's first `height` rows.
+pub spec fn facing_units(floor: Layout, rooms: Pair, height: Int) -> Int {
+  if not 0 < height <= floor.cells.rows.size { return 0 }
+  y = height - 1
+  facing_units(floor, rooms, y) + row_units(floor, rooms, y, floor.cells.rows[y].size)
+}
+
+pub spec fn row_units(floor: Layout, rooms: Pair, y: Int, width: Int) -> Int {
+  if width <= 0 { return 0 }
+  x = width - 1
+  row_units(floor, rooms, y, x)
+    + Int(unit_at(floor, x, y, :right, rooms))
+    + Int(unit_at(floor, x, y, :down, rooms))
+}
+
+// A unit of wall that's drawn as a door all the way through.
+pub spec fn door_at(floor: Layout, x: Int, y: Int, direction: Direction, rooms: Pair) -> Bool {
+  opaque
+  any distance: Int {
+    is_unit(floor, x, y, direction, distance, rooms)
+      and every depth in 1..distance { cell_from(floor, x, y, direction, depth, 0) is :door }
+  }
+}
+
+pub spec fn has_door(floor: Layout, rooms: Pair) -> Bool {
+  any x: Int, y: Int, direction: Direction { door_at(floor, x, y, direction, rooms) }
+}
+
+// The number of cells at which the rooms are stacked, in the first `height` rows of the lower
+// floor.
+pub spec fn overlap(lower: Layout, upper: Layout, rooms: Pair, height: Int) -> Int {
+  if not 0 < height <= lower.cells.rows.size { return 0 }
+  y = height - 1
+  overlap(lower, upper, rooms, y) + row_overlap(lower, upper, rooms, y, lower.cells.rows[y].size)
+}
+
+pub spec fn row_overlap(lower: Layout, upper: Layout, rooms: Pair, y: Int, width: Int) -> Int {
+  if width <= 0 { return 0 }
+  x = width - 1
+  row_overlap(lower, upper, rooms, y, x)
+    + if are_stacked(lower, upper, rooms, x, y) { 1 } else { 0 }
+}
+
+// One room has the lower floor's cell, and the other has the cell that's at the same offset from
+// the upper floor's column.
+pub spec fn are_stacked(lower: Layout, upper: Layout, rooms: Pair, x: Int, y: Int) -> Bool {
+  across = x - lower.column.x
+  down = y - lower.column.y
+  are_rooms(
+    cell_at(lower, x, y),
+    cell_at(upper, upper.column.x + across, upper.column.y + down),
+    rooms,
+  )
+}
