@@ -1,7 +1,7 @@
 // Finds each grid unit at which two rooms meet.
 import ./geometry {
-  are_stacked, cell_from, door_at, faces, has_door, is_solid, overlap, row_overlap, row_units,
-  unit_at, facing_units, is_unit,
+  are_staggered, stagger_at, is_stagger, are_stacked, cell_from, door_at, faces, has_door, is_solid,
+  overlap, row_overlap, row_units, unit_at, facing_units, is_unit,
 }
 import ./grid { Point }
 import ./layout { Cell, Layout }
@@ -154,17 +154,28 @@ fn Pair.is_side_or_wall(self, cell: Cell) -> Bool {
 //   +---+ b |    +---+| b |
 //       +---+         +---+
 pub fn staggered(floor: Layout) -> Set<Pair> {
+  claim every pair: Pair { result.has(pair) == are_staggered(floor, pair) }
+
   var pairs = Set<Pair>()
   for y, row in floor.cells.rows {
     for x, cell in row {
-      if cell is not :room(_) { continue }
-      for direction in Direction.all {
-        for side in [-1, 1] {
-          if cross_stagger(floor, Point { x, y }, direction, side) is some(rooms) {
-            pairs.add(rooms)
-          }
+      invariant every pair: Pair {
+        if pairs.has(pair) { are_staggered(floor, pair) }
+      }
+
+      invariant every pair: Pair, across: Int, down: Int, direction: Direction, side: Int {
+        if (down < y or (down == y and across < x))
+            and stagger_at(floor, across, down, direction, side, pair) {
+          pairs.has(pair)
         }
       }
+
+      if cell is not :room(_) { continue }
+      start = Point { x, y }
+      if cross_stagger(floor, start, :right, -1) is some(rooms) { pairs.add(rooms) }
+      if cross_stagger(floor, start, :right, 1) is some(rooms) { pairs.add(rooms) }
+      if cross_stagger(floor, start, :down, -1) is some(rooms) { pairs.add(rooms) }
+      if cross_stagger(floor, start, :down, 1) is some(rooms) { pairs.add(rooms) }
     }
   }
 
@@ -174,11 +185,28 @@ pub fn staggered(floor: Layout) -> Set<Pair> {
 // Goes through the wall along two lines at once: the one that `start` is on, and the next one to
 // `side`. The far room has to be on the second, and all the rest of both has to be wall.
 fn cross_stagger(floor: Layout, start: Point, direction: Direction, side: Int) -> Pair? {
+  proved require side == -1 or side == 1
+  claim every pair: Pair {
+    (result == pair) == stagger_at(floor, start.x, start.y, direction, side, pair)
+  }
+
   :room(near) = floor.at(start) else return none
   var distance = 0
   while floor.at(direction.aside(start, distance, side)) is :wall | :door {
+    invariant distance >= 0 and every depth in 0..distance {
+      is_solid(cell_from(floor, start.x, start.y, direction, depth, side))
+    }
+
+    invariant every depth in 1..distance + 1 {
+      is_solid(cell_from(floor, start.x, start.y, direction, depth, 0))
+    }
+
     distance += 1
     if floor.at(direction.ahead(start, distance)) is not (:wall | :door) { return none }
+  }
+
+  prove every pair: Pair, other: Int {
+    if is_stagger(floor, start.x, start.y, direction, side, other, pair) { other == distance }
   }
 
   :room(far) = floor.at(direction.aside(start, distance, side)) else return none
@@ -186,12 +214,19 @@ fn cross_stagger(floor: Layout, start: Point, direction: Direction, side: Int) -
   if distance < 2 { return none }  // With no wall between them, the cells only meet at a corner.
 
   for depth in 1..distance {
+    invariant distance == 2 or every done in 1..depth {
+      not geometry.is_hemmed_in(floor, start.x, start.y, direction, side, done, rooms)
+    }
+
     // With something else on both sides, the lines are running down the length of a double wall.
     is_between_rooms = rooms.is_side_or_wall(floor.at(direction.aside(start, depth, -side)))
       or rooms.is_side_or_wall(floor.at(direction.aside(start, depth, 2 * side)))
+    prove is_between_rooms
+      == not geometry.is_hemmed_in(floor, start.x, start.y, direction, side, depth, rooms)
     if distance > 2 and not is_between_rooms { return none }
   }
 
+  prove is_stagger(floor, start.x, start.y, direction, side, distance, rooms)
   rooms
 }
 

@@ -111,6 +111,60 @@ pub spec fn has_door(floor: Layout, rooms: Pair) -> Bool {
   any x: Int, y: Int, direction: Direction { door_at(floor, x, y, direction, rooms) }
 }
 
+// The rooms have the opposite corners of a strip that's two cells wide, and the rest of it is wall:
+//
+//   a###
+//   ###b
+pub spec fn is_stagger(
+  floor: Layout,
+  x: Int,
+  y: Int,
+  direction: Direction,
+  side: Int,
+  distance: Int,
+  rooms: Pair,
+) -> Bool {
+  (side == -1 or side == 1)
+    and distance >= 2
+    and are_rooms(cell_at(floor, x, y), cell_from(floor, x, y, direction, distance, side), rooms)
+    and (every depth in 1..distance + 1 { is_solid(cell_from(floor, x, y, direction, depth, 0)) })
+    and (every depth in 0..distance { is_solid(cell_from(floor, x, y, direction, depth, side)) })
+    and (distance == 2 or every depth in 1..distance {
+      not is_hemmed_in(floor, x, y, direction, side, depth, rooms)
+    })
+}
+
+pub spec fn is_hemmed_in(
+  floor: Layout,
+  x: Int,
+  y: Int,
+  direction: Direction,
+  side: Int,
+  depth: Int,
+  rooms: Pair,
+) -> Bool {
+  is_foreign(cell_from(floor, x, y, direction, depth, -side), rooms)
+    and is_foreign(cell_from(floor, x, y, direction, depth, 2 * side), rooms)
+}
+
+pub spec fn stagger_at(
+  floor: Layout,
+  x: Int,
+  y: Int,
+  direction: Direction,
+  side: Int,
+  rooms: Pair,
+) -> Bool {
+  opaque
+  any distance: Int { is_stagger(floor, x, y, direction, side, distance, rooms) }
+}
+
+pub spec fn are_staggered(floor: Layout, rooms: Pair) -> Bool {
+  any x: Int, y: Int, direction: Direction, side: Int {
+    stagger_at(floor, x, y, direction, side, rooms)
+  }
+}
+
 // The number of cells at which the rooms are stacked, in the first `height` rows of the lower
 // floor.
 pub spec fn overlap(lower: Layout, upper: Layout, rooms: Pair, height: Int) -> Int {
