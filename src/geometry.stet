@@ -1,6 +1,7 @@
 // What it means for two rooms to share something, in terms of the cells of their floors. Only
 // claims use these definitions. They share no code with contacts.stet, which is proved against
 // them.
+import ./building { Floor }
 import ./contacts { Direction, Pair }
 import ./layout { Cell, Layout }
 
@@ -190,4 +191,36 @@ pub spec fn are_stacked(lower: Layout, upper: Layout, rooms: Pair, x: Int, y: In
     cell_at(upper, upper.column.x + across, upper.column.y + down),
     rooms,
   )
+}
+
+// The cells over which the rooms face each other, or else 1 if they're staggered.
+pub spec fn wall_length(floor: Layout, rooms: Pair) -> Int {
+  max(facing_units(floor, rooms, floor.cells.rows.size), Int(are_staggered(floor, rooms)))
+}
+
+// The area between a floor and the next, which has to have the next number.
+pub spec fn ceiling_area(floors: [Floor], index: Int, rooms: Pair) -> Int {
+  if not 0 <= index < floors.size - 1 or floors[index].number + 1 != floors[index + 1].number {
+    return 0
+  }
+
+  lower = floors[index].layout
+  overlap(lower, floors[index + 1].layout, rooms, lower.cells.rows.size)
+}
+
+// What the rooms share in the walls and ceilings of the lowest `count` floors.
+pub spec fn units_below(floors: [Floor], rooms: Pair, count: Int) -> Int {
+  if not 0 < count <= floors.size { return 0 }
+  top = count - 1
+  units_below(floors, rooms, top)
+    + wall_length(floors[top].layout, rooms)
+    + ceiling_area(floors, top, rooms)
+}
+
+pub spec fn shared_units(floors: [Floor], rooms: Pair) -> Int {
+  units_below(floors, rooms, floors.size)
+}
+
+pub spec fn is_doorway(floors: [Floor], rooms: Pair) -> Bool {
+  any floor in floors { has_door(floor.layout, rooms) }
 }
