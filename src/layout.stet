@@ -1,5 +1,8 @@
 // Finds the enclosed rooms of one floor.
 import ./drawings { Drawing, Mark }
+import ./enclosures as rules {
+  cell_of, is_layout_of, has_rooms, is_at_edge, is_open, is_sealed, is_step,
+}
 import ./grid { Grid, Point }
 
 // Rooms are numbered through the whole building.
@@ -38,24 +41,119 @@ const neighbor_steps = [
 
 // Returns the enclosures in reading order, and numbers their cells from `first_room` on.
 pub fn find_rooms(drawing: Drawing, first_room: Size) -> (Layout, List<Enclosure>) {
+  claim is_layout_of(result.0, drawing.marks) and result.0.column == drawing.column
+  claim has_rooms(result.0, first_room, first_room + result.1.size)
+  claim every at, enclosure in result.1 {
+    cell_of(result.0, enclosure.corner) is :room(room) and room == first_room + at
+  }
+
   marks = drawing.marks
-  var cells = Grid<Cell> { rows: marks.rows.map(row => row.map(mark => cell_for(mark))) }
+  cells = Grid<Cell> { rows: marks.rows.map(row => row.map(mark => cell_for(mark))) }
+  var floor = Layout { cells, column: drawing.column }
   var is_seen = Grid<Bool> { rows: marks.rows.map(row => List.filled(row.size, false)) }
   var enclosures = List<Enclosure>()
+  prove every point: Point {
+    not has(is_seen, point) and cell_of(floor, point) is not :room(_)
+  }
+
   for y, row in marks.rows {
     for x, mark in row {
+      invariant is_right_so_far(floor, marks, is_seen) and floor.column == drawing.column
+      invariant has_rooms(floor, first_room, first_room + enclosures.size)
+      invariant every at, enclosure in enclosures {
+        cell_of(floor, enclosure.corner) is :room(room) and room == first_room + at
+      }
+
+      invariant every point: Point {
+        if is_open(marks, point) and (point.y < y or (point.y == y and point.x < x)) {
+          has(is_seen, point)
+        }
+      }
+
       if mark is not :space or is_seen.rows[y][x] { continue }
       corner = Point { x, y }
-      region = flood(marks, corner, edit is_seen)
-      if not region.is_enclosed { continue }
-
       room = first_room + enclosures.size
-      for point in region.points { cells.rows[point.y][point.x] = :room(room) }
-      enclosures.push(Enclosure { corner, area: region.points.size })
+      if floor.explore(marks, corner, room, edit is_seen) is some(area) {
+        enclosures.push(Enclosure { corner, area })
+      }
     }
   }
 
-  (Layout { cells, column: drawing.column }, enclosures)
+  (floor, enclosures)
+}
+
+// Makes a room of the region around `start` and returns its area, unless it's outdoors.
+fn Layout.explore(
+  edit self,
+  marks: Grid<Mark>,
+  start: Point,
+  room: Size,
+  edit is_seen: Grid<Bool>,
+) -> Int? {
+  proved require is_right_so_far(self, marks, is_seen),
+    is_open(marks, start),
+    not has(is_seen, start)
+  proved require every point: Point { cell_of(self, point) != :room(room) }
+  claim is_right_so_far(self, marks, is_seen) and @column == old @column
+  claim has(is_seen, start) and every point: Point {
+    if has(old is_seen, point) { has(is_seen, point) }
+  }
+
+  claim if result is not none { cell_of(self, start) == :room(room) }
+  claim every point: Point {
+    cell_of(self, point) == cell_of(old self, point)
+      or (result is not none
+        and cell_of(old self, point) is :outdoors
+        and cell_of(self, point) == :room(room))
+  }
+
+  region = flood(marks, start, edit is_seen)
+  prove every from: Point, to: Point {
+    if is_step(marks, from, to) and region.points.has(from) { region.points.has(to) }
+  }
+
+  prove every point in region.points { cell_of(self, point) is :outdoors }
+  if not region.is_enclosed { return none }
+  @fill(region.points, room)
+  prove rules.keeps_marks(self, marks)
+  prove rules.rooms_are_closed(self, marks)
+  prove rules.rooms_are_connected(self, marks)
+  region.points.size
+}
+
+fn Layout.fill(edit self, points: [Point], room: Size) {
+  claim @column == old @column
+  claim every point: Point {
+    cell_of(self, point)
+      == if points.has(point) { Cell.room(room) } else { cell_of(old self, point) }
+  }
+
+  for at, point in points {
+    invariant every other: Point {
+      cell_of(self, other)
+        == if points[..at].has(other) { Cell.room(room) } else { cell_of(old self, other) }
+    }
+
+    @cells.rows[point.y][point.x] = :room(room)
+  }
+}
+
+// The layout is right for the regions that have been seen, and has no rooms anywhere else.
+spec fn is_right_so_far(floor: Layout, marks: Grid<Mark>, is_seen: Grid<Bool>) -> Bool {
+  opaque
+  fits(is_seen, marks)
+    and is_finished(is_seen, marks)
+    and rules.keeps_marks(floor, marks)
+    and rules.rooms_are_closed(floor, marks)
+    and rules.rooms_are_connected(floor, marks)
+    and (every point: Point {
+      if cell_of(floor, point) is :room(_) { has(is_seen, point) }
+    })
+    and every area: Set<Point>, point: Point {
+      if rules.is_indoors(marks, area) and area.has(point) and has(is_seen, point) {
+        cell_of(floor, point) is not :outdoors
+      }
+    }
 }
 
 // A space is outdoors until it's found to be enclosed.
@@ -69,23 +167,96 @@ data Region { points: List<Point>, is_enclosed: Bool }
 
 // Visits every space that can be reached from `start` without crossing a wall or a door.
 fn flood(marks: Grid<Mark>, start: Point, edit is_seen: Grid<Bool>) -> Region {
+  proved require fits(is_seen, marks), is_open(marks, start), not has(is_seen, start)
+  proved require is_finished(is_seen, marks)
+  claim fits(is_seen, marks) and is_finished(is_seen, marks) and result.points.has(start)
+  claim every point: Point {
+    has(is_seen, point) == (has(old is_seen, point) or result.points.has(point))
+  }
+
+  claim every point in result.points { is_open(marks, point) and not has(old is_seen, point) }
+  claim result.is_enclosed == every point in result.points { not is_at_edge(marks, point) }
+  claim is_reached_from(marks, start, result.points)
+
   var points: List<Point> = [start], is_enclosed = true, visited = 0
   is_seen.rows[start.y][start.x] = true
   while visited < points.size {
-    for step in neighbor_steps {
-      next = points[visited].plus(step)
-      match marks.get(next) {
-        none => is_enclosed = false
-        some(:space) if not is_seen.rows[next.y][next.x] => {
-          is_seen.rows[next.y][next.x] = true
-          points.push(next)
-        }
-        else => {}
+    invariant fits(is_seen, marks) and points.has(start) and 0 <= visited <= points.size
+    invariant every point: Point {
+      has(is_seen, point) == (has(old is_seen, point) or points.has(point))
+    }
+
+    invariant every point in points { is_open(marks, point) and not has(old is_seen, point) }
+    invariant is_reached_from(marks, start, points)
+    invariant is_enclosed == every at in 0..visited { not is_at_edge(marks, points[at]) }
+    invariant every at in 0..visited {
+      every to: Point {
+        if is_step(marks, points[at], to) { has(is_seen, to) }
       }
+    }
+
+    here = points[visited]
+    for step in neighbor_steps {
+      if not visit(marks, here.plus(step), edit is_seen, edit points) { is_enclosed = false }
     }
 
     visited += 1
   }
 
   Region { points, is_enclosed }
+}
+
+// Adds the point if it's a space that hasn't been seen. Returns false if it's beyond the edge.
+fn visit(
+  marks: Grid<Mark>,
+  next: Point,
+  edit is_seen: Grid<Bool>,
+  edit points: List<Point>,
+) -> Bool {
+  proved require fits(is_seen, marks)
+  claim fits(is_seen, marks) and result == rules.is_typed(marks, next.x, next.y)
+  claim every point: Point {
+    has(is_seen, point) == (has(old is_seen, point) or (point == next and is_open(marks, next)))
+  }
+
+  claim points
+    == if is_open(marks, next) and not has(old is_seen, next) {
+      old points + [next]
+    } else {
+      old points
+    }
+
+  mark = marks.get(next) else return false
+  if mark is :space and not is_seen.rows[next.y][next.x] {
+    is_seen.rows[next.y][next.x] = true
+    points.push(next)
+  }
+
+  true
+}
+
+spec fn fits(grid: Grid<Bool>, marks: Grid<Mark>) -> Bool {
+  grid.rows.size == marks.rows.size
+    and every y in 0..marks.rows.size { grid.rows[y].size == marks.rows[y].size }
+}
+
+spec fn has(is_seen: Grid<Bool>, point: Point) -> Bool {
+  0 <= point.y < is_seen.rows.size
+    and 0 <= point.x < is_seen.rows[point.y].size
+    and is_seen.rows[point.y][point.x]
+}
+
+// No region has been seen only in part.
+spec fn is_finished(is_seen: Grid<Bool>, marks: Grid<Mark>) -> Bool {
+  every from: Point, to: Point {
+    if is_step(marks, from, to) and has(is_seen, from) { has(is_seen, to) }
+  }
+}
+
+spec fn is_reached_from(marks: Grid<Mark>, start: Point, points: [Point]) -> Bool {
+  every area: Set<Point> {
+    if is_sealed(marks, area) {
+      every point in points { area.has(point) == area.has(start) }
+    }
+  }
 }
