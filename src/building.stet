@@ -1,5 +1,7 @@
 // Puts the floors in order, and gives each room its labels.
 import ./drawings { Drawing }
+import ./enclosures { is_layout_of }
+import ./geometry { cell_at }
 import ./layout { Layout }
 import ./room_types { RoomTypes }
 import ./rooms { Flaw, Room }
@@ -28,9 +30,31 @@ pub fn assemble(take drawings: List<Drawing>, types: RoomTypes) -> Building {
     }
   }
 
+  // The floors are the ones that were drawn, with their rooms, from the bottom up.
+  claim if succeeds {
+    result.is_stacked()
+      and result.floors.size == (old drawings).size
+      and (every drawing in old drawings {
+        any floor in result.floors { floor.is_drawn_by(drawing) }
+      })
+      and every floor in result.floors {
+        any drawing in old drawings { floor.is_drawn_by(drawing) }
+      }
+  }
+
+  // The only plans that are refused are those that draw a floor twice.
+  claim if fails {
+    any drawing in old drawings {
+      (old drawings).count(other => other.number == drawing.number) > 1
+    }
+  }
+
   drawings.sort_by(drawing => drawing.number)
   var building = Building {}
   for index, drawing in drawings {
+    invariant building.floors.size == index and building.is_stacked()
+    invariant every done in 0..index { building.floors[done].is_drawn_by(drawings[done]) }
+
     if index > 0 { building.check_order(drawings[index - 1], drawing) }
     building.add_floor(drawing, types)
   }
@@ -38,6 +62,25 @@ pub fn assemble(take drawings: List<Drawing>, types: RoomTypes) -> Building {
   building.warnings.extend(room_warnings(building.rooms))
   building.warnings.sort_by(w => (w.place.file[..], w.place.line, w.place.column))
   building
+}
+
+pub spec fn Floor.is_drawn_by(self, drawing: Drawing) -> Bool {
+  @number == drawing.number
+    and @layout.column == drawing.column
+    and is_layout_of(@layout, drawing.marks)
+}
+
+// The floors are in order, and a room's cells are all on the floor that it says it's on.
+pub spec fn Building.is_stacked(self) -> Bool {
+  (every i in 0..@floors.size {
+    every j in 0..i { @floors[j].number < @floors[i].number }
+  }) and every floor in @floors { floor.holds_its_own(@rooms) }
+}
+
+pub spec fn Floor.holds_its_own(self, rooms: [Room]) -> Bool {
+  every x: Int, y: Int {
+    if cell_at(@layout, x, y) is :room(room) { room < rooms.size and rooms[room].floor == @number }
+  }
 }
 
 spec fn warns_of_missing_wall(warnings: [Warning], place: Place) -> Bool {
@@ -62,9 +105,15 @@ fn Building.check_order(edit self, below: Drawing, above: Drawing) {
 pub fn is_next_floor(below: i32, above: i32) -> Bool { Int(below) + 1 == above }
 
 fn Building.add_floor(edit self, drawing: Drawing, types: RoomTypes) {
-  (floor_layout, enclosures) = layout.find_rooms(drawing, @rooms.size)
-  if enclosures.is_empty() { @warn(drawing.heading, :no_rooms(drawing.number)) }
-  for enclosure in enclosures {
+  claim @floors.size == (old @floors).size + 1 and (old @floors).is_prefix_of(@floors)
+  claim @floors[@floors.size - 1].is_drawn_by(drawing)
+    and @floors[@floors.size - 1].holds_its_own(@rooms)
+  claim @rooms.size >= (old @rooms).size
+    and every at, room in old @rooms { @rooms[at].floor == room.floor }
+
+  (floor_layout, found) = layout.find_rooms(drawing, @rooms.size)
+  if found.is_empty() { @warn(drawing.heading, :no_rooms(drawing.number)) }
+  for enclosure in found {
     place = drawing.place(enclosure.corner)
     @rooms.push(Room { floor: drawing.number, labels: [], place, area: enclosure.area })
   }
