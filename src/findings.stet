@@ -1,23 +1,40 @@
 // Decides which boundaries need attention.
 import ./building { Building }
 import ./contacts { Pair }
+import ./geometry { is_doorway, shared_units }
 import ./groups
 import ./rooms { Room }
 import ./survey { Boundary }
 
 // The rooms and how they're related. For each room, `apartments` has the first room of its
-// apartment, and `shafts` the lowest room of its shaft.
-pub data Stack {
-  rooms: List<Room>,
-  boundaries: List<Boundary>,
-  apartments: List<Size>,
-  shafts: List<Size>,
+// apartment, and `shafts` the lowest room of its shaft. Other modules can't make or change one, so
+// the report gets what `Stack.of` worked out.
+pub type Stack {
+  pub readonly rooms: List<Room>,
+  pub readonly boundaries: List<Boundary>,
+  pub readonly apartments: List<Size>,
+  pub readonly shafts: List<Size>,
 }
   where apartments.size == rooms.size,
     shafts.size == rooms.size,
     every boundary in boundaries { boundary.rooms.second < rooms.size }
 
 pub fn Stack.of(building: Building) -> Stack {
+  claim result.rooms == building.rooms
+  claim survey.are_boundaries_of(result.boundaries, building.floors)
+
+  // Apartments are joined by the doors that were drawn between private rooms, and by nothing else.
+  claim groups.follows(result.apartments, pair => is_inner_door(building, pair))
+
+  // A hallway, or any other room that isn't private, is in nobody's apartment.
+  claim every at, room in result.rooms {
+    room.is_used_as(:private)
+      or every other, first in result.apartments { other == at or first != result.apartments[at] }
+  }
+
+  // A shaft is joined where its rooms overlap from one floor to the next, and nowhere else.
+  claim groups.follows(result.shafts, pair => is_shaft_opening(building, pair))
+
   measured = survey.measure(building)
   Stack {
     rooms: building.rooms,
@@ -25,6 +42,17 @@ pub fn Stack.of(building: Building) -> Stack {
     apartments: groups.apartments(building.rooms, measured.doors),
     shafts: groups.shafts(building.rooms, measured.boundaries),
   }
+}
+
+spec fn is_inner_door(building: Building, pair: Pair) -> Bool {
+  pair.second < building.rooms.size
+    and building.rooms[pair.first].is_used_as(:private)
+    and building.rooms[pair.second].is_used_as(:private)
+    and is_doorway(building.floors, pair)
+}
+
+spec fn is_shaft_opening(building: Building, pair: Pair) -> Bool {
+  groups.opens_shaft(building.rooms, pair) and shared_units(building.floors, pair) > 0
 }
 
 // A shaft is named by its lowest room.

@@ -28,21 +28,49 @@ pub fn apartments(rooms: [Room], doors: [Pair]) -> List<Size> {
     }
   }
 
+  // A hallway, or any other room that isn't private, is in nobody's apartment.
+  claim every room in 0..rooms.size {
+    every other in 0..rooms.size {
+      if not is_home(rooms[room]) and other != room { result[other] != result[room] }
+    }
+  }
+
   join(
     rooms.size,
     doors.filter(door => rooms[door.first].is_private() and rooms[door.second].is_private()),
   )
 }
 
-// The room has just one label, and the table says that it's private.
-spec fn is_home(room: Room) -> Bool {
-  room.labels.size == 1 and room.labels[0].room_type is some(known) and known.use is :private
-}
+spec fn is_home(room: Room) -> Bool { room.is_used_as(:private) }
 
 // For each room, gives the lowest room of its shaft. A room that isn't in a shaft is alone.
 pub fn shafts(rooms: [Room], boundaries: [Boundary]) -> List<Size> {
+  claim result.size == rooms.size
+  claim every boundary in boundaries {
+    if opens_shaft(rooms, boundary.rooms) {
+      result[boundary.rooms.first] == result[boundary.rooms.second]
+    }
+  }
+
+  claim every side: Set<Int> {
+    if (every boundary in boundaries {
+      if opens_shaft(rooms, boundary.rooms) {
+        side.has(boundary.rooms.first) == side.has(boundary.rooms.second)
+      }
+    }) {
+      every room in 0..rooms.size { side.has(result[room]) == side.has(room) }
+    }
+  }
+
   pairs = boundaries.map(boundary => boundary.rooms)
   join(rooms.size, pairs.filter(pair => is_shaft_opening(rooms[pair.first], rooms[pair.second])))
+}
+
+pub spec fn opens_shaft(rooms: [Room], pair: Pair) -> Bool {
+  pair.second < rooms.size
+    and rooms[pair.first].is_used_as(:shaft)
+    and rooms[pair.second].is_used_as(:shaft)
+    and rooms[pair.first].floor != rooms[pair.second].floor
 }
 
 fn is_shaft_opening(a: Room, b: Room) -> Bool {
@@ -62,6 +90,10 @@ fn join(room_count: Size, links: [Pair]) -> List<Size> {
     }
   }
 
+  claim every room in 0..room_count {
+    result[room] == room or (is_linked(links, room) and is_linked(links, result[room]))
+  }
+
   var sets = UnionFind.new()
   for at, link in links {
     invariant every done in links[..at] {
@@ -74,12 +106,36 @@ fn join(room_count: Size, links: [Pair]) -> List<Size> {
       }
     }
 
+    invariant every room: Int {
+      first = sets.smallest_in_set(room)
+      first == room or (is_linked(links, room) and is_linked(links, first))
+    }
+
     _ = sets.union(link.first, link.second)
   }
 
   sets.labels(room_count)
 }
 
+// `groups` joins the two rooms of each link, and nothing else: if no link leads out of a set of
+// rooms, then no group is partly in that set and partly out of it.
+pub spec fn follows(groups: [Size], is_link: fn(Pair) -> Bool) -> Bool {
+  (every pair: Pair {
+    if pair.second < groups.size and is_link(pair) { groups[pair.first] == groups[pair.second] }
+  })
+    and every side: Set<Int> {
+      if (every pair: Pair {
+        if is_link(pair) { side.has(pair.first) == side.has(pair.second) }
+      }) {
+        every room in 0..groups.size { side.has(groups[room]) == side.has(room) }
+      }
+    }
+}
+
 spec fn never_leave(links: [Pair], side: Set<Int>) -> Bool {
   every link in links { side.has(link.first) == side.has(link.second) }
+}
+
+spec fn is_linked(links: [Pair], room: Int) -> Bool {
+  any link in links { link.first == room or link.second == room }
 }

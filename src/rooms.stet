@@ -21,9 +21,22 @@ pub fn Room.use(self) -> Use? {
   label.room_type?.use
 }
 
-pub fn Room.is_private(self) -> Bool { @use() == :private }
+pub fn Room.is_private(self) -> Bool {
+  claim result == @is_used_as(:private)
 
-pub fn Room.is_shaft(self) -> Bool { @use() == :shaft }
+  @use() == :private
+}
+
+pub fn Room.is_shaft(self) -> Bool {
+  claim result == @is_used_as(:shaft)
+
+  @use() == :shaft
+}
+
+// The room has just one label, and the table gives it that use.
+pub spec fn Room.is_used_as(self, use: Use) -> Bool {
+  @labels.size == 1 and @labels[0].room_type is some(known) and known.use == use
+}
 
 pub fn Room.is_noisy(self) -> Bool {
   claim result == any label in @labels { label.room_type?.sound is some(:noisy | :both) }
