@@ -1,9 +1,11 @@
 // The brief's rules about walls, in terms of where the rooms are and not of how walls are crossed.
 // They would catch a mistake that the code and the definitions in geometry.stet had in common.
+import ./building { Building, Floor }
 import ./contacts { Direction, Pair }
 import ./geometry {
-  are_rooms, are_staggered, cell_at, cell_from, facing_units, is_solid, is_stagger, is_unit,
-  row_units, stagger_at, unit_at, wall_length,
+  ceiling_area, overlap, row_overlap, shared_units, units_below, are_rooms, are_staggered, cell_at,
+  cell_from, facing_units, is_solid, is_stagger, is_unit, row_units, stagger_at, unit_at,
+  wall_length,
 }
 import ./layout { Layout }
 
@@ -165,6 +167,86 @@ pub proof fn a_column_out_of_line_is_one_unit(
   (x, side) = if a.left < b.left { (line - 1, 1) } else { (line, -1) }
   prove is_stagger(floor, x, a.bottom - 1, :down, side, b.top - a.bottom + 1, rooms)
   prove stagger_at(floor, x, a.bottom - 1, :down, side, rooms)
+}
+
+// Nothing is counted twice. Two rooms share just a wall if they're on one floor, and otherwise just
+// the lower one's ceiling. `index` is the position of the lower one's floor.
+pub proof fn a_boundary_is_one_wall_or_one_ceiling(building: Building, rooms: Pair, index: Size) {
+  require building.is_stacked(), rooms.second < building.rooms.size, index < building.floors.size
+
+  spec (a, b) = (Int(building.rooms[rooms.first].floor), Int(building.rooms[rooms.second].floor))
+
+  require building.floors[index].number == min(a, b)
+
+  claim shared_units(building.floors, rooms)
+    == if a == b {
+      wall_length(building.floors[index].layout, rooms)
+    } else if (a - b).abs() == 1 {
+      ceiling_area(building.floors, index, rooms)
+    } else {
+      0
+    }
+
+  floors = building.floors
+  prove every at in 0..floors.size {
+    (at == index and a == b) or wall_length(floors[at].layout, rooms) == 0
+  } by {
+    if at != index or a != b { no_wall_without_both(floors[at].layout, rooms) }
+  }
+
+  prove every at in 0..floors.size {
+    (at == index and (a - b).abs() == 1) or ceiling_area(floors, at, rooms) == 0
+  } by {
+    if (at != index or (a - b).abs() != 1)
+        and at + 1 < floors.size
+        and floors[at].number + 1 == floors[at + 1].number {
+      no_overlap(floors[at].layout, floors[at + 1].layout, rooms, floors[at].layout.cells.rows.size)
+    }
+  }
+
+  only_one_floor_counts(floors, rooms, index, floors.size)
+}
+
+spec fn never_meet(lower: Layout, upper: Layout, rooms: Pair) -> Bool {
+  every x: Int, y: Int, other_x: Int, other_y: Int {
+    not are_rooms(cell_at(lower, x, y), cell_at(upper, other_x, other_y), rooms)
+  }
+}
+
+proof fn no_wall_without_both(floor: Layout, rooms: Pair) {
+  require never_meet(floor, floor, rooms)
+  claim wall_length(floor, rooms) == 0
+
+  a_junction_is_not_shared(floor, rooms)
+}
+
+proof fn no_overlap(lower: Layout, upper: Layout, rooms: Pair, height: Size) {
+  require never_meet(lower, upper, rooms)
+  claim overlap(lower, upper, rooms, height) == 0
+
+  if 0 < height <= lower.cells.rows.size {
+    no_overlap(lower, upper, rooms, height - 1)
+    no_overlap_in_row(lower, upper, rooms, height - 1, lower.cells.rows[height - 1].size)
+  }
+}
+
+proof fn no_overlap_in_row(lower: Layout, upper: Layout, rooms: Pair, y: Size, width: Size) {
+  require never_meet(lower, upper, rooms)
+  claim row_overlap(lower, upper, rooms, y, width) == 0
+}
+
+proof fn only_one_floor_counts(floors: [Floor], rooms: Pair, index: Size, count: Size) {
+  require index < floors.size, count <= floors.size
+  require every at in 0..floors.size {
+    at == index or wall_length(floors[at].layout, rooms) + ceiling_area(floors, at, rooms) == 0
+  }
+
+  claim units_below(floors, rooms, count)
+    == if count <= index {
+      0
+    } else {
+      wall_length(floors[index].layout, rooms) + ceiling_area(floors, index, rooms)
+    }
 }
 
 proof fn no_units(floor: Layout, rooms: Pair, height: Int) {
