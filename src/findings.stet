@@ -71,6 +71,9 @@ pub fn Stack.findings(self) -> List<Finding> {
     finding.route is :shaft(_) or @apartments[pair.first] != @apartments[pair.second]
   }
 
+  // Each is filed under what it is: a wall, a floor, or a side of the shaft that it's named for.
+  claim every finding in result { @is_filed_right(finding.boundary.rooms, finding.route) }
+
   exposure = @exposure()
   @boundaries.filter_map(boundary => Finding {
     boundary,
@@ -78,13 +81,24 @@ pub fn Stack.findings(self) -> List<Finding> {
   })
 }
 
-spec fn Stack.needs_attention(self, pair: Pair) -> Bool {
+pub spec fn Stack.needs_attention(self, pair: Pair) -> Bool {
   Pair { first, second } = pair
   if second >= @rooms.size { return false }
   if @rooms[first].is_shaft() or @rooms[second].is_shaft() {
     @clashes_through(first, second) or @clashes_through(second, first)
   } else {
     @clash(first, second)
+  }
+}
+
+spec fn Stack.is_filed_right(self, pair: Pair, route: Route) -> Bool {
+  if pair.second >= @rooms.size { return false }
+  (a, b) = (@rooms[pair.first], @rooms[pair.second])
+  match route {
+    :wall => not a.is_shaft() and not b.is_shaft() and a.floor == b.floor
+    :floor => not a.is_shaft() and not b.is_shaft() and a.floor != b.floor
+    :shaft(shaft) => (shaft == @shafts[pair.first] and @clashes_through(pair.first, pair.second))
+      or (shaft == @shafts[pair.second] and @clashes_through(pair.second, pair.first))
   }
 }
 
@@ -123,6 +137,7 @@ spec fn Stack.is_part(self, shaft: Int, room: Int) -> Bool {
 fn Stack.route(self, pair: Pair, exposure: Exposure) -> Route? {
   proved require pair.second < @rooms.size, @is_described_by(exposure)
   claim (result is not none) == @needs_attention(pair)
+  claim if result is some(route) { @is_filed_right(pair, route) }
 
   Pair { first, second } = pair
   if @rooms[first].is_shaft() or @rooms[second].is_shaft() {
@@ -137,6 +152,7 @@ fn Stack.route(self, pair: Pair, exposure: Exposure) -> Route? {
 fn Stack.shaft_route(self, inside: Size, outside: Size, exposure: Exposure) -> Route? {
   proved require inside < @rooms.size, outside < @rooms.size, @is_described_by(exposure)
   claim (result is not none) == @clashes_through(inside, outside)
+  claim if result is some(route) { route == :shaft(@shafts[inside]) }
 
   shaft = @shafts[inside]
   if not @rooms[inside].is_shaft() or @shafts[outside] == shaft { return none }

@@ -4,7 +4,7 @@
 import cli
 import io
 import system
-import ./building
+import ./building { Warning }
 import ./drawings { Drawing }
 import ./findings { Stack }
 import ./report { Report }
@@ -39,17 +39,25 @@ fn check(options: Options) -> Outcome {
   }
 
   plans = building.assemble(floors, types)
-  stack = Stack.of(plans)
+  conclude(Stack.of(plans), plans.warnings, options.all)
+}
+
+fn conclude(take stack: Stack, warnings: [Warning], lists_all: Bool) -> Outcome {
+  // It's all clear exactly when there's no warning, and no boundary needs attention.
+  claim result.exit.code
+    == if warnings.size > 0
+        or (old stack).boundaries.any(boundary => (old stack).needs_attention(boundary.rooms)) {
+          1
+        } else {
+          0
+        }
+
   found = stack.findings()
   wording = Report(stack)
-  inventory = if options.all { wording.inventory() } else { "" }
+  inventory = if lists_all { wording.inventory() } else { "" }
   Outcome {
-    text: inventory + wording.text(found, plans.warnings),
-    exit: if found.is_empty() and plans.warnings.is_empty() {
-      :all_clear
-    } else {
-      :needs_attention
-    },
+    text: inventory + wording.text(found, warnings),
+    exit: if found.is_empty() and warnings.is_empty() { :all_clear } else { :needs_attention },
   }
 }
 
