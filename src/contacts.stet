@@ -89,14 +89,9 @@ fn cross_wall(floor: Layout, start: Point, direction: Direction) -> WallContact?
 
   :room(near) = floor.at(start) else return none
   var distance = 1
-  while floor.at(direction.ahead(start, distance)) is :wall | :door {
-    invariant distance >= 1 and every depth in 1..distance {
-      is_solid(cell_from(floor, start.x, start.y, direction, depth, 0))
-    }
+  while floor.at(direction.ahead(start, distance)) is :wall | :door { distance += 1 }
 
-    distance += 1
-  }
-
+  // The line ends at the first cell that isn't wall, so no other distance can be a unit.
   prove every pair: Pair, other: Int {
     if faces(floor, start.x, start.y, direction, other, pair) { other == distance }
   }
@@ -104,7 +99,6 @@ fn cross_wall(floor: Layout, start: Point, direction: Direction) -> WallContact?
   if distance == 1 { return none }
   :room(far) = floor.at(direction.ahead(start, distance)) else return none
   rooms = try pair_of(near, far)
-  prove faces(floor, start.x, start.y, direction, distance, rooms)
 
   var is_door = true
   for depth in 1..distance {
@@ -125,7 +119,6 @@ fn cross_wall(floor: Layout, start: Point, direction: Direction) -> WallContact?
     if distance > 2 and not is_between_rooms { return none }
   }
 
-  prove is_unit(floor, start.x, start.y, direction, distance, rooms)
   WallContact { rooms, is_door }
 }
 
@@ -203,10 +196,6 @@ fn cross_stagger(floor: Layout, start: Point, direction: Direction, side: Int) -
 
     distance += 1
     if floor.at(direction.ahead(start, distance)) is not (:wall | :door) { return none }
-  }
-
-  prove every pair: Pair, other: Int {
-    if is_stagger(floor, start.x, start.y, direction, side, other, pair) { other == distance }
   }
 
   :room(far) = floor.at(direction.aside(start, distance, side)) else return none

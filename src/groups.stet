@@ -96,6 +96,7 @@ fn join(room_count: Size, links: [Pair]) -> List<Size> {
 
   var sets = UnionFind.new()
   for at, link in links {
+    // Each link so far is joined, and the two invariants below say that nothing else is.
     invariant every done in links[..at] {
       sets.smallest_in_set(done.first) == sets.smallest_in_set(done.second)
     }

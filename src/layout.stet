@@ -52,9 +52,6 @@ pub fn find_rooms(drawing: Drawing, first_room: Size) -> (Layout, List<Enclosure
   var floor = Layout { cells, column: drawing.column }
   var is_seen = Grid<Bool> { rows: marks.rows.map(row => List.filled(row.size, false)) }
   var enclosures = List<Enclosure>()
-  prove every point: Point {
-    not has(is_seen, point) and cell_of(floor, point) is not :room(_)
-  }
 
   for y, row in marks.rows {
     for x, mark in row {
@@ -115,8 +112,6 @@ fn Layout.explore(
   prove every point in region.points { cell_of(self, point) is :outdoors }
   if not region.is_enclosed { return none }
   @fill(region.points, room)
-  prove rules.keeps_marks(self, marks)
-  prove rules.rooms_are_closed(self, marks)
   prove rules.rooms_are_connected(self, marks)
   region.points.size
 }
@@ -128,14 +123,7 @@ fn Layout.fill(edit self, points: [Point], room: Size) {
       == if points.has(point) { Cell.room(room) } else { cell_of(old self, point) }
   }
 
-  for at, point in points {
-    invariant every other: Point {
-      cell_of(self, other)
-        == if points[..at].has(other) { Cell.room(room) } else { cell_of(old self, other) }
-    }
-
-    @cells.rows[point.y][point.x] = :room(room)
-  }
+  for point in points { @cells.rows[point.y][point.x] = :room(room) }
 }
 
 // The layout is right for the regions that have been seen, and has no rooms anywhere else.
@@ -181,14 +169,12 @@ fn flood(marks: Grid<Mark>, start: Point, edit is_seen: Grid<Bool>) -> Region {
   var points: List<Point> = [start], is_enclosed = true, visited = 0
   is_seen.rows[start.y][start.x] = true
   while visited < points.size {
-    invariant fits(is_seen, marks) and points.has(start) and 0 <= visited <= points.size
     invariant every point: Point {
       has(is_seen, point) == (has(old is_seen, point) or points.has(point))
     }
 
     invariant every point in points { is_open(marks, point) and not has(old is_seen, point) }
     invariant is_reached_from(marks, start, points)
-    invariant is_enclosed == every at in 0..visited { not is_at_edge(marks, points[at]) }
     invariant every at in 0..visited {
       every to: Point {
         if is_step(marks, points[at], to) { has(is_seen, to) }

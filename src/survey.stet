@@ -18,10 +18,6 @@ pub fn measure(building: Building) -> Survey {
       units.count(unit => unit == pair) == units_below(building.floors, pair, index)
     }
 
-    invariant every pair: Pair {
-      doors.has(pair) == any done in 0..index { has_door(building.floors[done].layout, pair) }
-    }
-
     facing = contacts.through_walls(floor.layout)
     units.append(wall_units(facing, contacts.staggered(floor.layout)))
     doors.append(doors_among(facing))

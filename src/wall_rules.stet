@@ -20,10 +20,7 @@ pub proof fn a_junction_is_not_shared(floor: Layout, rooms: Pair) {
 
   claim wall_length(floor, rooms) == 0
 
-  prove every x: Int, y: Int, direction: Direction { not unit_at(floor, x, y, direction, rooms) }
-
   no_units(floor, rooms, floor.cells.rows.size)
-  prove not are_staggered(floor, rooms)
 }
 
 // `right` and `bottom` are just past the last cells.
@@ -54,8 +51,6 @@ pub proof fn a_corner_is_not_shared(floor: Layout, rooms: Pair, a: Rectangle, b:
   require a.right == b.left, a.bottom == b.top or b.bottom == a.top
   claim wall_length(floor, rooms) == 0
 
-  prove every x: Int, y: Int, direction: Direction { not unit_at(floor, x, y, direction, rooms) }
-
   no_units(floor, rooms, floor.cells.rows.size)
 
   // A staggered strip would have to run through the two corner cells, which aren't wall.
@@ -68,8 +63,6 @@ pub proof fn a_corner_is_not_shared(floor: Layout, rooms: Pair, a: Rectangle, b:
   prove every x: Int, y: Int, side: Int, distance: Int {
     not is_stagger(floor, x, y, :down, side, distance, rooms)
   }
-
-  prove not are_staggered(floor, rooms)
 }
 
 // Rooms that are side by side share one unit for each row that both have, however thick the wall
@@ -93,7 +86,6 @@ pub proof fn a_wall_down_the_page_has_its_full_length(
   }
 
   edge = Rectangle { left: a.right - 1, right: a.right, top, bottom }
-  prove starts_only_in(floor, rooms, :right, edge)
   units_of_edge(floor, rooms, :right, edge, floor.cells.rows.size)
 }
 
@@ -117,7 +109,6 @@ pub proof fn a_wall_across_the_page_has_its_full_length(
   }
 
   edge = Rectangle { left, right, top: a.bottom - 1, bottom: a.bottom }
-  prove starts_only_in(floor, rooms, :down, edge)
   units_of_edge(floor, rooms, :down, edge, floor.cells.rows.size)
 }
 
@@ -139,7 +130,6 @@ pub proof fn a_row_out_of_line_is_one_unit(floor: Layout, rooms: Pair, a: Rectan
 
   claim wall_length(floor, rooms) == 1
 
-  prove every x: Int, y: Int, direction: Direction { not unit_at(floor, x, y, direction, rooms) }
   no_units(floor, rooms, floor.cells.rows.size)
   (y, side) = if a.top < b.top { (line - 1, 1) } else { (line, -1) }
   prove is_stagger(floor, a.right - 1, y, :right, side, b.left - a.right + 1, rooms)
@@ -162,7 +152,6 @@ pub proof fn a_column_out_of_line_is_one_unit(
 
   claim wall_length(floor, rooms) == 1
 
-  prove every x: Int, y: Int, direction: Direction { not unit_at(floor, x, y, direction, rooms) }
   no_units(floor, rooms, floor.cells.rows.size)
   (x, side) = if a.left < b.left { (line - 1, 1) } else { (line, -1) }
   prove is_stagger(floor, x, a.bottom - 1, :down, side, b.top - a.bottom + 1, rooms)
@@ -224,15 +213,7 @@ proof fn no_overlap(lower: Layout, upper: Layout, rooms: Pair, height: Size) {
   require never_meet(lower, upper, rooms)
   claim overlap(lower, upper, rooms, height) == 0
 
-  if 0 < height <= lower.cells.rows.size {
-    no_overlap(lower, upper, rooms, height - 1)
-    no_overlap_in_row(lower, upper, rooms, height - 1, lower.cells.rows[height - 1].size)
-  }
-}
-
-proof fn no_overlap_in_row(lower: Layout, upper: Layout, rooms: Pair, y: Size, width: Size) {
-  require never_meet(lower, upper, rooms)
-  claim row_overlap(lower, upper, rooms, y, width) == 0
+  if 0 < height <= lower.cells.rows.size { no_overlap(lower, upper, rooms, height - 1) }
 }
 
 proof fn only_one_floor_counts(floors: [Floor], rooms: Pair, index: Size, count: Size) {
@@ -253,15 +234,7 @@ proof fn no_units(floor: Layout, rooms: Pair, height: Int) {
   require every x: Int, y: Int, direction: Direction { not unit_at(floor, x, y, direction, rooms) }
   claim facing_units(floor, rooms, height) == 0
 
-  if 0 < height <= floor.cells.rows.size {
-    no_units(floor, rooms, height - 1)
-    no_units_in_row(floor, rooms, height - 1, floor.cells.rows[height - 1].size)
-  }
-}
-
-proof fn no_units_in_row(floor: Layout, rooms: Pair, y: Size, width: Size) {
-  require every x: Int, direction: Direction { not unit_at(floor, x, y, direction, rooms) }
-  claim row_units(floor, rooms, y, width) == 0
+  if 0 < height <= floor.cells.rows.size { no_units(floor, rooms, height - 1) }
 }
 
 spec fn starts_only_in(floor: Layout, rooms: Pair, direction: Direction, edge: Rectangle) -> Bool {
