@@ -47,6 +47,13 @@ tower = [["@---+----+---+", "|bed|duct|kit|", "+---+----+---+"]] * floors
 shared = 2 * floors + 3 * (floors - 1)
 expect_summary(tower, summary(3 * floors, 2 * floors, shared, 2 * floors, 0))
 
+# A long zigzag of rooms, each one cell out of line with the next, and behind a double wall.
+pairs = 20_000
+edge = "#" * (10 * pairs)
+zigzag = ["@" + edge[1:], "#bed######" * pairs, "######kit#" * pairs, edge]
+rooms = 2 * pairs
+expect_summary([zigzag], summary(rooms, rooms, rooms - 1, rooms - 1, 0))
+
 # Two rooms of a million cells each, one above the other, with a wall of a million cells behind.
 side = 1000
 hall = ["#" * (side + 2)] * side + ["#" + " " * side + "#"] * side + ["@" + "#" * (side + 1)]
