@@ -31,7 +31,8 @@
   unless it runs alongside a third room or the outdoors, as it would down the length of a wall.
 - Rooms that are one cell out of line share their 1 unit through a wall of any thickness. A thick
   one is crossed along both rooms' lines, and counts unless it passes a point that has a third room
-  or the outdoors on both sides, as it would down the length of a double wall.
+  or the outdoors on both sides, as it would down the length of a double wall. The unit isn't added
+  if the same two rooms face each other somewhere else.
 - A door in a thick wall has to be drawn all the way through it.
 - A diagonal wall is measured by its steps, across and down.
 - An enclosure with several labels is noisy if any of them is, and quiet if any of them is.

@@ -84,20 +84,53 @@ are listed where noise gets in and where someone else would hear it, whether tha
 or the shaft's own. A size is a wall's length after `beside`, or an area after `above` or `below`.
 
 ## What's proved
-These hold for the rooms, labels, doors and shafts that were found. Finding them is only tested.
+The proofs start from the grid of walls, doors and spaces that was read for each floor. They end at
+the list of findings and the choice of exit code, and they cover the runs that finish.
 
-- A door between two private rooms puts them in one apartment, and nothing else merges apartments.
-  So a door to a common hallway never does.
-- Of the boundaries that were measured, those that need attention under the rules above are picked
-  out once each, and no others are.
-- Each pair of rooms has at most one boundary, whose size is the number of units found between them.
-- The units found between two stacked floors are exactly the cells where two rooms overlap, once
-  the columns are lined up.
-- When a wall is crossed from a room's cell, the room that's found faces it along a row or a column,
-  with only wall or door between. A crossing of a thin wall never misses the room behind it.
-- Every enclosure with two labels or more gets a warning of a possible missing wall.
+Rooms and floors:
+- The rooms are exactly the enclosed regions of a drawing. None is split, merged with another or
+  missed, and a region that's open to the edge isn't one.
+- The building has exactly the floors that were drawn, in order, and each room is on just one.
 
-The rest is only tested: reading the files, the total length of a wall, thick and staggered walls,
-that corners share nothing, which floors are stacked, and the wording of the report. The tests
-compare generated buildings with a plain model, turn and mirror irregular plans, damage the input,
-and run a building of 90,000 rooms, which takes about a second.
+Boundaries:
+- Every two rooms that share something have one boundary, and no others have any. It's a wall if
+  they're on one floor, a ceiling if they're on consecutive floors, and never both.
+- A wall's length is the number of lines that cross it under the rules in [NOTES.md](NOTES.md), or
+  else 1 if the rooms are one cell out of line. That holds for any shape and thickness.
+- As a check on those rules, two rectangular rooms with a solid wall between them share its full
+  length, however thick it is, or 1 unit if they're one cell out of line. The wall has to be drawn
+  with its corners.
+- Rooms of any shape share nothing if they're only diagonally across a junction of walls. Nor do two
+  rectangular rooms whose corner cells touch.
+- A ceiling's area is exactly the cells where two rooms overlap, once the columns are lined up.
+
+Apartments and shafts:
+- A door that's drawn through the wall between two private rooms puts them in one apartment, and
+  nothing else merges apartments. A common hallway is in nobody's apartment, so a door to one never
+  merges any.
+- Shaft rooms that overlap on consecutive floors are one shaft, and nothing else joins shafts.
+
+Results:
+- The boundaries that need attention under the rules above are picked out once each, with their
+  sizes, and no others are. Each is filed as the wall, the floor or the shaft's side that it is.
+- Every room that was given two labels or more gets a warning of a possible missing wall.
+- The exit code chosen for a report is 1 if there's a warning or a boundary that needs attention,
+  and otherwise 0.
+
+The terms that these claims use are defined in src/enclosures.stet and src/geometry.stet, and the
+checks on rectangles and corners are in src/wall_rules.stet.
+
+## What's only tested
+- Reading the plans and the table, matching labels to room types, and giving each room its labels.
+  So what makes a room noisy, quiet, private or a shaft is tested, and what follows is proved.
+- The other warnings, and a room's area, place and name.
+- The text of the report: that each finding and warning is printed once, in its section, with the
+  noisy room first. So are the few lines of src/main.stet that pass each step's result to the next,
+  and exit with the chosen code.
+
+The tests compare the whole report and the exit code with a plain model's, on generated buildings
+with walls up to four cells thick. A second model checks the rooms, lengths and doors of irregular
+plans. Other tests turn and mirror plans, damage the input, and run a building of 90,000 rooms,
+which takes about a second.
+
+That each door and boundary names rooms that exist is also checked at run time.
