@@ -44,6 +44,20 @@ test "a door doesn't make a common room mine" {
   expect found(floor(1, "bed/gym")) == ["wall bed-gym 1"]
 }
 
+test "a door that opens onto the hallway doesn't make my neighbor's kitchen mine" {
+  plan = """
+    floor 1
+    @-------+
+    |  way  |
+    +--+ +--+
+    |bed/kit|
+    +--+ +--+
+    | hall  |
+    +-------+
+    """
+  expect found(plan) == ["wall bed-kit 1"]
+}
+
 test "a missing wall hides nothing about the rooms around it" {
   expect found(floor(1, "bed/kit  bed/kit")) == ["wall bed-kit + bed 1", "wall kit + bed-kit 1"]
 }
