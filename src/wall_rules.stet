@@ -158,6 +158,31 @@ pub proof fn a_column_out_of_line_is_one_unit(
   prove stagger_at(floor, x, a.bottom - 1, :down, side, rooms)
 }
 
+spec fn touches(floor: Layout, x: Int, y: Int, room: Size) -> Bool {
+  cell_at(floor, x - 1, y) == :room(room)
+    or cell_at(floor, x + 1, y) == :room(room)
+    or cell_at(floor, x, y - 1) == :room(room)
+    or cell_at(floor, x, y + 1) == :room(room)
+}
+
+// If all the doors of a room open onto the hallway, then none of them joins it to another room.
+pub proof fn a_door_to_the_hallway_leads_nowhere_else(
+  floor: Layout,
+  rooms: Pair,
+  home: Size,
+  hallway: Size,
+) {
+  require home == rooms.first or home == rooms.second
+  require hallway != rooms.first, hallway != rooms.second
+  require every x: Int, y: Int {
+    if cell_at(floor, x, y) is :door and touches(floor, x, y, home) {
+      touches(floor, x, y, hallway)
+    }
+  }
+
+  claim not geometry.has_door(floor, rooms)
+}
+
 // Nothing is counted twice. Two rooms share just a wall if they're on one floor, and otherwise just
 // the lower one's ceiling. `index` is the position of the lower one's floor.
 pub proof fn a_boundary_is_one_wall_or_one_ceiling(building: Building, rooms: Pair, index: Size) {
