@@ -34,6 +34,7 @@
   or the outdoors on both sides, as it would down the length of a double wall. The unit isn't added
   if the same two rooms face each other somewhere else.
 - A door in a thick wall has to be drawn all the way through it.
+- A door that opens onto more than two rooms joins none of them, since one may be the hallway.
 - A diagonal wall is measured by its steps, across and down.
 - An enclosure with several labels is noisy if any of them is, and quiet if any of them is.
 - Floors are stacked only if their numbers are consecutive. A gap in the numbers is a warning.

@@ -66,9 +66,9 @@ in one file or several. One character is one grid unit.
 | `;` | a comment, to the end of the line |
 
 Warnings point out an enclosure with two labels (a possible missing wall), a room with no label or
-an unknown one, a label that isn't enclosed, a door that opens onto a wall, and a missing or empty
-floor. Mend those first. A room without exactly one known label joins no apartment, and one with no
-known label isn't checked.
+an unknown one, a label that isn't enclosed, a door that opens onto a wall or onto more than two
+rooms, and a missing or empty floor. Mend those first. A room without exactly one known label joins
+no apartment, and one with no known label isn't checked.
 
 ## Room types
 The table is a CSV file, such as [examples/types.csv](examples/types.csv), with three columns:
@@ -105,9 +105,10 @@ Boundaries:
 - A ceiling's area is exactly the cells where two rooms overlap, once the columns are lined up.
 
 Apartments and shafts:
-- A door that's drawn through the wall between two private rooms puts them in one apartment, and
-  nothing else merges apartments. A common hallway is in nobody's apartment, so a door to one never
-  merges any.
+- A door that's drawn through the wall between two private rooms puts them in one apartment,
+  unless it also opens onto a third room. Nothing else merges apartments.
+- A common hallway is in nobody's apartment, so a door to one never merges any. As a check on that,
+  a room whose doors all open onto the hallway has a door to no other room.
 - Shaft rooms that overlap on consecutive floors are one shaft, and nothing else joins shafts.
 
 Results:

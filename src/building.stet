@@ -2,7 +2,7 @@
 import ./drawings { Drawing }
 import ./enclosures { is_layout_of }
 import ./geometry { cell_at }
-import ./layout { Layout }
+import ./layout { DoorFlaw, Layout }
 import ./room_types { RoomTypes }
 import ./rooms { Flaw, Room }
 import ./source { InputError, Place }
@@ -15,7 +15,7 @@ pub data Warning { place: Place, problem: Problem }
 pub type Problem =
   | flawed_room(flaw: Flaw, name: Text)
   | label_outdoors(Text)
-  | blocked_door
+  | flawed_door(DoorFlaw)
   | no_rooms(floor: i32)
   | missing_floor(below: i32, above: i32)
 
@@ -131,7 +131,7 @@ fn Building.add_floor(edit self, drawing: Drawing, types: RoomTypes) {
     }
   }
 
-  for door in floor_layout.blocked_doors() { @warn(drawing.place(door), :blocked_door) }
+  for (door, flaw) in floor_layout.flawed_doors() { @warn(drawing.place(door), :flawed_door(flaw)) }
   @floors.push(Floor { number: drawing.number, layout: floor_layout })
 }
 

@@ -57,7 +57,8 @@ test "a door at a junction, or halfway through a wall, is reported" {
     |bed|kit/|hall|
     +---+---++----+
     """
-  expect problems(plan) == [("plan:2:5", :blocked_door), ("plan:3:9", :blocked_door)]
+  expect problems(plan)
+    == [("plan:2:5", :flawed_door(:blocked)), ("plan:3:9", :flawed_door(:blocked))]
 }
 
 test "an empty floor and a gap in the numbers are reported" {

@@ -103,7 +103,7 @@ fn cross_wall(floor: Layout, start: Point, direction: Direction) -> WallContact?
   var is_door = true
   for depth in 1..distance {
     invariant is_door == every done in 1..depth {
-      cell_from(floor, start.x, start.y, direction, done, 0) is :door
+      geometry.is_passage(floor, start.x, start.y, direction, done, rooms)
     }
 
     invariant distance == 2 or every done in 1..depth {
@@ -112,9 +112,13 @@ fn cross_wall(floor: Layout, start: Point, direction: Direction) -> WallContact?
 
     if floor.at(direction.ahead(start, depth)) is :wall { is_door = false }
 
+    // A door with a third room beside it may be that room's, and that may be the hallway.
+    one_side = floor.at(direction.aside(start, depth, 1))
+    other_side = floor.at(direction.aside(start, depth, -1))
+    if rooms.is_third_room(one_side) or rooms.is_third_room(other_side) { is_door = false }
+
     // With anything else beside it, the line is running down the length of another wall.
-    is_between_rooms = rooms.is_side_or_wall(floor.at(direction.aside(start, depth, 1)))
-      and rooms.is_side_or_wall(floor.at(direction.aside(start, depth, -1)))
+    is_between_rooms = rooms.is_side_or_wall(one_side) and rooms.is_side_or_wall(other_side)
     prove is_between_rooms == geometry.is_flanked(floor, start.x, start.y, direction, depth, rooms)
     if distance > 2 and not is_between_rooms { return none }
   }
@@ -131,12 +135,12 @@ fn Direction.aside(self, start: Point, distance: Int, side: Int) -> Point {
   }
 }
 
+fn Pair.is_third_room(self, cell: Cell) -> Bool {
+  cell is :room(room) and room != @first and room != @second
+}
+
 fn Pair.is_side_or_wall(self, cell: Cell) -> Bool {
-  match cell {
-    :wall | :door => true
-    :outdoors => false
-    :room(room) => room == @first or room == @second
-  }
+  cell is not :outdoors and not @is_third_room(cell)
 }
 
 // Returns the rooms that are on the two sides of a wall, one cell out of line with each other. They

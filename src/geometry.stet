@@ -33,9 +33,12 @@ pub spec fn are_rooms(a: Cell, b: Cell, rooms: Pair) -> Bool {
     or (a == :room(rooms.second) and b == :room(rooms.first))
 }
 
-// The outdoors, or a third room.
+pub spec fn is_third_room(cell: Cell, rooms: Pair) -> Bool {
+  cell is :room(room) and room != rooms.first and room != rooms.second
+}
+
 pub spec fn is_foreign(cell: Cell, rooms: Pair) -> Bool {
-  cell is :outdoors or (cell is :room(room) and room != rooms.first and room != rooms.second)
+  cell is :outdoors or is_third_room(cell, rooms)
 }
 
 // One room has the cell (x, y), and the other is straight ahead of it, with only wall or door
@@ -99,12 +102,26 @@ pub spec fn row_units(floor: Layout, rooms: Pair, y: Int, width: Int) -> Int {
     + Int(unit_at(floor, x, y, :down, rooms))
 }
 
+// This cell of the line is a door, and doesn't open onto a third room.
+pub spec fn is_passage(
+  floor: Layout,
+  x: Int,
+  y: Int,
+  direction: Direction,
+  depth: Int,
+  rooms: Pair,
+) -> Bool {
+  cell_from(floor, x, y, direction, depth, 0) is :door
+    and not is_third_room(cell_from(floor, x, y, direction, depth, -1), rooms)
+    and not is_third_room(cell_from(floor, x, y, direction, depth, 1), rooms)
+}
+
 // A unit of wall that's drawn as a door all the way through.
 pub spec fn door_at(floor: Layout, x: Int, y: Int, direction: Direction, rooms: Pair) -> Bool {
   opaque
   any distance: Int {
     is_unit(floor, x, y, direction, distance, rooms)
-      and every depth in 1..distance { cell_from(floor, x, y, direction, depth, 0) is :door }
+      and every depth in 1..distance { is_passage(floor, x, y, direction, depth, rooms) }
   }
 }
 

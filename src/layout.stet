@@ -15,20 +15,31 @@ pub data Layout { cells: Grid<Cell>, column: Point }
 
 pub fn Layout.at(self, point: Point) -> Cell { @cells.get(point) else :outdoors }
 
-// Returns the doors that nobody could walk through, such as one at the corner of a room, or one
-// that only goes halfway through a thick wall.
-pub fn Layout.blocked_doors(self) -> List<Point> {
-  var blocked = List<Point>()
+pub type DoorFlaw = blocked | ambiguous
+
+// Returns the doors that join no rooms because of how they're drawn.
+pub fn Layout.flawed_doors(self) -> List<(Point, DoorFlaw)> {
+  var flawed = List<(Point, DoorFlaw)>()
   for y, row in @cells.rows {
     for x, cell in row {
-      if cell is not :door { continue }
-      is_blocked_across = [x - 1, x + 1].any(beside => @at(Point { x: beside, y }) is :wall)
-      is_blocked_down = [y - 1, y + 1].any(beside => @at(Point { x, y: beside }) is :wall)
-      if is_blocked_across and is_blocked_down { blocked.push(Point { x, y }) }
+      door = Point { x, y }
+      if cell is :door and @door_flaw(door) is some(flaw) { flawed.push((door, flaw)) }
     }
   }
 
-  blocked
+  flawed
+}
+
+// A door is blocked if nobody could walk through it, as at the corner of a room, or halfway through
+// a thick wall. It's ambiguous if it opens onto more than two rooms.
+fn Layout.door_flaw(self, door: Point) -> DoorFlaw? {
+  Point { x, y } = door
+  across = [x - 1, x + 1].map(beside => @at(Point { x: beside, y }))
+  down = [y - 1, y + 1].map(beside => @at(Point { x, y: beside }))
+  if across.has(:wall) and down.has(:wall) { return :blocked }
+
+  rooms = Set.of((across + down).filter(cell => cell is :room(_)))
+  if rooms.size > 2 { :ambiguous } else { none }
 }
 
 // Cells that only meet at a corner aren't neighbors, so a diagonal wall doesn't leak.

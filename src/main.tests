@@ -131,6 +131,30 @@ test "warnings alone keep a plan from being all clear" with scenarios {
   })
 }
 
+test "a door that opens onto three rooms is reported, and its wall is listed" with scenarios {
+  plan = """
+    floor 1
+    @-------+
+    |  way  |
+    +--+ +--+
+    |bed/kit|
+    +---+---+
+    """
+  expected = """
+    Walls, by length in grid units
+      1  1B kit (p:5:6)  beside  1A bed (p:5:2)
+
+    Warnings
+      p:5:5: this door opens onto more than two rooms, so it joins none
+
+    3 rooms, 2 apartments, 3 shared boundaries: 1 needing attention, 1 warning
+
+    """
+  with_plan(plan, () => {
+    expect run_command("-t types p") == CommandResult { exit_code: 1, stdout: expected }
+  })
+}
+
 test "the whole report and the exit code agree with the model" (generated: Tower, lists_all: Bool)
     with scenarios {
   var tower = generated

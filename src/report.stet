@@ -154,7 +154,8 @@ fn warning_text(warning: Warning) -> Text {
     :flawed_room(:unknown_label, name) =>
       "\"{name}\" isn't in the table of room types, so this room wasn't checked"
     :label_outdoors(label) => "\"{label}\" isn't in an enclosed room: is there a gap in a wall?"
-    :blocked_door => "this door opens onto a wall, so it joins no rooms"
+    :flawed_door(:blocked) => "this door opens onto a wall, so it joins no rooms"
+    :flawed_door(:ambiguous) => "this door opens onto more than two rooms, so it joins none"
     :no_rooms(floor) => "floor {floor} has no enclosed rooms"
     :missing_floor(below, above) =>
       "floor {Int(below) + 1} is missing, so nothing was checked between {below} and {above}"

@@ -89,6 +89,12 @@ fn Sheet.is_foreign(self, x: Int, y: Int, a: Int, b: Int) -> Bool {
   not @is_solid(x, y) and @rooms.get((x, y)) != a and @rooms.get((x, y)) != b
 }
 
+fn Sheet.is_door(self, x: Int, y: Int) -> Bool { @typed(x, y) is some('/') }
+
+fn Sheet.is_ambiguous_door(self, x: Int, y: Int) -> Bool {
+  @is_door(x, y) and Set.of(neighbors(x, y).filter_map(cell => @rooms.get(cell))).size > 2
+}
+
 type Meeting = wall | door | stagger
 
 // How room a's cell meets room b's, which is further to the right.
@@ -105,7 +111,7 @@ fn Sheet.meeting(self, a: Int, from: (Int, Int), b: Int, to: (Int, Int)) -> Meet
   foreign_sides = between.map(x => [top - 1, bottom + 1].count(y => @is_foreign(x, y, a, b)))
   if between.size > 1 and foreign_sides.any(sides => sides > bottom - top) { return none }
   if top < bottom { return :stagger }
-  if between.all(x => @typed(x, top) is some('/')) { :door } else { :wall }
+  if between.all(x => @is_door(x, top) and not @is_ambiguous_door(x, top)) { :door } else { :wall }
 }
 
 // Lists each two rooms that share a wall, with its length and whether it has a door.
@@ -160,5 +166,15 @@ test "rooms, walls and doors of any shape agree with the model" (seed: u64) {
     // The lines are on both sides so that a failure shows them.
     expect (sheet.lines, tower.rooms.map(room => room.area)) == (sheet.lines, sheet.areas)
     expect (sheet.lines, walls) == (sheet.lines, sheet.walls())
+
+    // The heading is line 1.
+    ambiguous = tower.warnings
+      .filter(warning => warning.problem is :flawed_door(:ambiguous))
+      .map(warning => (warning.place.column - 1, warning.place.line - 2))
+    for y, line in sheet.lines {
+      for x in 0..line.size {
+        expect ambiguous.has((x, y)) == sheet.is_ambiguous_door(x, y)
+      }
+    }
   }
 }
