@@ -31,6 +31,15 @@ test "a gym that's one cell out of line with a bedroom is listed, behind a thick
   expect found(plan) == ["wall bed-gym 1"]
 }
 
+test "a gym behind a double wall is listed, even if the wall's corners weren't drawn" {
+  drawing = each(
+    "@---..---.\n|bed||gym|\n.---..---.",
+    "@---++---+\n|bed||gym|\n+--- +---+",
+    "@---\n|bed|+---+\n+---+|gym|\n     +---+",
+  )
+  expect found("floor 1\n{drawing}") == ["wall bed-gym 1"]
+}
+
 test "a noisy room above or below a bedroom is listed" {
   (a, b) = each(("kit", "bed"), ("bed", "kit"))
   expect found(floor(1, a) + floor(2, b)) == ["floor {a}-{b} 3"]
