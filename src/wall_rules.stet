@@ -66,7 +66,8 @@ pub proof fn a_corner_is_not_shared(floor: Layout, rooms: Pair, a: Rectangle, b:
 }
 
 // Rooms that are side by side share one unit for each row that both have, however thick the wall
-// is.
+// is. Its corners needn't be drawn: only the core between the two rooms' own walls, if it has one,
+// has to reach past them.
 pub proof fn a_wall_down_the_page_has_its_full_length(
   floor: Layout,
   rooms: Pair,
@@ -77,7 +78,8 @@ pub proof fn a_wall_down_the_page_has_its_full_length(
   spec bottom = min(a.bottom, b.bottom)
 
   require are_shaped(floor, rooms, a, b), a.right < b.left, top < bottom
-  require is_all_wall(floor, a.right, b.left, top - 1, bottom + 1)
+  require is_all_wall(floor, a.right, b.left, top, bottom)
+  require is_all_wall(floor, a.right + 1, b.left - 1, top - 1, bottom + 1)
 
   claim wall_length(floor, rooms) == bottom - top
 
@@ -100,7 +102,8 @@ pub proof fn a_wall_across_the_page_has_its_full_length(
   spec right = min(a.right, b.right)
 
   require are_shaped(floor, rooms, a, b), a.bottom < b.top, left < right
-  require is_all_wall(floor, left - 1, right + 1, a.bottom, b.top)
+  require is_all_wall(floor, left, right, a.bottom, b.top)
+  require is_all_wall(floor, left - 1, right + 1, a.bottom + 1, b.top - 1)
 
   claim wall_length(floor, rooms) == right - left
 
@@ -112,21 +115,29 @@ pub proof fn a_wall_across_the_page_has_its_full_length(
   units_of_edge(floor, rooms, :down, edge, floor.cells.rows.size)
 }
 
-// The room has a wall or a door on every side and at every corner.
-spec fn is_outlined(floor: Layout, shape: Rectangle) -> Bool {
-  every x in shape.left - 1..shape.right + 1 {
-    every y in shape.top - 1..shape.bottom + 1 { shape.has(x, y) or is_solid(cell_at(floor, x, y)) }
+spec fn has_nothing_foreign(
+  floor: Layout,
+  rooms: Pair,
+  left: Int,
+  right: Int,
+  top: Int,
+  bottom: Int,
+) -> Bool {
+  every x in left..right {
+    every y in top..bottom { not geometry.is_foreign(cell_at(floor, x, y), rooms) }
   }
 }
 
-// Rooms that are one row out of line share one unit, however thick the wall is.
+// Rooms that are one row out of line share one unit, however thick the wall is. The wall has to
+// fill the rest of their two rows, and its core has to reach one row further.
 pub proof fn a_row_out_of_line_is_one_unit(floor: Layout, rooms: Pair, a: Rectangle, b: Rectangle) {
   spec line = max(a.top, b.top)
 
-  require are_shaped(floor, rooms, a, b), is_outlined(floor, a), is_outlined(floor, b)
+  require are_shaped(floor, rooms, a, b)
   require a.right < b.left, line == min(a.bottom, b.bottom)
-  require is_all_wall(floor, a.right, b.left, line - 2, line + 1)
-    or is_all_wall(floor, a.right, b.left, line - 1, line + 2)
+  require has_nothing_foreign(floor, rooms, a.right - 1, b.left + 1, line - 1, line + 1)
+  require is_all_wall(floor, a.right + 1, b.left - 1, line - 2, line + 1)
+    or is_all_wall(floor, a.right + 1, b.left - 1, line - 1, line + 2)
 
   claim wall_length(floor, rooms) == 1
 
@@ -145,10 +156,11 @@ pub proof fn a_column_out_of_line_is_one_unit(
 ) {
   spec line = max(a.left, b.left)
 
-  require are_shaped(floor, rooms, a, b), is_outlined(floor, a), is_outlined(floor, b)
+  require are_shaped(floor, rooms, a, b)
   require a.bottom < b.top, line == min(a.right, b.right)
-  require is_all_wall(floor, line - 2, line + 1, a.bottom, b.top)
-    or is_all_wall(floor, line - 1, line + 2, a.bottom, b.top)
+  require has_nothing_foreign(floor, rooms, line - 1, line + 1, a.bottom - 1, b.top + 1)
+  require is_all_wall(floor, line - 2, line + 1, a.bottom + 1, b.top - 1)
+    or is_all_wall(floor, line - 1, line + 2, a.bottom + 1, b.top - 1)
 
   claim wall_length(floor, rooms) == 1
 
