@@ -10,6 +10,11 @@
 - **Do rooms at the two ends of a very thick wall share it?** A block of wall three cells wide or
   more can't be told from a thick wall that runs the other way. So they share its middle cells,
   which can list too much, where the other choice could hide a bedroom's wall.
+- **Is a wall with no corners a wall, or a point where two rooms touch?** Where diagonal walls meet
+  at their tips, the cells look like a short wall whose corners were left out. If it's one or two
+  cells thick it counts as a wall, which can list rooms that only touch at a corner. If it's thicker,
+  it looks like a bar that joins two separate rooms, so the row at each open end doesn't count. That
+  hides the wall between rooms that face each other for only one or two cells.
 - **Whose is a room that can't be read** (no label, two labels, or one that's not in the table)? It
   might be the hallway, or span two homes, so it joins no apartment. That can list too much, where
   the other choice could hide a bedroom's wall.
@@ -27,13 +32,15 @@
 
 ## Other rules that a user would notice
 - A door counts toward the length of the wall that it's in.
-- A wall may be any number of cells thick. Where it's thicker than one, a line across it counts
-  unless it runs alongside a third room or the outdoors, as it would down the length of a wall.
+- A wall may be any number of cells thick. Its two faces are the rooms' own walls, whose corners
+  needn't be drawn, and the rest is its core. A line across it counts unless it runs alongside a
+  third room or the outdoors in the core, as it would down the length of a wall.
 - Rooms that are one cell out of line share their 1 unit through a wall of any thickness. A thick
-  one is crossed along both rooms' lines, and counts unless it passes a point that has a third room
-  or the outdoors on both sides, as it would down the length of a double wall. The unit isn't added
+  one is crossed along both rooms' lines, and counts unless a point in the core has a third room or
+  the outdoors on both sides, as it would down the length of a double wall. The unit isn't added
   if the same two rooms face each other somewhere else.
-- A door in a thick wall has to be drawn all the way through it.
+- A door in a thick wall has to be drawn all the way through it. If the outdoors or a third room is
+  beside it, it's taken for two front doors, and doesn't join the rooms at its ends.
 - A door that opens onto more than two rooms joins none of them, since one may be the hallway.
 - A diagonal wall is measured by its steps, across and down.
 - An enclosure with several labels is noisy if any of them is, and quiet if any of them is.

@@ -98,8 +98,8 @@ Boundaries:
 - A wall's length is the number of lines that cross it under the rules in [NOTES.md](NOTES.md), or
   else 1 if the rooms are one cell out of line. That holds for any shape and thickness.
 - As a check on those rules, two rectangular rooms with a solid wall between them share its full
-  length, however thick it is, or 1 unit if they're one cell out of line. The wall has to be drawn
-  with its corners.
+  length, however thick it is, or 1 unit if they're one cell out of line. The corners needn't be
+  drawn, but the middle of a wall that's three cells thick or more has to reach past the rooms.
 - Rooms of any shape share nothing if they're only diagonally across a junction of walls. Nor do two
   rectangular rooms whose corner cells touch.
 - A ceiling's area is exactly the cells where two rooms overlap, once the columns are lined up.

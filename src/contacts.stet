@@ -70,9 +70,10 @@ fn cross_wall(floor: Layout, start: Point, direction: Direction) -> WallContact?
     }
   }
 
-  // A wall that's one cell thick is never missed.
+  // A wall that's one or two cells thick is never missed.
   claim every pair: Pair {
-    if faces(floor, start.x, start.y, direction, 2, pair) {
+    if faces(floor, start.x, start.y, direction, 2, pair)
+        or faces(floor, start.x, start.y, direction, 3, pair) {
       result is some(contact) and contact.rooms == pair
     }
   }
@@ -103,28 +104,36 @@ fn cross_wall(floor: Layout, start: Point, direction: Direction) -> WallContact?
   var is_door = true
   for depth in 1..distance {
     invariant is_door == every done in 1..depth {
-      geometry.is_passage(floor, start.x, start.y, direction, done, rooms)
+      geometry.is_passage(floor, start.x, start.y, direction, distance, done, rooms)
     }
 
-    invariant distance == 2 or every done in 1..depth {
+    invariant every done in 2..min(depth, distance - 1) {
       geometry.is_flanked(floor, start.x, start.y, direction, done, rooms)
     }
 
-    if floor.at(direction.ahead(start, depth)) is :wall { is_door = false }
-
-    // A door with a third room beside it may be that room's, and that may be the hallway.
+    // With anything else beside its core, the line is running down the length of another wall.
     one_side = floor.at(direction.aside(start, depth, 1))
     other_side = floor.at(direction.aside(start, depth, -1))
-    if rooms.is_third_room(one_side) or rooms.is_third_room(other_side) { is_door = false }
-
-    // With anything else beside it, the line is running down the length of another wall.
     is_between_rooms = rooms.is_side_or_wall(one_side) and rooms.is_side_or_wall(other_side)
     prove is_between_rooms == geometry.is_flanked(floor, start.x, start.y, direction, depth, rooms)
-    if distance > 2 and not is_between_rooms { return none }
+    if is_core(depth, distance) and not is_between_rooms { return none }
+
+    // A door with a third room beside it may be that room's, and that may be the hallway. A thick
+    // one with the outdoors beside it may be two front doors.
+    if floor.at(direction.ahead(start, depth)) is :wall
+        or rooms.is_third_room(one_side)
+        or rooms.is_third_room(other_side)
+        or (distance > 2 and not is_between_rooms) {
+      is_door = false
+    }
   }
 
   WallContact { rooms, is_door }
 }
+
+// A thick wall's core is what lies between the two rooms' own walls. Those are theirs whatever is
+// beside them, since a rough plan may leave out the corners.
+fn is_core(depth: Int, distance: Int) -> Bool { 1 < depth < distance - 1 }
 
 fn Direction.ahead(self, start: Point, distance: Int) -> Point { @aside(start, distance, 0) }
 
@@ -207,7 +216,7 @@ fn cross_stagger(floor: Layout, start: Point, direction: Direction, side: Int) -
   if distance < 2 { return none }  // With no wall between them, the cells only meet at a corner.
 
   for depth in 1..distance {
-    invariant distance == 2 or every done in 1..depth {
+    invariant every done in 2..min(depth, distance - 1) {
       not geometry.is_hemmed_in(floor, start.x, start.y, direction, side, done, rooms)
     }
 
@@ -216,7 +225,7 @@ fn cross_stagger(floor: Layout, start: Point, direction: Direction, side: Int) -
       or rooms.is_side_or_wall(floor.at(direction.aside(start, depth, 2 * side)))
     prove is_between_rooms
       == not geometry.is_hemmed_in(floor, start.x, start.y, direction, side, depth, rooms)
-    if distance > 2 and not is_between_rooms { return none }
+    if is_core(depth, distance) and not is_between_rooms { return none }
   }
 
   prove is_stagger(floor, start.x, start.y, direction, side, distance, rooms)

@@ -56,7 +56,8 @@ pub spec fn faces(
     and every depth in 1..distance { is_solid(cell_from(floor, x, y, direction, depth, 0)) }
 }
 
-// A line across a thin wall is always a unit of it. A longer one mustn't pass anything foreign.
+// The first and last cells that a line crosses are the rooms' own walls. Any others are the wall's
+// core, where the line mustn't pass anything foreign.
 pub spec fn is_unit(
   floor: Layout,
   x: Int,
@@ -66,8 +67,7 @@ pub spec fn is_unit(
   rooms: Pair,
 ) -> Bool {
   faces(floor, x, y, direction, distance, rooms)
-    and (distance == 2
-      or every depth in 1..distance { is_flanked(floor, x, y, direction, depth, rooms) })
+    and every depth in 2..distance - 1 { is_flanked(floor, x, y, direction, depth, rooms) }
 }
 
 pub spec fn is_flanked(
@@ -102,18 +102,21 @@ pub spec fn row_units(floor: Layout, rooms: Pair, y: Int, width: Int) -> Int {
     + Int(unit_at(floor, x, y, :down, rooms))
 }
 
-// This cell of the line is a door, and doesn't open onto a third room.
+// This cell of the line is a door that doesn't open onto a third room, nor, if the wall is thick,
+// onto the outdoors.
 pub spec fn is_passage(
   floor: Layout,
   x: Int,
   y: Int,
   direction: Direction,
+  distance: Int,
   depth: Int,
   rooms: Pair,
 ) -> Bool {
   cell_from(floor, x, y, direction, depth, 0) is :door
     and not is_third_room(cell_from(floor, x, y, direction, depth, -1), rooms)
     and not is_third_room(cell_from(floor, x, y, direction, depth, 1), rooms)
+    and (distance == 2 or is_flanked(floor, x, y, direction, depth, rooms))
 }
 
 // A unit of wall that's drawn as a door all the way through.
@@ -121,7 +124,7 @@ pub spec fn door_at(floor: Layout, x: Int, y: Int, direction: Direction, rooms: 
   opaque
   any distance: Int {
     is_unit(floor, x, y, direction, distance, rooms)
-      and every depth in 1..distance { is_passage(floor, x, y, direction, depth, rooms) }
+      and every depth in 1..distance { is_passage(floor, x, y, direction, distance, depth, rooms) }
   }
 }
 
@@ -147,9 +150,9 @@ pub spec fn is_stagger(
     and are_rooms(cell_at(floor, x, y), cell_from(floor, x, y, direction, distance, side), rooms)
     and (every depth in 1..distance + 1 { is_solid(cell_from(floor, x, y, direction, depth, 0)) })
     and (every depth in 0..distance { is_solid(cell_from(floor, x, y, direction, depth, side)) })
-    and (distance == 2 or every depth in 1..distance {
+    and every depth in 2..distance - 1 {
       not is_hemmed_in(floor, x, y, direction, side, depth, rooms)
-    })
+    }
 }
 
 pub spec fn is_hemmed_in(

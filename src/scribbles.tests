@@ -109,8 +109,12 @@ fn Sheet.meeting(self, a: Int, from: (Int, Int), b: Int, to: (Int, Int)) -> Meet
 
   between = List.filled_by(to.0 - from.0 - 1, depth => from.0 + 1 + depth)
   foreign_sides = between.map(x => [top - 1, bottom + 1].count(y => @is_foreign(x, y, a, b)))
-  if between.size > 1 and foreign_sides.any(sides => sides > bottom - top) { return none }
+  if between.size > 2 and foreign_sides[1..between.size - 1].any(sides => sides > bottom - top) {
+    return none
+  }
+
   if top < bottom { return :stagger }
+  if between.size > 1 and foreign_sides.sum() > 0 { return :wall }
   if between.all(x => @is_door(x, top) and not @is_ambiguous_door(x, top)) { :door } else { :wall }
 }
 

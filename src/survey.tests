@@ -106,6 +106,18 @@ test "rooms that touch at one point share nothing, however it's drawn" {
   expect walls("@###\n#a ###\n### b#\n  ####") == []
 }
 
+test "rooms whose diagonal walls meet at their tips share that piece of wall" {
+  drawing = """
+      @   #
+     # # # #
+    # a # b #
+     # # # #
+      #   #
+    """
+  expect walls(drawing) == ["a-b 1"]
+  expect walls("  @    #\n # #  # #\n# a ## b #\n # #  # #\n  #    #") == ["a-b 1"]
+}
+
 test "a wall that turns corners is one boundary" {
   drawing = """
     @-------+
@@ -143,6 +155,22 @@ test "a thick wall is as long as a thin one" {
     """
   expect walls(drawing) == ["a-b 2", "a-c 3", "b-c 3"]
   expect doors(drawing) == ["a-b"]
+}
+
+test "two front doors side by side aren't a door between their rooms" {
+  porch = each(" ", "#")  // The porch is outdoors, or closed in as a hallway.
+  drawing = """
+    @####{porch}{porch}####
+    #####  #####
+    # a  \\/  b #
+    #    ||    #
+    ############
+    """
+  expect doors(drawing) == []
+}
+
+test "a door between two rooms doesn't need the corners of a thin wall" {
+  expect doors("@--- ---\n| a / b |\n --- ---") == ["a-b"]
 }
 
 test "a stub of wall doesn't shorten the wall that it joins" {
