@@ -36,6 +36,11 @@ test "two labels count even if they're alike, adjacent or unknown" {
     == [("plan:3:2", :flawed_room(:missing_wall, name))]
 }
 
+test "a second label counts even if it starts with a digit" {
+  expect problems("floor 1\n@----------------+\n|kit  2nd-bedroom|\n+----------------+")
+    == [("plan:3:2", :flawed_room(:missing_wall, "kit + 2nd-bedroom"))]
+}
+
 test "rooms that can't be read, or aren't closed, are reported" {
   plan = """
     floor 1
