@@ -41,6 +41,28 @@ test "a second label counts even if it starts with a digit" {
     == [("plan:3:2", :flawed_room(:missing_wall, "kit + 2nd-bedroom"))]
 }
 
+// The flaw of an enclosure that holds the two phrases. `more_types` is added to the sample table.
+fn flaw_with(phrases: [Str], gap: Str, more_types: Str) -> Flaw? {
+  row = phrases.join(gap)
+  edge = "-".repeat(row.size)
+  floors = drawings.parse("plan", "floor 1\n@{edge}+\n|{row}|\n+{edge}+")
+  assemble(floors, room_types.parse("types", "{samples.types_csv}\n{more_types}")).rooms[0].flaw()
+}
+
+test "any name in the table counts as a second label, however it's spelled" {
+  name = each("", "2", "12", "2-", "2nd-", "2 ") + each("b", "br", "snug", "3", "2b")
+  (other, gap) = (each("kit", "kit 1", "kit1"), each(" ", "  ", "."))
+  expect flaw_with([other, name], gap, "{name},quiet,private") == :missing_wall
+  expect flaw_with([name, other], gap, "{name},quiet,private") == :missing_wall
+}
+
+test "a word that isn't in the table is never passed over, whatever number comes before it" {
+  word = each("", "2", "12", "2-", "2nd-", "2 ", "2b ") + each("br", "snug", "bed", "bed2")
+  (other, gap) = (each("kit", "kit 1", "kit1"), each(" ", "  ", "."))
+  expect flaw_with([other, word], gap, "") is not none
+  expect flaw_with([word, other], gap, "") is not none
+}
+
 test "rooms that can't be read, or aren't closed, are reported" {
   plan = """
     floor 1
