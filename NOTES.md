@@ -43,6 +43,8 @@
   beside it, it's taken for two front doors, and doesn't join the rooms at its ends.
 - A door that opens onto more than two rooms joins none of them, since one may be the hallway.
 - A diagonal wall is measured by its steps, across and down.
+- A room's number starts with a digit and has at most one letter, as in `2b`. Any other word, such
+  as `2nd`, is a label or part of one, and so is a number that the table has as a room's name.
 - An enclosure with several labels is noisy if any of them is, and quiet if any of them is.
 - Floors are stacked only if their numbers are consecutive. A gap in the numbers is a warning.
 - Shafts on consecutive floors are one shaft if they overlap by at least one cell. Shafts that are

@@ -83,7 +83,10 @@ pub fn RoomTypes.labels_in(self, phrase: Str) -> List<Label> {
     }
 
     var end = start + word_count
-    while end < words.size and is_room_number(words[end]) { end += 1 }
+    while end < words.size and is_room_number(words[end]) and @longest_name(words[end..]) is none {
+      end += 1
+    }
+
     labels.push(Label { text: words[start..end].join(" "), room_type })
     start = end
   }
@@ -103,8 +106,13 @@ fn RoomTypes.longest_name(self, words: [Str]) -> (Int, RoomType)? {
   none
 }
 
-// Such as "2" or "2b".
-fn is_room_number(word: Str) -> Bool { word.get(0) is some(first) and first.is_digit() }
+// Such as "2" or "2b". With more letters, as in "2nd-bedroom", it may be naming a room.
+fn is_room_number(word: Str) -> Bool {
+  chars = word.char_list()
+  chars.first() is some(first)
+    and first.is_digit()
+    and chars.count(char => unicode.is_letter(char)) <= 1
+}
 
 // Turns "bed2" or "bed-2" into "bed".
 fn without_number(name: Str) -> Str {
