@@ -41,6 +41,12 @@ test "a phrase with a word that isn't in the table is unknown" {
 
 test "a number by itself isn't a label" { expect labels(each("204", "2b", "3 4")) == [] }
 
+test "a number may be in any script" {
+  number = each("２", "٢", "२")
+  label = each("bed{number}", "bed-{number}", "bed {number}")
+  expect labels(label) == ["{label}: quiet"] and labels(number) == []
+}
+
 test "a table may come from a spreadsheet" {
   types =
     parse("types", "\u{feff}Use, Note, Room, Sound\r\nShaft,\"a, b\", Lift , NOISY\r\n,,,\r\n")
