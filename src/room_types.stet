@@ -110,12 +110,12 @@ fn RoomTypes.longest_name(self, words: [Str]) -> (Int, RoomType)? {
 fn is_room_number(word: Str) -> Bool {
   chars = word.char_list()
   chars.first() is some(first)
-    and first.is_digit()
+    and unicode.is_digit(first)
     and chars.count(char => unicode.is_letter(char)) <= 1
 }
 
 // Turns "bed2" or "bed-2" into "bed".
 fn without_number(name: Str) -> Str {
-  (stem, _) = unicode.split_suffix_where(name, char => char is '0'..='9' | '-' | '_')
+  (stem, _) = unicode.split_suffix_where(name, char => unicode.is_digit(char) or char is '-' | '_')
   stem
 }
