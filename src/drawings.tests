@@ -31,6 +31,11 @@ test "cells follow the width on screen" {
   expect phrases_in("|寝室|cafe\u{301}|wc") == [("寝室", 1), ("cafe\u{301}", 6), ("wc", 11)]
 }
 
+test "a Korean label is as wide when its syllables are stored as separate letters" {
+  bedroom = unicode.nfd("침실")
+  expect phrases_in("|{bedroom}|wc") == [(bedroom, 1), ("wc", 6)]
+}
+
 test "a mistake is refused with its place" {
   expect error_in("; nothing") == "plan:1:1: this file has no floors"
   expect error_in("\n@--+") == `plan:2:1: expected a heading such as "floor 1" first`
