@@ -36,6 +36,18 @@ test "a Korean label is as wide when its syllables are stored as separate letter
   expect phrases_in("|{bedroom}|wc") == [(bedroom, 1), ("wc", 6)]
 }
 
+test "whatever character is accepted, the wall after it is where the screen shows it" {
+  before = each("", "a", "a ")
+  for code in 0..0x2_0000 {
+    char = Char.of(u32(code)) else continue
+    line = Line { text: "|{before}{char}|", place: Place { file: "plan", line: 1 } }
+    var phrases = List<Phrase>()
+    row = read_row(line, 0, edit phrases) catch _ { continue }
+    expect (code, row.size) == (code, unicode.display_width(line.text))
+    expect phrases.all(phrase => row[phrase.at.x] is :space)
+  }
+}
+
 test "a mistake is refused with its place" {
   expect error_in("; nothing") == "plan:1:1: this file has no floors"
   expect error_in("\n@--+") == `plan:2:1: expected a heading such as "floor 1" first`
