@@ -103,7 +103,7 @@ fn read_row(line: Line, y: Int, edit phrases: List<Phrase>) -> List<Mark> {
     if is_in_phrase and continues_phrase(chars, index) {
       phrases[phrases.size - 1].text.push_char(char)
     } else {
-      is_in_phrase = unicode.is_letter(char) or unicode.is_digit(char)
+      is_in_phrase = starts_phrase(char)
       if is_in_phrase { phrases.push(Phrase { text: "{char}", at: Point { x, y } }) }
     }
 
@@ -116,16 +116,15 @@ fn read_row(line: Line, y: Int, edit phrases: List<Phrase>) -> List<Mark> {
       }
     }
 
-    row.grow_by(cell_count(char), mark)
+    row.grow_by(unicode.char_width(char), mark)
   }
 
   row
 }
 
-// A few letters have no width on screen. They get a cell anyway, since a phrase can start with one.
-fn cell_count(char: Char) -> Size {
-  width = unicode.char_width(char)
-  if width == 0 and unicode.is_letter(char) { 1 } else { width }
+// A few letters have no width, since they add to the one before. A phrase needs a cell to start in.
+fn starts_phrase(char: Char) -> Bool {
+  (unicode.is_letter(char) or unicode.is_digit(char)) and unicode.char_width(char) > 0
 }
 
 fn continues_phrase(chars: [Char], index: Size) -> Bool {
