@@ -16,6 +16,7 @@ def expect_summary(floors, expected):
     assert run.returncode == 1, (run.returncode, run.stderr)
     summary = run.stdout.splitlines()[-1]
     assert summary == expected, summary
+    return len(run.stdout)
 
 
 def summary(rooms, apartments, shared, listed, warnings):
@@ -58,3 +59,11 @@ expect_summary([zigzag], summary(rooms, rooms, rooms - 1, rooms - 1, 0))
 side = 1000
 hall = ["#" * (side + 2)] * side + ["#" + " " * side + "#"] * side + ["@" + "#" * (side + 1)]
 expect_summary([hall, hall], summary(2, 0, 1, 0, 2).replace("boundaries", "boundary"))
+
+# A row of kitchens has lost its walls, so one enclosure has a label for each bedroom beside it.
+for count in (2_000, 100_000):
+    edge = "+---" * count + "+"
+    rows = ["@" + edge[1:], "|bed" * count + "|", edge, "|" + " ".join(["kit"] * count) + "|", edge]
+    totals = summary(count + 1, count, 2 * count - 1, count, 1).replace("warnings", "warning")
+    size = expect_summary([rows], totals)
+    assert size < 1000 * count, size
