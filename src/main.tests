@@ -155,6 +155,18 @@ test "a door that opens onto three rooms is reported, and its wall is listed" wi
   })
 }
 
+test "only a warning's line grows with what's written in a room" with scenarios {
+  writing = each("kit", "gym", "den", "lift", "x") + each(" kit", "  bed", " 2", "x").repeat(300)
+  edge = "-".repeat(writing.size)
+  rooms = "@---+----+{edge}+\n|bed|duct|{writing}|\n+---+----+{edge}+\n"
+  above = "@{edge}---------+\n|{"den".pad_end(writing.size + 9)}|\n+{edge}---------+\n"
+  with_plan("floor 1\n{rooms}floor 2\n{above}", () => {
+    report = run_command("-t types --all p").stdout
+    expect report.contains("below  2A den")
+    expect report.lines().all(line => line.starts_with("  p:") or line.char_count() < 200)
+  })
+}
+
 test "the whole report and the exit code agree with the model" (generated: Tower, lists_all: Bool)
     with scenarios {
   var tower = generated

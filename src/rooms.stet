@@ -1,4 +1,5 @@
 // What a room's labels say about it.
+import cost
 import ./room_types { Label, Use }
 import ./source { Place }
 
@@ -38,14 +39,17 @@ pub spec fn Room.is_used_as(self, use: Use) -> Bool {
   @labels.size == 1 and @labels[0].room_type is some(known) and known.use == use
 }
 
+// These two are asked for each of a room's boundaries, so they mustn't slow down with more labels.
 pub fn Room.is_noisy(self) -> Bool {
   claim result == any label in @labels { label.room_type?.sound is some(:noisy | :both) }
+  claim cost.steps() <= 10
 
   @labels.any(label => label.room_type is some(known) and known.sound.is_noisy)
 }
 
 pub fn Room.is_quiet(self) -> Bool {
   claim result == any label in @labels { label.room_type?.sound is some(:quiet | :both) }
+  claim cost.steps() <= 10
 
   @labels.any(label => label.room_type is some(known) and known.sound.is_quiet)
 }
