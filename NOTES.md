@@ -46,6 +46,7 @@
 - A room's number starts with a digit and has at most one letter, as in `2b`. Any other word, such
   as `2nd`, is a label or part of one, and so is a number that the table has as a room's name.
 - An enclosure with several labels is noisy if any of them is, and quiet if any of them is.
+- A room's name is cut to 60 characters, except in a warning, which gives all its labels.
 - Floors are stacked only if their numbers are consecutive. A gap in the numbers is a warning.
 - Shafts on consecutive floors are one shaft if they overlap by at least one cell. Shafts that are
   side by side stay separate, though a noisy one is a source of noise for the other.

@@ -114,8 +114,7 @@ fn Building.add_floor(edit self, drawing: Drawing, types: RoomTypes) {
   (floor_layout, found) = layout.find_rooms(drawing, @rooms.size)
   if found.is_empty() { @warn(drawing.heading, :no_rooms(drawing.number)) }
   for enclosure in found {
-    place = drawing.place(enclosure.corner)
-    @rooms.push(Room { floor: drawing.number, labels: [], place, area: enclosure.area })
+    @rooms.push(Room(drawing.number, drawing.place(enclosure.corner), enclosure.area))
   }
 
   for phrase in drawing.phrases {
@@ -123,9 +122,7 @@ fn Building.add_floor(edit self, drawing: Drawing, types: RoomTypes) {
     if labels.is_empty() { continue }
     place = drawing.place(phrase.at)
     if floor_layout.at(phrase.at) is :room(index) {
-      edit room = @rooms[index]
-      if room.labels.is_empty() { room.place = place }
-      room.labels.extend(labels)
+      for label in labels { @rooms[index].add_label(label, place) }
     } else {
       @warn(place, :label_outdoors(phrase.text))
     }

@@ -162,7 +162,7 @@ test "only a warning's line grows with what's written in a room" with scenarios 
   above = "@{edge}---------+\n|{"den".pad_end(writing.size + 9)}|\n+{edge}---------+\n"
   with_plan("floor 1\n{rooms}floor 2\n{above}", () => {
     report = run_command("-t types --all p").stdout
-    expect report.contains("below  2A den")
+    expect report.contains("(p:3:11)  below   2A den")
     expect report.lines().all(line => line.starts_with("  p:") or line.char_count() < 200)
   })
 }

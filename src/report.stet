@@ -7,8 +7,8 @@ import ./findings { Finding, Stack }
 import ./rooms { Room }
 import ./survey { Boundary }
 
-// The rooms, with the name of each apartment, which is keyed by its first room.
-pub type Report { stack: Stack, apartment_names: Map<Size, Text> }
+// The rooms, with the name of each one and of each apartment, which is keyed by its first room.
+pub type Report { stack: Stack, room_names: List<Text>, apartment_names: Map<Size, Text> }
 
 // Names each apartment by its floor and a letter, in reading order.
 pub fn Report.new(take stack: Stack) -> Report {
@@ -20,8 +20,22 @@ pub fn Report.new(take stack: Stack) -> Report {
     apartment_names[index] = "{room.floor}{letters(count)}"
   }
 
-  Report { stack, apartment_names }
+  room_names = stack.rooms.map(room => shortened(room.name()))
+  Report { stack, room_names, apartment_names }
 }
+
+// A table repeats a room's name for each boundary, and pads every other line to match.
+const max_name_chars = 60
+
+fn shortened(name: Str) -> Text {
+  if name.char_count() <= max_name_chars { return name }
+  var start = ""
+  for char in name.char_list().first_items(max_name_chars - 1) { start.push_char(char) }
+  start + "…"
+}
+
+expect shortened("é".repeat(60)) == "é".repeat(60)
+expect shortened("é".repeat(61)) == "é".repeat(59) + "…"
 
 // Counts from A to Z and then from AA, as a spreadsheet's columns do.
 fn letters(number: Int) -> Text {
@@ -109,18 +123,18 @@ fn Report.shaft_sections(self, found: [Finding]) -> Text {
   var text = ""
   for shaft, parts in parts_by_shaft {
     rows = rows_by_shaft.get(shaft) else continue
-    text.add(section(shaft_title(parts), indented_table(rows, [:right])))
+    text.add(section(shaft_title(@room_names[shaft], parts), indented_table(rows, [:right])))
   }
 
   text
 }
 
 // `parts` are the shaft's rooms, from the bottom up.
-fn shaft_title(parts: [Room]) -> Text {
+fn shaft_title(name: Str, parts: [Room]) -> Text {
   (bottom, top) = (parts[0].floor, parts[parts.size - 1].floor)
   height = if bottom == top { "floor {bottom}" } else { "floors {bottom} to {top}" }
   noise = if parts.any(part => part.is_noisy()) { "makes and carries" } else { "carries" }
-  "Shaft: {parts[0].name()} on {height}, which {noise} noise"
+  "Shaft: {name} on {height}, which {noise} noise"
 }
 
 fn Report.shaft_row(self, shaft: Size, boundary: Boundary) -> List<Text> {
@@ -143,7 +157,7 @@ fn Report.position(self, room: Size, other: Size) -> Text {
 fn Report.describe(self, index: Size) -> Text {
   room = @stack.rooms[index]
   owner = @apartment_names.get(@stack.apartments[index]) else "floor {room.floor}"
-  "{owner} {room.name()} ({room.place.text()})"
+  "{owner} {@room_names[index]} ({room.place.text()})"
 }
 
 fn warning_text(warning: Warning) -> Text {

@@ -4,7 +4,32 @@ import ./room_types { Label, Use }
 import ./source { Place }
 
 // `place` is where its first label is, or its first cell if it has none.
-pub data Room { floor: i32, labels: List<Label>, place: Place, area: Int }
+pub type Room {
+  pub readonly floor: i32,
+  pub readonly labels: List<Label> = [],
+  pub readonly place: Place,
+  pub readonly area: Int,
+  has_noisy_label: Bool = false,
+  has_quiet_label: Bool = false,
+}
+  claim @has_noisy_label == any label in @labels { label.room_type?.sound is some(:noisy | :both) }
+  claim @has_quiet_label == any label in @labels { label.room_type?.sound is some(:quiet | :both) }
+
+pub fn Room.new(floor: i32, corner: Place, area: Int) -> Room {
+  Room { floor, place: corner, area }
+}
+
+pub fn Room.add_label(edit self, take label: Label, place: Place) {
+  claim @labels == old @labels + [old label]
+
+  if @labels.is_empty() { @place = place }
+  if label.room_type is some(known) {
+    if known.sound.is_noisy { @has_noisy_label = true }
+    if known.sound.is_quiet { @has_quiet_label = true }
+  }
+
+  @labels.push(label)
+}
 
 pub type Flaw = no_label | unknown_label | missing_wall
 
@@ -44,14 +69,14 @@ pub fn Room.is_noisy(self) -> Bool {
   claim result == any label in @labels { label.room_type?.sound is some(:noisy | :both) }
   claim cost.steps() <= 10
 
-  @labels.any(label => label.room_type is some(known) and known.sound.is_noisy)
+  @has_noisy_label
 }
 
 pub fn Room.is_quiet(self) -> Bool {
   claim result == any label in @labels { label.room_type?.sound is some(:quiet | :both) }
   claim cost.steps() <= 10
 
-  @labels.any(label => label.room_type is some(known) and known.sound.is_quiet)
+  @has_quiet_label
 }
 
 pub fn Room.name(self) -> Text {
