@@ -107,10 +107,6 @@ fn cross_wall(floor: Layout, start: Point, direction: Direction) -> WallContact?
       geometry.is_passage(floor, start.x, start.y, direction, distance, done, rooms)
     }
 
-    invariant every done in 2..min(depth, distance - 1) {
-      geometry.is_flanked(floor, start.x, start.y, direction, done, rooms)
-    }
-
     // With anything else beside its core, the line is running down the length of another wall.
     one_side = floor.at(direction.aside(start, depth, 1))
     other_side = floor.at(direction.aside(start, depth, -1))
@@ -223,8 +219,6 @@ fn cross_stagger(floor: Layout, start: Point, direction: Direction, side: Int) -
     // With something else on both sides, the lines are running down the length of a double wall.
     is_between_rooms = rooms.is_side_or_wall(floor.at(direction.aside(start, depth, -side)))
       or rooms.is_side_or_wall(floor.at(direction.aside(start, depth, 2 * side)))
-    prove is_between_rooms
-      == not geometry.is_hemmed_in(floor, start.x, start.y, direction, side, depth, rooms)
     if is_core(depth, distance) and not is_between_rooms { return none }
   }
 

@@ -180,6 +180,7 @@ fn Stack.touches(self) -> List<Touch> {
   }
 
   for at, boundary in @boundaries {
+    // The list has the shafts' own rooms, and their neighbors across the boundaries so far.
     invariant every touch: Touch {
       touches.has(touch)
         == (@is_part(touch.shaft, touch.room)
