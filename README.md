@@ -50,7 +50,7 @@ Warnings
 Apartments are named by floor and letter, in reading order, and each room by the file, line and
 column of its label. `--all` also lists every room with its apartment, and every shared boundary.
 The exit code is 0 if all is clear, 1 if there's a boundary to attend to or a warning, 2 for input
-that can't be used, and 3 if the report couldn't be written.
+that can't be used, and 3 if the report couldn't be written, or 141 if a pipe's reader left early.
 
 ## Plans
 Each floor starts with a heading such as `floor 2` or `floor -1`. Floors may come in any order, and
@@ -59,7 +59,7 @@ in one file or several. One character is one grid unit.
 | Type | For |
 |-|-|
 | `+` `-` `\|` `#` `=`, or box-drawing characters | a wall |
-| `/` or `\` | a door |
+| `/` or `\` | a door, so draw a diagonal wall with `#` |
 | `@` | the column that the floors are aligned on, once on each floor |
 | a space or `.` | open floor |
 | words, such as `living room` or `Bed 2` | a room's label, on one line. Case and a number at its end don't matter, and a number by itself isn't a label |
@@ -100,13 +100,15 @@ Boundaries:
 - As a check on those rules, two rectangular rooms with a solid wall between them share its full
   length, however thick it is, or 1 unit if they're one cell out of line. The corners needn't be
   drawn, but the middle of a wall that's three cells thick or more has to reach past the rooms.
-- Rooms of any shape share nothing if they're only diagonally across a junction of walls. Nor do two
-  rectangular rooms whose corner cells touch.
+- Rooms of any shape share nothing if they're only diagonally across a junction of walls, with a
+  whole row and a whole column between them. Nor do two rectangular rooms whose corner cells touch.
+  That leaves out the tips of diagonal walls, which can count as a wall.
 - A ceiling's area is exactly the cells where two rooms overlap, once the columns are lined up.
 
 Apartments and shafts:
 - A door that's drawn through the wall between two private rooms puts them in one apartment,
-  unless it also opens onto a third room. Nothing else merges apartments.
+  unless it also opens onto a third room or, in a thick wall, onto the outdoors. Nothing else merges
+  apartments.
 - A common hallway is in nobody's apartment, so a door to one never merges any. As a check on that,
   a room whose doors all open onto the hallway has a door to no other room.
 - Shaft rooms that overlap on consecutive floors are one shaft, and nothing else joins shafts.
@@ -131,7 +133,8 @@ checks on rectangles and corners are in src/wall_rules.stet.
 
 The tests compare the whole report and the exit code with a plain model's, on generated buildings
 with walls up to four cells thick. A second model checks the rooms, lengths and doors of irregular
-plans. Other tests turn and mirror plans, damage the input, and run a building of 90,000 rooms,
+plans, though it follows the same rules for crossing a wall as the code does. Other tests turn and
+mirror plans, damage the input, try the width of each character, and run a building of 90,000 rooms,
 which takes about a second.
 
 That each door and boundary names rooms that exist is also checked at run time.
