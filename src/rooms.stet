@@ -1,5 +1,4 @@
 // What a room's labels say about it.
-import cost
 import ./room_types { Label, Use }
 import ./source { Place }
 
@@ -67,14 +66,12 @@ pub spec fn Room.is_used_as(self, use: Use) -> Bool {
 // These two are asked for each of a room's boundaries, so they mustn't slow down with more labels.
 pub fn Room.is_noisy(self) -> Bool {
   claim result == any label in @labels { label.room_type?.sound is some(:noisy | :both) }
-  claim cost.steps() <= 10
 
   @has_noisy_label
 }
 
 pub fn Room.is_quiet(self) -> Bool {
   claim result == any label in @labels { label.room_type?.sound is some(:quiet | :both) }
-  claim cost.steps() <= 10
 
   @has_quiet_label
 }

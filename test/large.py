@@ -7,12 +7,12 @@ with open("types", "w") as table:
     table.write("room,sound,use\nbed,quiet,private\nkit,noisy,private\nduct,neutral,shaft\n")
 
 
-def expect_summary(floors, expected):
+def expect_summary(floors, expected, seconds=120):
     with open("plan", "w") as plan:
         for number, lines in enumerate(floors):
             plan.write(f"floor {number}\n" + "\n".join(lines) + "\n")
     command = [os.environ["PROGRAM"], "--types", "types", "--all", "plan"]
-    run = subprocess.run(command, capture_output=True, text=True, timeout=120)
+    run = subprocess.run(command, capture_output=True, text=True, timeout=seconds)
     assert run.returncode == 1, (run.returncode, run.stderr)
     summary = run.stdout.splitlines()[-1]
     assert summary == expected, summary
@@ -67,3 +67,10 @@ for count in (2_000, 100_000):
     totals = summary(count + 1, count, 2 * count - 1, count, 1).replace("warnings", "warning")
     size = expect_summary([rows], totals)
     assert size < 1000 * count, size
+
+# If the labels are neutral, going through them for each boundary would take minutes.
+count = 300_000
+edge = "+----" * count + "+"
+rows = ["@" + edge[1:], "|bed " * count + "|", edge, "|" + " ".join(["duct"] * count) + "|", edge]
+totals = summary(count + 1, count, 2 * count - 1, 0, 1).replace("warnings", "warning")
+expect_summary([rows], totals, seconds=60)
