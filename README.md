@@ -65,6 +65,9 @@ in one file or several. One character is one grid unit.
 | words, such as `living room` or `Bed 2` | a room's label, on one line. Case and a number at its end don't matter, and a number by itself isn't a label |
 | `;` | a comment, to the end of the line |
 
+Draw the corners of a wall that's three or more cells thick. Without them the row at each open end
+isn't counted, which hides the wall between rooms that face each other for only one or two cells.
+
 Warnings point out an enclosure with two labels (a possible missing wall), a room with no label or
 an unknown one, a label that isn't enclosed, a door that opens onto a wall or onto more than two
 rooms, and a missing or empty floor. Mend those first. A room without exactly one known label joins

@@ -102,3 +102,7 @@ test "a shaft that's broken by a floor, or moves aside, is two shafts" {
 test "a lift is heard through the duct beside it" {
   expect found(floor(1, "lift|duct|bed")) == ["shaft(1) lift-duct 1", "shaft(1) duct-bed 1"]
 }
+
+test "ducts that are side by side stay separate, even with a door between them" {
+  expect found(floor(1, each("kit|duct|duct|bed", "kit|duct/duct|bed"))) == []
+}
