@@ -155,6 +155,85 @@ test "a door that opens onto three rooms is reported, and its wall is listed" wi
   })
 }
 
+const long_named_types = """
+  room,sound,use
+  bed,quiet,private
+  kitchen,noisy,private
+  bath,noisy,private
+  closet,neutral,private
+  hallway,neutral,common
+  gym,noisy,common
+  duct,neutral,shaft
+  """
+
+fn expect_report(plan: Str, exit_code: Int, stdout: Str) {
+  with_plan("", () => {
+    write_file("types.csv", long_named_types)
+    write_file("a.plan", plan)
+    expect run_command("--types types.csv a.plan") == CommandResult { exit_code, stdout }
+  })
+}
+
+test "a slanting wall that's typed with slashes parts two apartments" with scenarios {
+  plan = """
+    floor 1
+    @-----------------+
+    | kitchen    /    |
+    |           /     |
+    |          /      |
+    |         /   bed |
+    +--/-----+----/---+
+    | hallway         |
+    +-----------------+
+    """
+  expected = """
+    Walls, by length in grid units
+      6  1A kitchen (a.plan:3:3)  beside  1B bed (a.plan:6:15)
+
+    3 rooms, 2 apartments, 3 shared boundaries: 1 needing attention, 0 warnings
+
+    """
+  expect_report(plan, 1, expected)
+}
+
+test "a door in a slanting wall is typed with the opposite slash" with scenarios {
+  plan = """
+    floor 1
+    @-------------------------+
+    | bath \\    bed  \\ kitchen|
+    |       \\         \\       |
+    |        /         \\      |
+    |         \\         \\     |
+    |          \\         \\    |
+    +-------------------------+
+    """
+  expected = """
+    Walls, by length in grid units
+      8  1B kitchen (a.plan:3:20)  beside  1A bed (a.plan:3:13)
+
+    3 rooms, 2 apartments, 2 shared boundaries: 1 needing attention, 0 warnings
+
+    """
+  expect_report(plan, 1, expected)
+}
+
+test "two doors on the two sides of a corner stay doors" with scenarios {
+  plan = """
+    floor 1
+    @-----+---------+
+    | bed | kitchen |
+    |     /         |
+    +----/+---------+
+    | bath          |
+    +---------------+
+    """
+  expected = """
+    3 rooms, 1 apartment, 3 shared boundaries: 0 needing attention, 0 warnings
+
+    """
+  expect_report(plan, 0, expected)
+}
+
 test "only a warning's line grows with what's written in a room" with scenarios {
   writing = each("kit", "gym", "den", "lift", "x") + each(" kit", "  bed", " 2", "x").repeat(300)
   edge = "-".repeat(writing.size)
