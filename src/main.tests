@@ -1,5 +1,7 @@
 // These tests run the real main on a simulated machine.
+import unicode
 import server/scenarios { CommandResult, run_command, start_command, write_file }
+import ./model { Small }
 import ./model_report { Tower }
 import ./samples
 
@@ -232,6 +234,43 @@ test "two doors on the two sides of a corner stay doors" with scenarios {
 
     """
   expect_report(plan, 0, expected)
+}
+
+// A straight run of a wall that zigzags down the page. Any door is in its third row.
+data Slant { leans_right: Bool, extra_rows: Small, has_door: Bool }
+
+// Two rooms with that wall between them.
+fn zigzag_floor(slants: [Slant], left: Str, right: Str, uses_slashes: Bool) -> Text {
+  var lines = List<Text>(), x = 30
+  for index, slant in slants {
+    (slash, door, step) = if slant.leans_right { ("/", "\\", -1) } else { ("\\", "/", 1) }
+    if index > 0 and slants[index - 1].leans_right == slant.leans_right { x += step }
+    for row in 0..2 + slant.extra_rows + 3 * Int(slant.has_door) {
+      if row > 0 { x += step }
+      mark = if slant.has_door and row == 2 { door } else if uses_slashes { slash } else { "#" }
+      (before, after) = if lines.is_empty() { (left, right) } else { ("", "") }
+      gap = " ".repeat(x - unicode.display_width(before))
+      lines.push("|{before}{gap}{mark}{after.pad_end(60 - x)}|\n; This line isn't a row.\n")
+    }
+  }
+
+  "@{"-".repeat(61)}+\n{lines.join("")}+{"-".repeat(61)}+\n"
+}
+
+test "a slanting wall gives the same report in slashes as in #" (lower: [Slant; 3], upper: Slant)
+    with scenarios {
+  (left, right) = each(("kit", "bed"), ("bed", "gym"), ("寝室", "den"))
+  with_plan("", () => {
+    outcomes = [true, false].map(uses_slashes => {
+      floors =
+        [lower[..], [upper][..]].map(slants => zigzag_floor(slants, left, right, uses_slashes))
+      write_file("p", "floor 1\n{floors[0]}floor 2\n{floors[1]}")
+      run_command("-t types --all p")
+    })
+
+    expect outcomes[0] == outcomes[1]
+    expect outcomes[0].stdout.contains("\n4 rooms, ")
+  })
 }
 
 test "only a warning's line grows with what's written in a room" with scenarios {

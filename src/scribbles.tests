@@ -7,7 +7,15 @@ import ./survey
 table Scribble | text: Str {
   space        | " "
   wall         | "#"
-  door         | "/"
+  slash        | "/"
+  backslash    | "\\"
+}
+
+table mirrored(scribble: Scribble) -> Scribble {
+  :space     => :space
+  :wall      => :wall
+  :slash     => :backslash
+  :backslash => :slash
 }
 
 // Describes each boundary by the areas of its rooms, since their order depends on the view.
@@ -29,8 +37,8 @@ fn scribbled_boundaries(at: fn(Int, Int) -> Scribble) -> List<(Int, Int, Int, Bo
 
 test "turning or mirroring a plan changes no measurement" (cells: [[Scribble; 6]; 6]) {
   upright = scribbled_boundaries((x, y) => cells[y][x])
-  expect scribbled_boundaries((x, y) => cells[5 - x][y]) == upright
-  expect scribbled_boundaries((x, y) => cells[y][5 - x]) == upright
+  expect scribbled_boundaries((x, y) => mirrored(cells[5 - x][y])) == upright
+  expect scribbled_boundaries((x, y) => mirrored(cells[y][5 - x])) == upright
 }
 
 // The characters of a floor, and the room of each cell that's in one.
@@ -40,7 +48,7 @@ fn Sheet.typed(self, x: Int, y: Int) -> u8? { (try @lines.get(y)).get(x) }
 
 fn Sheet.is_open(self, x: Int, y: Int) -> Bool { @typed(x, y) is some('.') }
 
-fn Sheet.is_solid(self, x: Int, y: Int) -> Bool { @typed(x, y) is some('#' | '/' | '@') }
+fn Sheet.is_solid(self, x: Int, y: Int) -> Bool { @typed(x, y) is some('#' | '/' | '\\' | '@') }
 
 fn neighbors(x: Int, y: Int) -> [(Int, Int); 4] { [(x - 1, y), (x + 1, y), (x, y - 1), (x, y + 1)] }
 
@@ -89,7 +97,21 @@ fn Sheet.is_foreign(self, x: Int, y: Int, a: Int, b: Int) -> Bool {
   not @is_solid(x, y) and @rooms.get((x, y)) != a and @rooms.get((x, y)) != b
 }
 
-fn Sheet.is_door(self, x: Int, y: Int) -> Bool { @typed(x, y) is some('/') }
+fn Sheet.is_slanting_wall(self, x: Int, y: Int) -> Bool {
+  slope = match @typed(x, y) {
+    some('/') => [(x + 1, y - 1), (x - 1, y + 1)]
+    some('\\') => [(x - 1, y - 1), (x + 1, y + 1)]
+    else => return false
+  }
+
+  slope.any(cell => @typed(cell.0, cell.1) == @typed(x, y))
+    and not (@is_solid(x - 1, y) and @is_solid(x + 1, y))
+    and not (@is_solid(x, y - 1) and @is_solid(x, y + 1))
+}
+
+fn Sheet.is_door(self, x: Int, y: Int) -> Bool {
+  @typed(x, y) is some('/' | '\\') and not @is_slanting_wall(x, y)
+}
 
 fn Sheet.is_ambiguous_door(self, x: Int, y: Int) -> Bool {
   @is_door(x, y) and Set.of(neighbors(x, y).filter_map(cell => @rooms.get(cell))).size > 2
@@ -140,13 +162,14 @@ fn Sheet.walls(self) -> List<(Int, Int, Int, Bool)> {
 
 // Draws lines of different lengths. The more of them that's wall, the thicker the walls are.
 fn scribble(edit rng: random.Rng) -> List<Text> {
-  (open_share, door_share) = (0.1 + 0.6 * rng.float(), rng.float())
+  (open_share, slash_share) = (0.1 + 0.6 * rng.float(), rng.float())
   var lines: List<Text> = ["@#########"]
   for _ in 0..8 {
     var line = ""
     for _ in 0..rng.between(8, 10) {
+      slash: u8 = if rng.chance(0.5) { '/' } else { '\\' }
       line.push(
-        if rng.chance(open_share) { '.' } else if rng.chance(door_share) { '/' } else { '#' }
+        if rng.chance(open_share) { '.' } else if rng.chance(slash_share) { slash } else { '#' }
       )
     }
 
@@ -180,5 +203,23 @@ test "rooms, walls and doors of any shape agree with the model" (seed: u64) {
         expect ambiguous.has((x, y)) == sheet.is_ambiguous_door(x, y)
       }
     }
+  }
+}
+
+test "a plan has the same cells and warnings if its slanting walls are retyped with #" (seed: u64) {
+  var rng = random.new(seed)
+  for _ in 0..20 {
+    sheet = Sheet { lines: scribble(edit rng) }
+    var retyped = "floor 1"
+    for y, line in sheet.lines {
+      retyped.add("\n")
+      for x, char in line.char_list() {
+        retyped.push_char(if sheet.is_slanting_wall(x, y) { '#' } else { char })
+      }
+    }
+
+    (tower, expected) = (building_of("floor 1\n{sheet.lines.join("\n")}"), building_of(retyped))
+    expect (sheet.lines, tower.floors) == (sheet.lines, expected.floors)
+    expect (sheet.lines, tower.warnings) == (sheet.lines, expected.warnings)
   }
 }
