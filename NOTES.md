@@ -1,7 +1,10 @@
 # Notes
 
 ## Open questions about the spec
-None.
+- **Should a slash that ends a slanting wall inside a straight one be a wall?** The rule for slashes
+  makes it a door, since it's set in that wall, and that's what the program does. So it's an
+  exception to rule 8, as a lone slash is, and can join the private rooms on its two sides with no
+  warning. A slanting wall that's several slashes thick can have such doors in it too.
 
 ## Rules that must always hold
 1. Wherever a noisy room meets someone else's bedroom, at a wall, a floor or a shaft, I'm told.
@@ -11,6 +14,8 @@ None.
 5. A door to a common hallway never merges apartments.
 6. An enclosure with two room labels is reported as a possible missing wall.
 7. Floors line up on the marked column, wherever on the page I typed them.
+8. A slanting wall typed with slashes gives the same report as if it were typed with `#`. README.md
+   says which slashes are a slanting wall.
 
 ## Other rules that a user would notice
 - A wall is measured face to face: its length is the number of cells over which the two rooms face

@@ -59,11 +59,23 @@ in one file or several. One character is one grid unit.
 | Type | For |
 |-|-|
 | `+` `-` `\|` `#` `=`, or box-drawing characters | a wall |
-| `/` or `\` | a door, so draw a diagonal wall with `#` |
+| `/` or `\` | a door, or in a slanting run, a wall |
 | `@` | the column that the floors are aligned on, once on each floor |
 | a space or `.` | open floor |
 | words, such as `living room` or `Bed 2` | a room's label, on one line. Case and a number at its end don't matter, and a number by itself isn't a label |
 | `;` | a comment, to the end of the line |
+
+A `/` or `\` is a wall, just as a `#` is, if both of these are true of the plan as it was typed:
+
+- The same mark is in the next cell along its own slope. For `/` that's up and right, or down and
+  left. For `\` it's up and left, or down and right.
+- It isn't set in a straight wall. It is if the cells on its left and right, or those above and
+  below it, both hold a wall, the `@` or either slash.
+
+Every other slash is a door. So two doors on the two sides of a corner stay doors, and a door in a
+slanting wall is typed with the opposite slash. A lone slash can't be told from a door, even if it's
+all that's left of a slanting wall on one side of its door. Nor can one that ends a slanting wall
+inside a straight one. Type those with `#`, and a slanting wall that's more than one cell thick too.
 
 Draw the corners of a wall that's three or more cells thick. Without them the row at each open end
 isn't counted, which hides the wall between rooms that face each other for only one or two cells.
@@ -128,7 +140,8 @@ checks on rectangles and corners are in src/wall_rules.stet.
 
 ## What's only tested
 - Reading the plans and the table, matching labels to room types, and giving each room its labels.
-  So what makes a room noisy, quiet, private or a shaft is tested, and what follows is proved.
+  So what makes a slash a wall or a door, and a room noisy, quiet, private or a shaft, is tested,
+  and what follows is proved.
 - The other warnings, and a room's area, place and name.
 - The text of the report: that each finding and warning is printed once, in its section, with the
   noisy room first. So are the few lines of src/main.stet that pass each step's result to the next,
@@ -137,7 +150,7 @@ checks on rectangles and corners are in src/wall_rules.stet.
 The tests compare the whole report and the exit code with a plain model's, on generated buildings
 with walls up to four cells thick. A second model checks the rooms, lengths and doors of irregular
 plans, though it follows the same rules for crossing a wall as the code does. Other tests turn and
-mirror plans, damage the input, try the width of each character, and run a building of 90,000 rooms,
-which takes about a second.
+mirror plans, retype slanting walls with `#`, damage the input, try the width of each character, and
+run a building of 90,000 rooms, which takes about a second.
 
 That each door and boundary names rooms that exist is also checked at run time.

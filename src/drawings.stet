@@ -5,6 +5,9 @@ import ./source { InputError, Place }
 
 pub type Mark = space | wall | door | column
 
+// What was typed in a cell. Whether a slash is a wall or a door depends on the cells around it.
+type Symbol = space | wall | column | slash | backslash
+
 // Words with single spaces between them, such as "living room 2". `at` is its first cell.
 pub data Phrase { text: Text, at: Point }
 
@@ -63,11 +66,11 @@ fn floor_number(line: Str, place: Place) -> i32? {
 }
 
 fn draw(section: Section) -> Drawing {
-  var marks = Grid<Mark> {}, phrases = List<Phrase>(), column: Point? = none
+  var typed = Grid<Symbol> {}, phrases = List<Phrase>(), column: Point? = none
   for y, line in section.lines {
     row = read_row(line, y, edit phrases)
-    for x, mark in row {
-      if mark is not :column { continue }
+    for x, symbol in row {
+      if symbol is not :column { continue }
       if column is not none {
         fail InputError {
           place: Place { ..line.place, column: x + 1 },
@@ -78,13 +81,13 @@ fn draw(section: Section) -> Drawing {
       column = Point { x, y }
     }
 
-    marks.rows.push(row)
+    typed.rows.push(row)
   }
 
   Drawing {
     number: section.number,
     heading: section.heading,
-    marks,
+    marks: marks_of(typed),
     line_numbers: section.lines.map(line => line.place.line),
     phrases,
     column: column else fail InputError {
@@ -95,9 +98,9 @@ fn draw(section: Section) -> Drawing {
 }
 
 // A character takes as many cells as it does on screen, so what lines up there lines up here.
-fn read_row(line: Line, y: Int, edit phrases: List<Phrase>) -> List<Mark> {
+fn read_row(line: Line, y: Int, edit phrases: List<Phrase>) -> List<Symbol> {
   chars = line.text.char_list()
-  var row = List<Mark>(), is_in_phrase = false
+  var row = List<Symbol>(), is_in_phrase = false
   for index, char in chars {
     x = row.size
     if is_in_phrase and continues_phrase(chars, index) {
@@ -107,16 +110,16 @@ fn read_row(line: Line, y: Int, edit phrases: List<Phrase>) -> List<Mark> {
       if is_in_phrase { phrases.push(Phrase { text: "{char}", at: Point { x, y } }) }
     }
 
-    mark = if is_in_phrase {
-      Mark.space
+    symbol = if is_in_phrase {
+      Symbol.space
     } else {
-      mark_for(char) else fail InputError {
+      symbol_for(char) else fail InputError {
         place: Place { ..line.place, column: x + 1 },
         message: refusal(char),
       }
     }
 
-    row.grow_by(unicode.char_width(char), mark)
+    row.grow_by(unicode.char_width(char), symbol)
   }
 
   row
@@ -139,11 +142,12 @@ fn continues_phrase(chars: [Char], index: Size) -> Bool {
     or unicode.category(char) is :nonspacing_mark | :spacing_mark
 }
 
-fn mark_for(char: Char) -> Mark? {
+fn symbol_for(char: Char) -> Symbol? {
   match char {
     ' ' | '.' | '\u{a0}' | '\u{3000}' => :space
     '+' | '-' | '|' | '#' | '=' | '\u{2500}'..='\u{259f}' => :wall  // Box drawing and blocks.
-    '/' | '\\' => :door
+    '/' => :slash
+    '\\' => :backslash
     '@' => :column
     else => none
   }
@@ -158,4 +162,39 @@ fn refusal(char: Char) -> Text {
   }
 
   "{shown} isn't a wall (+ - | # =), a door (/), the column (@) or part of a label"
+}
+
+fn marks_of(typed: Grid<Symbol>) -> Grid<Mark> {
+  rows = List.filled_by(typed.rows.size, y => {
+    List.filled_by(typed.rows[y].size, x => mark_at(typed, x, y))
+  })
+
+  Grid { rows }
+}
+
+fn mark_at(typed: Grid<Symbol>, x: Int, y: Int) -> Mark {
+  match symbol_at(typed, x, y) {
+    :space => :space
+    :wall => :wall
+    :column => :column
+    :slash | :backslash => if is_slanting_wall(typed, x, y) { :wall } else { :door }
+  }
+}
+
+// A slash is a wall if the next cell along its slope has the same one, unless it's set in a
+// straight wall, as the doors on the two sides of a corner are.
+fn is_slanting_wall(typed: Grid<Symbol>, x: Int, y: Int) -> Bool {
+  slash = symbol_at(typed, x, y)
+  lean = if slash is :slash { 1 } else { -1 }
+  is_continued =
+    symbol_at(typed, x + lean, y - 1) == slash or symbol_at(typed, x - lean, y + 1) == slash
+  is_in_straight_wall = (is_drawn(typed, x - 1, y) and is_drawn(typed, x + 1, y))
+    or (is_drawn(typed, x, y - 1) and is_drawn(typed, x, y + 1))
+  is_continued and not is_in_straight_wall
+}
+
+fn is_drawn(typed: Grid<Symbol>, x: Int, y: Int) -> Bool { symbol_at(typed, x, y) is not :space }
+
+fn symbol_at(typed: Grid<Symbol>, x: Int, y: Int) -> Symbol {
+  typed.get(Point { x, y }) else :space
 }

@@ -21,6 +21,24 @@ test "a comment's line leaves no gap in the walls" {
   expect floor.place(floor.column).text() == "plan:4:2"
 }
 
+// The drawing as it's read, with # for a wall, D for a door and . for a space.
+fn read_as(lines: [Str]) -> List<Text> {
+  rows = parse("plan", "floor 1\n{lines.join("\n")}")[0].marks.rows
+  rows.map(row => row.map(mark => [".", "#", "D", "@"][Int(mark)]).join(""))
+}
+
+test "a slash is a wall only if the same one is next along its own slope" {
+  expect read_as([`@ / \`, ` /   \`]) == ["@.#.#", ".#...#"]
+  expect read_as([`@ \ /`, ` \   /`]) == ["@.D.D", ".D...D"]
+  expect read_as([`@ / \`, ` \   /`]) == ["@.D.D", ".D...D"]
+  expect read_as(["@   /", "", "  /"]) == ["@...D", "", "..D"]
+}
+
+test "a slash that's set in a straight wall is a door, though it still continues a slanting one" {
+  expect read_as([`@/-`, `/`]) == ["@D#", "#"]
+  expect read_as([`@  |`, `   /`, `  /\`]) == ["@..#", "...D", "..#D"]
+}
+
 test "a phrase ends at a wall, a door or two spaces" {
   expect phrases_in("|living room 2|bed/wc  hall")
     == [("living room 2", 1), ("bed", 15), ("wc", 19), ("hall", 23)]
