@@ -273,6 +273,105 @@ test "a slanting wall gives the same report in slashes as in #" (lower: [Slant; 
   })
 }
 
+test "a bedroom that overlaps the gym below by a strip is listed" with scenarios {
+  plan = """
+    floor 1
+    @-------------+
+    | gym         |
+    |             |
+    |             |
+    +-------------+
+    | hallway     |
+    +-------------+
+    floor 2
+    @-------------+
+    | closet      |
+    |             |
+    +------/------+
+    | bed         |
+    |             |
+    +-------------+
+    """
+  expected = """
+    Floors, by area in grid cells
+      13  floor 1 gym (a.plan:3:3)  below  2A bed (a.plan:14:3)
+
+    4 rooms, 1 apartment, 5 shared boundaries: 1 needing attention, 0 warnings
+
+    """
+  expect_report(plan, 1, expected)
+}
+
+test "rooms on two floors that only overlap at a corner share nothing" with scenarios {
+  plan = """
+    floor 1
+    @-----+
+    | gym |
+    |     |
+    +-----+
+    floor 2
+    @
+
+         +-----+
+         | bed |
+         +-----+
+    """
+  expected = """
+    2 rooms, 1 apartment, 0 shared boundaries: 0 needing attention, 0 warnings
+
+    """
+  expect_report(plan, 0, expected)
+}
+
+test "rooms that have cells in common get no strip as well" with scenarios {
+  plan = """
+    floor 1
+    @-------+
+    | gym   |
+    |   +---+
+    |   |
+    +---+
+    floor 2
+    @-------+
+    | bed   |
+    |       |
+    |       |
+    +-------+
+    """
+  expected = """
+    Floors, by area in grid cells
+      13  floor 1 gym (a.plan:3:3)  below  2A bed (a.plan:9:3)
+
+    2 rooms, 1 apartment, 1 shared boundary: 1 needing attention, 0 warnings
+
+    """
+  expect_report(plan, 1, expected)
+}
+
+test "ducts that only share a strip of floor are one shaft" with scenarios {
+  plan = """
+    floor 1
+    @---------+------+
+    | kitchen | duct |
+    |         |      |
+    +---------+------+
+    floor 2
+    @               +------+-----+
+                    | duct | bed |
+                    |      |     |
+                    +------+-----+
+    """
+  expected = """
+    Shaft: duct on floors 1 to 2, which carries noise
+      2  1A kitchen (a.plan:3:3)  beside  floor 1 duct (a.plan:3:13)  noisy
+      2  2A bed (a.plan:8:26)     beside  floor 2 duct (a.plan:8:19)  quiet
+
+    4 rooms, 2 apartments, 3 shared boundaries: 2 needing attention, 0 warnings
+
+    """
+  expect_report(plan, 1, expected)
+}
+
 test "only a warning's line grows with what's written in a room" with scenarios {
   writing = each("kit", "gym", "den", "lift", "x") + each(" kit", "  bed", " 2", "x").repeat(300)
   edge = "-".repeat(writing.size)
