@@ -189,28 +189,62 @@ pub spec fn are_staggered(floor: Layout, rooms: Pair) -> Bool {
 // The number of cells at which the rooms are stacked, in the first `height` rows of the lower
 // floor.
 pub spec fn overlap(lower: Layout, upper: Layout, rooms: Pair, height: Int) -> Int {
+  claim result >= 0
+
   if not 0 < height <= lower.cells.rows.size { return 0 }
   y = height - 1
   overlap(lower, upper, rooms, y) + row_overlap(lower, upper, rooms, y, lower.cells.rows[y].size)
 }
 
 pub spec fn row_overlap(lower: Layout, upper: Layout, rooms: Pair, y: Int, width: Int) -> Int {
+  claim result >= 0
+
   if width <= 0 { return 0 }
   x = width - 1
   row_overlap(lower, upper, rooms, y, x)
     + if are_stacked(lower, upper, rooms, x, y) { 1 } else { 0 }
 }
 
-// One room has the lower floor's cell, and the other has the cell that's at the same offset from
-// the upper floor's column.
 pub spec fn are_stacked(lower: Layout, upper: Layout, rooms: Pair, x: Int, y: Int) -> Bool {
-  across = x - lower.column.x
-  down = y - lower.column.y
-  are_rooms(
-    cell_at(lower, x, y),
-    cell_at(upper, upper.column.x + across, upper.column.y + down),
-    rooms,
-  )
+  are_rooms(cell_at(lower, x, y), cell_over(lower, upper, x, y), rooms)
+}
+
+// The upper floor's cell that's at the same offset from its column as (x, y) is on the lower floor.
+pub spec fn cell_over(lower: Layout, upper: Layout, x: Int, y: Int) -> Cell {
+  cell_at(upper, upper.column.x + x - lower.column.x, upper.column.y + y - lower.column.y)
+}
+
+// The number of pairs of cells, one in each room, that lie straight beside each other, in the first
+// `height` rows of the lower floor.
+pub spec fn strip(lower: Layout, upper: Layout, rooms: Pair, height: Int) -> Int {
+  claim result >= 0
+
+  if not 0 < height <= lower.cells.rows.size { return 0 }
+  y = height - 1
+  strip(lower, upper, rooms, y) + row_strip(lower, upper, rooms, y, lower.cells.rows[y].size)
+}
+
+pub spec fn row_strip(lower: Layout, upper: Layout, rooms: Pair, y: Int, width: Int) -> Int {
+  claim result >= 0
+
+  if width <= 0 { return 0 }
+  x = width - 1
+  row_strip(lower, upper, rooms, y, x) + strip_at(lower, upper, rooms, x, y)
+}
+
+pub spec fn strip_at(lower: Layout, upper: Layout, rooms: Pair, x: Int, y: Int) -> Int {
+  cell = cell_at(lower, x, y)
+  Int(are_rooms(cell, cell_over(lower, upper, x - 1, y), rooms))
+    + Int(are_rooms(cell, cell_over(lower, upper, x + 1, y), rooms))
+    + Int(are_rooms(cell, cell_over(lower, upper, x, y - 1), rooms))
+    + Int(are_rooms(cell, cell_over(lower, upper, x, y + 1), rooms))
+}
+
+// The cells that the rooms have in common, or else their strip if they have none.
+pub spec fn floor_area(lower: Layout, upper: Layout, rooms: Pair) -> Int {
+  height = lower.cells.rows.size
+  common = overlap(lower, upper, rooms, height)
+  if common > 0 { common } else { strip(lower, upper, rooms, height) }
 }
 
 // The cells over which the rooms face each other, or else 1 if they're staggered.
@@ -224,8 +258,7 @@ pub spec fn ceiling_area(floors: [Floor], index: Int, rooms: Pair) -> Int {
     return 0
   }
 
-  lower = floors[index].layout
-  overlap(lower, floors[index + 1].layout, rooms, lower.cells.rows.size)
+  floor_area(floors[index].layout, floors[index + 1].layout, rooms)
 }
 
 // What the rooms share in the walls and ceilings of the lowest `count` floors.

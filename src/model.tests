@@ -111,7 +111,7 @@ pub fn typed_floor(blocks: [Block], floor: Int, plan: FloorChoice) -> Text {
 fn shared_units(blocks: [Block], a: Block, b: Block) -> Int {
   across = min(a.right, b.right) - max(a.left, b.left)
   down = min(a.bottom, b.bottom) - max(a.top, b.top)
-  if (a.floor - b.floor).abs() == 1 { return max(across, 0) * max(down, 0) }
+  if (a.floor - b.floor).abs() == 1 { return floor_area(across, down) }
   if a.floor != b.floor { return 0 }
   if a.top == b.top {
     return if a.is_left_of(b) or b.is_left_of(a) { down } else { 0 }
@@ -148,6 +148,13 @@ fn is_deep_in_wall(row: [Block], x: Int) -> Bool {
 // At an overlap of 0 the outlines still share one unit, and at -1 they only share a corner.
 fn wall_length(overlap: Int) -> Int {
   if overlap < 0 { 0 } else { max(overlap, 1) }
+}
+
+// At an overlap of 0 one way, the outlines still share a strip that's one unit wide. At 0 both
+// ways, they only share a corner.
+fn floor_area(across: Int, down: Int) -> Int {
+  if across < 0 or down < 0 { return 0 }
+  if across == 0 or down == 0 { across + down } else { across * down }
 }
 
 // Gives each block the lowest index that it can reach.

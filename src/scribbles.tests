@@ -223,3 +223,45 @@ test "a plan has the same cells and warnings if its slanting walls are retyped w
     expect (sheet.lines, tower.warnings) == (sheet.lines, expected.warnings)
   }
 }
+
+// Lists each room and a room on the next floor that it shares an area with. Each cell of the upper
+// sheet is `shift` from the one below it.
+fn Sheet.ceilings(self, upper: Sheet, shift: (Int, Int)) -> List<(Int, Int, Int)> {
+  var distances = Map<(Int, Int), List<Int>>()
+  for from, a in @rooms {
+    for to, b in upper.rooms {
+      distance = (from.0 + shift.0 - to.0).abs() + (from.1 + shift.1 - to.1).abs()
+      if distance <= 1 {
+        distances.get_or_insert((a, @areas.size + b), []).push(distance)
+      }
+    }
+  }
+
+  distances
+    .map((rooms, all) => {
+      (rooms.0, rooms.1, if all.has(0) { Int(all.count(apart => apart == 0)) } else { all.size })
+    })
+    .sorted()
+}
+
+test "floors between rooms of any shape agree with the model" (seed: u64) {
+  var rng = random.new(seed)
+  for _ in 0..20 {
+    // Each floor's column is moved along its first line, and either may have a blank line on top.
+    (columns, drops) = ([0, 1].map(_ => rng.below(4)), [0, 1].map(_ => rng.below(2)))
+    sheets = [0, 1].map(floor => {
+      var lines = scribble(edit rng)
+      lines[0] = ("#".repeat(columns[floor]) + "@").pad_end(10, '#')
+      if drops[floor] == 1 { lines.insert(0, "") }
+      Sheet.of(lines)
+    })
+
+    plan = [0, 1].map(floor => "floor {floor}\n{sheets[floor].lines.join("\n")}\n").join("")
+    tower = building_of(plan)
+    ceilings = survey.measure(tower).boundaries
+      .map(boundary => (Int(boundary.rooms.first), Int(boundary.rooms.second), boundary.units))
+      .filter(((a, b, _)) => tower.rooms[a].floor != tower.rooms[b].floor)
+    shift = (columns[1] - columns[0], drops[1] - drops[0])
+    expect (plan, ceilings) == (plan, sheets[0].ceilings(sheets[1], shift))
+  }
+}

@@ -2,10 +2,10 @@
 // They would catch a mistake that the code and the definitions in geometry.stet had in common.
 import ./building { Building, Floor }
 import ./contacts { Direction, Pair }
+import ./floor_rules { distant_rooms_share_no_floor }
 import ./geometry {
-  ceiling_area, overlap, row_overlap, shared_units, units_below, are_rooms, are_staggered, cell_at,
-  cell_from, facing_units, is_solid, is_stagger, is_unit, row_units, stagger_at, unit_at,
-  wall_length,
+  ceiling_area, shared_units, units_below, are_rooms, are_staggered, cell_at, cell_from,
+  facing_units, is_solid, is_stagger, is_unit, row_units, stagger_at, unit_at, wall_length,
 }
 import ./layout { Layout }
 
@@ -226,7 +226,7 @@ pub proof fn a_boundary_is_one_wall_or_one_ceiling(building: Building, rooms: Pa
     if (at != index or (a - b).abs() != 1)
         and at + 1 < floors.size
         and floors[at].number + 1 == floors[at + 1].number {
-      no_overlap(floors[at].layout, floors[at + 1].layout, rooms, floors[at].layout.cells.rows.size)
+      distant_rooms_share_no_floor(floors[at].layout, floors[at + 1].layout, rooms)
     }
   }
 
@@ -244,13 +244,6 @@ proof fn no_wall_without_both(floor: Layout, rooms: Pair) {
   claim wall_length(floor, rooms) == 0
 
   a_junction_is_not_shared(floor, rooms)
-}
-
-proof fn no_overlap(lower: Layout, upper: Layout, rooms: Pair, height: Size) {
-  require never_meet(lower, upper, rooms)
-  claim overlap(lower, upper, rooms, height) == 0
-
-  if 0 < height <= lower.cells.rows.size { no_overlap(lower, upper, rooms, height - 1) }
 }
 
 proof fn only_one_floor_counts(floors: [Floor], rooms: Pair, index: Size, count: Size) {
