@@ -7,7 +7,8 @@
   warning. A slanting wall that's several slashes thick can have such doors in it too.
 
 ## Rules that must always hold
-1. Wherever a noisy room meets someone else's bedroom, at a wall, a floor or a shaft, I'm told.
+1. Wherever a noisy room meets someone else's bedroom, at a wall, a floor or a shaft, I'm told, even
+   if it's only along a strip of floor.
 2. I'm not sent to a boundary inside one apartment, or to one that carries no noise to a quiet room.
 3. Each shared boundary is counted once, at its full size in whole grid units.
 4. Rooms that touch only at a corner share nothing.
@@ -46,8 +47,8 @@
 - A room's name is cut to 60 characters, except in a warning, which gives all its labels.
 - Floors are stacked only if their numbers are consecutive. A gap in the numbers is a warning.
 - A shaft is both a source of noise, as a lift is, and a path for it, as a duct is.
-- Shafts on consecutive floors are one shaft if they overlap by at least one cell. Shafts that are
+- Shafts on consecutive floors are one shaft if they share any floor, even a strip. Shafts that are
   side by side stay separate, even with a door between them, though a noisy one is a source of noise
-  for the other.
+  for the other. They're only one shaft if shaft rooms on other floors join them.
 - A character takes as many cells as it takes columns in a terminal, and a reported column counts
   cells. A tab in a drawing is refused, since its width isn't known.

@@ -98,6 +98,11 @@ they aren't in the same apartment. A shaft is taken to carry noise along its who
 are listed where noise gets in and where someone else would hear it, whether that noise is a room's
 or the shaft's own. A size is a wall's length after `beside`, or an area after `above` or `below`.
 
+A floor's area is the cells that two rooms on consecutive floors have in common. If they have none,
+they share a strip of floor wherever a cell of one lies straight beside a cell of the other, and
+never diagonally. Each such pair of cells adds 1 to its area. So a wall that's drawn one cell out
+from floor to floor hides nothing. A strip is a shared boundary like any other.
+
 ## What's proved
 The proofs start from the grid of walls, doors and spaces that was read for each floor. They end at
 the list of findings and the choice of exit code, and they cover the runs that finish.
@@ -118,7 +123,10 @@ Boundaries:
 - Rooms of any shape share nothing if they're only diagonally across a junction of walls, with a
   whole row and a whole column between them. Nor do two rectangular rooms whose corner cells touch.
   That leaves out the tips of diagonal walls, which can count as a wall.
-- A ceiling's area is exactly the cells where two rooms overlap, once the columns are lined up.
+- A ceiling's area is exactly the cells where two rooms overlap, once the columns are lined up, or
+  their strip if there are none.
+- As a check on that, rooms of any shape on consecutive floors share a ceiling if a cell of one is
+  over a cell of the other or straight beside it, and otherwise share nothing, as at a corner.
 
 Apartments and shafts:
 - A door that's drawn through the wall between two private rooms puts them in one apartment,
@@ -126,7 +134,7 @@ Apartments and shafts:
   apartments.
 - A common hallway is in nobody's apartment, so a door to one never merges any. As a check on that,
   a room whose doors all open onto the hallway has a door to no other room.
-- Shaft rooms that overlap on consecutive floors are one shaft, and nothing else joins shafts.
+- Shaft rooms that share a ceiling, even a strip, are one shaft, and nothing else joins shafts.
 
 Results:
 - The boundaries that need attention under the rules above are picked out once each, with their
@@ -136,7 +144,7 @@ Results:
   and otherwise 0.
 
 The terms that these claims use are defined in src/enclosures.stet and src/geometry.stet, and the
-checks on rectangles and corners are in src/wall_rules.stet.
+checks on them are in src/wall_rules.stet and src/floor_rules.stet.
 
 ## What's only tested
 - Reading the plans and the table, matching labels to room types, and giving each room its labels.
@@ -148,9 +156,9 @@ checks on rectangles and corners are in src/wall_rules.stet.
   and exit with the chosen code.
 
 The tests compare the whole report and the exit code with a plain model's, on generated buildings
-with walls up to four cells thick. A second model checks the rooms, lengths and doors of irregular
-plans, though it follows the same rules for crossing a wall as the code does. Other tests turn and
-mirror plans, retype slanting walls with `#`, damage the input, try the width of each character, and
-run a building of 90,000 rooms, which takes about a second.
+with walls up to four cells thick. A second model checks the rooms, lengths, areas and doors of
+irregular plans, though it follows the same rules for reading a slash and crossing a wall as the
+code does. Other tests turn and mirror plans, retype slanting walls with `#`, damage the input, try
+the width of each character, and run a building of 90,000 rooms, which takes about a second.
 
 That each door and boundary names rooms that exist is also checked at run time.

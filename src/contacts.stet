@@ -1,7 +1,8 @@
 // Finds each grid unit at which two rooms meet.
 import ./geometry {
-  are_staggered, stagger_at, is_stagger, are_stacked, cell_from, door_at, faces, has_door, is_solid,
-  overlap, row_overlap, row_units, unit_at, facing_units, is_unit,
+  are_staggered, stagger_at, is_stagger, cell_from, door_at, faces, has_door, is_solid, overlap,
+  row_overlap, row_units, unit_at, facing_units, is_unit, floor_area, strip, row_strip, strip_at,
+  are_rooms, cell_at, cell_over,
 }
 import ./grid { Point }
 import ./layout { Cell, Layout }
@@ -226,9 +227,20 @@ fn cross_stagger(floor: Layout, start: Point, direction: Direction, side: Int) -
   rooms
 }
 
-// Returns a pair for each cell of a room that's directly under a cell of another, once the two
-// floors' marked columns are lined up.
+// Returns a pair for each unit of area that two rooms share, once the two floors' marked columns
+// are lined up.
 pub fn through_ceiling(lower: Layout, upper: Layout) -> List<Pair> {
+  claim every pair: Pair {
+    result.count(contact => contact == pair) == floor_area(lower, upper, pair)
+  }
+
+  common = common_cells(lower, upper)
+  stacked = Set.of(common)
+  common + strips(lower, upper, stacked)
+}
+
+// Returns a pair for each cell of a room that's directly under a cell of another.
+fn common_cells(lower: Layout, upper: Layout) -> List<Pair> {
   claim every pair: Pair {
     result.count(contact => contact == pair) == overlap(lower, upper, pair, lower.cells.rows.size)
   }
@@ -241,19 +253,70 @@ pub fn through_ceiling(lower: Layout, upper: Layout) -> List<Pair> {
           == overlap(lower, upper, pair, y) + row_overlap(lower, upper, pair, y, x)
       }
 
-      if cross_ceiling(lower, upper, Point { x, y }) is some(rooms) { contacts.push(rooms) }
+      here = Point { x, y }
+      if cross_ceiling(lower, upper, here, here) is some(rooms) { contacts.push(rooms) }
     }
   }
 
   contacts
 }
 
-fn cross_ceiling(lower: Layout, upper: Layout, start: Point) -> Pair? {
+// Returns a pair for each two cells that lie straight beside each other, one on each floor, unless
+// their rooms are among the `stacked` ones.
+fn strips(lower: Layout, upper: Layout, stacked: Set<Pair>) -> List<Pair> {
   claim every pair: Pair {
-    (result == pair) == are_stacked(lower, upper, pair, start.x, start.y)
+    result.count(contact => contact == pair)
+      == if stacked.has(pair) { 0 } else { strip(lower, upper, pair, lower.cells.rows.size) }
+  }
+
+  var contacts = List<Pair>()
+  for y, row in lower.cells.rows {
+    for x in 0..row.size {
+      invariant every pair: Pair {
+        contacts.count(contact => contact == pair)
+          == if stacked.has(pair) {
+            0
+          } else {
+            strip(lower, upper, pair, y) + row_strip(lower, upper, pair, y, x)
+          }
+      }
+
+      if row[x] is :room(_) {
+        add_strips_at(lower, upper, stacked, Point { x, y }, edit contacts)
+      }
+    }
+  }
+
+  contacts
+}
+
+fn add_strips_at(
+  lower: Layout,
+  upper: Layout,
+  stacked: Set<Pair>,
+  start: Point,
+  edit contacts: List<Pair>,
+) {
+  claim every pair: Pair {
+    contacts.count(contact => contact == pair)
+      == (old contacts).count(contact => contact == pair)
+        + if stacked.has(pair) { 0 } else { strip_at(lower, upper, pair, start.x, start.y) }
+  }
+
+  for step in layout.neighbor_steps {
+    rooms = cross_ceiling(lower, upper, start, start.plus(step)) else continue
+    if not stacked.has(rooms) { contacts.push(rooms) }
+  }
+}
+
+// Goes from the lower floor's cell `start` to the upper floor's cell that's over `end`.
+fn cross_ceiling(lower: Layout, upper: Layout, start: Point, end: Point) -> Pair? {
+  claim every pair: Pair {
+    (result == pair)
+      == are_rooms(cell_at(lower, start.x, start.y), cell_over(lower, upper, end.x, end.y), pair)
   }
 
   :room(below) = lower.at(start) else return none
-  :room(above) = upper.at(start.minus(lower.column).plus(upper.column)) else return none
+  :room(above) = upper.at(end.minus(lower.column).plus(upper.column)) else return none
   pair_of(below, above)
 }

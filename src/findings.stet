@@ -32,7 +32,7 @@ pub fn Stack.of(building: Building) -> Stack {
       or every other, first in result.apartments { other == at or first != result.apartments[at] }
   }
 
-  // A shaft is joined where its rooms overlap from one floor to the next, and nowhere else.
+  // A shaft is joined where its rooms share a floor, if only a strip of one, and nowhere else.
   claim groups.follows(result.shafts, pair => is_shaft_opening(building, pair))
 
   measured = survey.measure(building)

@@ -43,7 +43,7 @@ fn Layout.door_flaw(self, door: Point) -> DoorFlaw? {
 }
 
 // Cells that only meet at a corner aren't neighbors, so a diagonal wall doesn't leak.
-const neighbor_steps = [
+pub const neighbor_steps = [
   Point { x: 1, y: 0 },
   Point { x: -1, y: 0 },
   Point { x: 0, y: 1 },
