@@ -60,6 +60,24 @@ side = 1000
 hall = ["#" * (side + 2)] * side + ["#" + " " * side + "#"] * side + ["@" + "#" * (side + 1)]
 expect_summary([hall, hall], summary(2, 0, 1, 0, 2).replace("boundaries", "boundary"))
 
+# Each floor is one cell out from the last, so a room only meets the two beside it, along strips.
+floors, count = 5, 20_000
+tower = []
+for floor in range(floors):
+    label = "bed" if floor % 2 else "kit"
+    edge = "#" * (6 * count + 6)
+    tower.append(["@" + edge[1:], "###" * (floor % 2) + f"###{label}" * count + "###", edge])
+rooms, strips = floors * count, (floors - 1) * (2 * count - 1)
+expect_summary(tower, summary(rooms, rooms, floors * (count - 1) + strips, strips, 0))
+
+# A square of four million cells, cut in two by a slanting wall.
+side = 2000
+rows = ["|" + " " * (side + 3 - y) + "/" + " " * (y + 4) + "|" for y in range(side)]
+rows[0] = "|kit" + rows[0][4:-4] + "bed|"
+edge = "-" * (side + 8) + "+"
+totals = summary(2, 2, 1, 1, 0).replace("boundaries", "boundary")
+expect_summary([["@" + edge] + rows + ["+" + edge]], totals)
+
 # A row of kitchens has lost its walls, so one enclosure has a label for each bedroom beside it.
 for count in (2_000, 100_000):
     edge = "+---" * count + "+"
