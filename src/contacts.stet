@@ -248,6 +248,7 @@ fn common_cells(lower: Layout, upper: Layout) -> List<Pair> {
   var contacts = List<Pair>()
   for y, row in lower.cells.rows {
     for x in 0..row.size {
+      // The list has the rows above this one, and this row's cells so far.
       invariant every pair: Pair {
         contacts.count(contact => contact == pair)
           == overlap(lower, upper, pair, y) + row_overlap(lower, upper, pair, y, x)

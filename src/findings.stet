@@ -172,6 +172,7 @@ fn Stack.touches(self) -> List<Touch> {
 
   var touches = List<Touch>()
   for index, room in @rooms {
+    // The list has the shafts' own rooms so far.
     invariant every touch: Touch {
       touches.has(touch) == (touch.room < index and @is_part(touch.shaft, touch.room))
     }

@@ -34,8 +34,6 @@ pub proof fn close_rooms_share_a_floor(
   require are_rooms(cell_at(lower, below.x, below.y), cell_at(upper, above.x, above.y), rooms)
   require are_close(lower, upper, below.x, below.y, above.x, above.y)
   claim floor_area(lower, upper, rooms) > 0
-
-  one_cell_counts(lower, upper, rooms, below.x, below.y, lower.cells.rows.size)
 }
 
 // And they share none if their outlines are apart, or only overlap at corners.
@@ -53,31 +51,6 @@ pub proof fn distant_rooms_share_no_floor(lower: Layout, upper: Layout, rooms: P
 
 spec fn counts(lower: Layout, upper: Layout, rooms: Pair, x: Int, y: Int) -> Bool {
   are_stacked(lower, upper, rooms, x, y) or strip_at(lower, upper, rooms, x, y) > 0
-}
-
-proof fn one_cell_counts(lower: Layout, upper: Layout, rooms: Pair, x: Int, y: Int, height: Size) {
-  require counts(lower, upper, rooms, x, y), y < height <= lower.cells.rows.size
-  claim overlap(lower, upper, rooms, height) + strip(lower, upper, rooms, height) > 0
-
-  if y < height - 1 {
-    one_cell_counts(lower, upper, rooms, x, y, height - 1)
-  } else {
-    one_cell_counts_in_row(lower, upper, rooms, x, y, lower.cells.rows[y].size)
-  }
-}
-
-proof fn one_cell_counts_in_row(
-  lower: Layout,
-  upper: Layout,
-  rooms: Pair,
-  x: Int,
-  y: Int,
-  width: Size,
-) {
-  require counts(lower, upper, rooms, x, y), x < width
-  claim row_overlap(lower, upper, rooms, y, width) + row_strip(lower, upper, rooms, y, width) > 0
-
-  if x < width - 1 { one_cell_counts_in_row(lower, upper, rooms, x, y, width - 1) }
 }
 
 proof fn no_cell_counts(lower: Layout, upper: Layout, rooms: Pair, height: Size) {
