@@ -1,10 +1,7 @@
 # Notes
 
 ## Open questions about the spec
-- **Should a slash that ends a slanting wall inside a straight one be a wall?** The rule for slashes
-  makes it a door, since it's set in that wall, and that's what the program does. So it's an
-  exception to rule 8, as a lone slash is, and can join the private rooms on its two sides with no
-  warning. A slanting wall that's several slashes thick can have such doors in it too.
+None.
 
 ## Rules that must always hold
 1. Wherever a noisy room meets someone else's bedroom, at a wall, a floor or a shaft, I'm told, even
@@ -16,7 +13,14 @@
 6. An enclosure with two room labels is reported as a possible missing wall.
 7. Floors line up on the marked column, wherever on the page I typed them.
 8. A slanting wall typed with slashes gives the same report as if it were typed with `#`. README.md
-   says which slashes are a slanting wall.
+   says which slashes are a slanting wall. The rule's limit is that a slash that's set in a straight
+   wall stays a door, since it can't be told from one. That includes a slash that ends a slanting
+   wall inside a straight one, and some in a slanting wall that's several slashes thick.
+9. Built to the schedule, no quiet room receives more than its limit from someone else's noisy room,
+   by a wall, a floor or one shaft, unless a boundary on the way is listed as untreated.
+10. Every boundary that needs attention is scheduled exactly once, no other is, and the totals add
+    up.
+11. I never pay for a treatment where a cheaper one meets the need.
 
 ## Other rules that a user would notice
 - A wall is measured face to face: its length is the number of cells over which the two rooms face
@@ -52,3 +56,9 @@
   for the other. They're only one shaft if shaft rooms on other floors join them.
 - A character takes as many cells as it takes columns in a terminal, and a reported column counts
   cells. A tab in a drawing is refused, since its width isn't known.
+- A boundary between two rooms of one shaft isn't a side of that shaft, so it's never scheduled. One
+  between two shafts is a side of each, and needs the most that's asked through either.
+- A boundary that needs 0 dB still gets the cheapest treatment, or is untreated if there's none.
+- Treatments' names are compared as room types' are, whatever their case and spacing. A name is
+  printed without the spaces around it, and with U+FFFD for a line break or other control character.
+- Decibels and costs are plain digits, with no sign, point, comma or unit.
