@@ -1,7 +1,6 @@
 // The engineers' table of room types, and the labels that name them.
-import csv
 import unicode
-import ./source { InputError, Place }
+import ./tables { Row }
 
 pub table Sound | is_noisy: Bool | is_quiet: Bool {
   noisy         | true           | false
@@ -21,52 +20,23 @@ pub data Label { text: Text, room_type: RoomType? }
 pub type RoomTypes { by_name: Map<Text, RoomType> = Map(), most_words: Size = 0 }
 
 pub fn parse(file: Str, text: Str) -> RoomTypes {
-  read_table(file, text) catch csv.ParseError(e) {
-    fail InputError { place: Place { file, line: e.line }, message: "{e.kind.message()}" }
-  }
-}
-
-fn read_table(file: Str, text: Str) -> RoomTypes {
-  var reader = csv.named_reader(text, ',')
-  reader.rename_columns(name => unicode.name_key(name))
-  if not ["room", "sound", "use"].all(column => reader.names.has(column)) {
-    fail InputError {
-      place: Place { file, line: 1 },
-      message: "the first line has to name the columns room, sound and use",
-    }
-  }
-
   var types = RoomTypes {}
-  while reader.next() {
-    if reader.row.all(cell => cell.is_blank()) { continue }
-    types.add_row(reader, Place { file, line: reader.line })
-  }
-
+  tables.each_row(file, text, ["room", "sound", "use"], row => types.add_row(row))
   types
 }
 
-fn RoomTypes.add_row(edit self, reader: csv.Reader, place: Place) {
-  words = unicode.words(cell(reader, "room")).map(word => Text(word))
-  name = words.join(" ")
-  if name.is_empty() { fail InputError { place, message: "the room has no name" } }
-  if @by_name.has(name) {
-    fail InputError { place, message: "\"{name}\" is listed twice" }
-  }
+fn RoomTypes.add_row(edit self, row: Row) {
+  name = row.key("room")
+  if name.is_empty() { fail row.error("the room has no name") }
+  if @by_name.has(name) { fail row.error("\"{name}\" is listed twice") }
 
-  sound = Sound.from_name(cell(reader, "sound"))
-    else fail InputError { place, message: "sound has to be noisy, quiet, both or neutral" }
-  use = Use.from_name(cell(reader, "use"))
-    else fail InputError { place, message: "use has to be private, common or shaft" }
-  if use is :shaft and sound.is_quiet {
-    fail InputError { place, message: "a shaft has to be noisy or neutral" }
-  }
+  sound = Sound.from_name(row.key("sound"))
+    else fail row.error("sound has to be noisy, quiet, both or neutral")
+  use = Use.from_name(row.key("use")) else fail row.error("use has to be private, common or shaft")
+  if use is :shaft and sound.is_quiet { fail row.error("a shaft has to be noisy or neutral") }
 
   @by_name[name] = RoomType { sound, use }
-  @most_words = max(@most_words, words.size)
-}
-
-fn cell(reader: csv.Reader, column: Str) -> Text {
-  unicode.name_key(reader.get(column) else panic("the columns were checked"))
+  @most_words = max(@most_words, name.words().count())
 }
 
 // A phrase is usually one label, but "bed kitchen" is two if the table has each and not the pair.
