@@ -29,6 +29,13 @@ test "an enclosure with two labels may be missing a wall, and sounds like both" 
   expect room.is_noisy() and room.is_quiet() and room.use() is none
 }
 
+test "an enclosure with several labels has their highest level and lowest limit" {
+  row = each("kit  gym  den  bed  xyz", "xyz  bed  den  gym  kit")
+  edge = "-".repeat(row.size)
+  room = building_of("floor 1\n@{edge}+\n|{row}|\n+{edge}+").rooms[0]
+  expect room.level == 95 and room.limit == 30
+}
+
 test "two labels count even if they're alike, adjacent or unknown" {
   (row, name) =
     each(("bed  bed", "bed + bed"), ("bed kit ", "bed + kit"), ("bed  xyz", "bed + xyz"))
@@ -52,8 +59,8 @@ fn flaw_with(phrases: [Str], gap: Str, more_types: Str) -> Flaw? {
 test "any name in the table counts as a second label, however it's spelled" {
   name = each("", "2", "12", "2-", "2nd-", "2 ") + each("b", "br", "snug", "3", "2b")
   (other, gap) = (each("kit", "kit 1", "kit1"), each(" ", "  ", "."))
-  expect flaw_with([other, name], gap, "{name},quiet,private") == :missing_wall
-  expect flaw_with([name, other], gap, "{name},quiet,private") == :missing_wall
+  expect flaw_with([other, name], gap, "{name},quiet,private,,") == :missing_wall
+  expect flaw_with([name, other], gap, "{name},quiet,private,,") == :missing_wall
 }
 
 test "a word that isn't in the table is never passed over, whatever number comes before it" {

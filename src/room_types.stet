@@ -12,20 +12,30 @@ pub table Sound | is_noisy: Bool | is_quiet: Bool {
 // Only a private room can be part of an apartment.
 pub type Use = private | common | shaft
 
-pub data RoomType { sound: Sound, use: Use }
+pub const max_decibels = 200
+
+pub type Decibels = Int where 0 <= it <= max_decibels
+
+// `level` is the noise that a noisy type makes, and `limit` the most that a quiet one may receive.
+// Where they don't apply, or weren't read, it makes none and can bear any.
+pub data RoomType { sound: Sound, use: Use, level: Decibels = 0, limit: Decibels = max_decibels }
 
 // `room_type` is none if the table doesn't have the label.
 pub data Label { text: Text, room_type: RoomType? }
 
 pub type RoomTypes { by_name: Map<Text, RoomType> = Map(), most_words: Size = 0 }
 
-pub fn parse(file: Str, text: Str) -> RoomTypes {
+// Without `reads_decibels`, the columns level and limit are ignored.
+pub fn parse(file: Str, text: Str, reads_decibels: Bool = false) -> RoomTypes {
+  var columns: List<Str> = ["room", "sound", "use"]
+  if reads_decibels { columns.extend(["level", "limit"]) }
+
   var types = RoomTypes {}
-  tables.each_row(file, text, ["room", "sound", "use"], row => types.add_row(row))
+  tables.each_row(file, text, columns, row => types.add_row(row, reads_decibels))
   types
 }
 
-fn RoomTypes.add_row(edit self, row: Row) {
+fn RoomTypes.add_row(edit self, row: Row, reads_decibels: Bool) {
   name = row.key("room")
   if name.is_empty() { fail row.error("the room has no name") }
   if @by_name.has(name) { fail row.error("\"{name}\" is listed twice") }
@@ -35,7 +45,11 @@ fn RoomTypes.add_row(edit self, row: Row) {
   use = Use.from_name(row.key("use")) else fail row.error("use has to be private, common or shaft")
   if use is :shaft and sound.is_quiet { fail row.error("a shaft has to be noisy or neutral") }
 
-  @by_name[name] = RoomType { sound, use }
+  var room_type = RoomType { sound, use }
+  if reads_decibels and sound.is_noisy { room_type.level = row.number("level", max_decibels) }
+  if reads_decibels and sound.is_quiet { room_type.limit = row.number("limit", max_decibels) }
+
+  @by_name[name] = room_type
   @most_words = max(@most_words, name.words().count())
 }
 

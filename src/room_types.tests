@@ -14,8 +14,8 @@ fn labels(phrase: Str) -> List<Text> {
     .map(label => { "{label.text}: {label.room_type?.sound.name else "unknown"}" })
 }
 
-fn error_in(text: Str) -> Text {
-  _ = parse("types", text) catch e { return e.text() }
+fn error_in(text: Str, reads_decibels: Bool = false) -> Text {
+  _ = parse("types", text, reads_decibels) catch e { return e.text() }
   "no error"
 }
 
@@ -65,4 +65,36 @@ test "a mistake in the table is refused with its line" {
   expect error_in("{header}bed,quiet,") == "types:2:1: use has to be private, common or shaft"
   expect error_in("{header}duct,quiet,shaft") == "types:2:1: a shaft has to be noisy or neutral"
   expect error_in("{header}bed,quiet").starts_with("types:2:1: ")
+}
+
+const full_header = "room,sound,use,level,limit\n"
+
+fn decibels(row: Str, reads_decibels: Bool = true) -> (Int, Int) {
+  known = parse("types", "{full_header}{row}", reads_decibels).labels_in("x")[0].room_type
+    else panic("the row names x")
+  (known.level, known.limit)
+}
+
+test "a noisy type has a level, a quiet one a limit, and one that's both has each" {
+  (level, limit) = (each(0, 75, 200), each(0, 30, 200))
+  expect decibels("x,both,private, {level} ,{limit}") == (level, limit)
+
+  ignored = each("", "50", "n/a")
+  expect decibels("x,noisy,private,{level},{ignored}") == (level, 200)
+  expect decibels("x,quiet,private,{ignored},{limit}") == (0, limit)
+  expect decibels("x,neutral,private,{ignored},{ignored}") == (0, 200)
+  expect decibels("x,both,private,{ignored},{ignored}", reads_decibels: false) == (0, 200)
+}
+
+test "a missing or bad level or limit is refused with its line" {
+  bad = each("", "201", "-1", "+5", "52.5", "30 dB", "3 0", "99999999999999999999")
+  expect error_in("{full_header}x,{each("noisy", "both")},private,{bad},30", reads_decibels: true)
+    == "types:2:1: level has to be a whole number from 0 to 200"
+  expect error_in("{full_header}x,{each("quiet", "both")},private,75,{bad}", reads_decibels: true)
+    == "types:2:1: limit has to be a whole number from 0 to 200"
+}
+
+test "decibels need both of their columns" {
+  expect error_in("room,sound,use{each("", ",level", ",limit")}", reads_decibels: true)
+    == "types:1:1: the first line has to name the columns room, sound, use, level and limit"
 }

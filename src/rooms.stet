@@ -1,5 +1,5 @@
 // What a room's labels say about it.
-import ./room_types { Label, Use }
+import ./room_types { Decibels, Label, Use, max_decibels }
 import ./source { Place }
 
 // `place` is where its first label is, or its first cell if it has none.
@@ -8,6 +8,8 @@ pub type Room {
   pub readonly labels: List<Label> = [],
   pub readonly place: Place,
   pub readonly area: Int,
+  pub readonly level: Decibels = 0,
+  pub readonly limit: Decibels = max_decibels,
   has_noisy_label: Bool = false,
   has_quiet_label: Bool = false,
 }
@@ -23,8 +25,15 @@ pub fn Room.add_label(edit self, take label: Label, place: Place) {
 
   if @labels.is_empty() { @place = place }
   if label.room_type is some(known) {
-    if known.sound.is_noisy { @has_noisy_label = true }
-    if known.sound.is_quiet { @has_quiet_label = true }
+    if known.sound.is_noisy {
+      @has_noisy_label = true
+      @level = max(@level, known.level)
+    }
+
+    if known.sound.is_quiet {
+      @has_quiet_label = true
+      @limit = min(@limit, known.limit)
+    }
   }
 
   @labels.push(label)

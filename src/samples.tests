@@ -4,17 +4,18 @@ import ./drawings
 import ./room_types
 
 pub const types_csv = """
-  room,sound,use
-  bed,quiet,private
-  kit,noisy,private
-  den,both,private
-  hall,neutral,private
-  way,neutral,common
-  gym,noisy,common
-  lift,noisy,shaft
-  duct,neutral,shaft
+  room,sound,use,level,limit
+  bed,quiet,private,,30
+  kit,noisy,private,75,
+  den,both,private,85,40
+  hall,neutral,private,,
+  way,neutral,common,,
+  gym,noisy,common,95,
+  lift,noisy,shaft,78,
+  duct,neutral,shaft,,
   """
 
 pub fn building_of(plan: Str) -> Building {
-  building.assemble(drawings.parse("plan", plan), room_types.parse("types", types_csv))
+  types = room_types.parse("types", types_csv, reads_decibels: true)
+  building.assemble(drawings.parse("plan", plan), types)
 }

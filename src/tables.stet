@@ -39,6 +39,13 @@ pub fn Row.key(self, column: Str) -> Text {
   unicode.words(unicode.name_key(@text(column))).map(word => Text(word)).join(" ")
 }
 
+pub fn Row.number(self, column: Str, most: Int) -> Int {
+  claim if succeeds { 0 <= result <= most }
+
+  if @text(column).parse_digits(10) is some(number) and number <= most { return number }
+  fail @error("{column} has to be a whole number from 0 to {most}")
+}
+
 pub fn Row.error(self, message: Str) -> InputError {
   InputError { place: Place { file: @file, line: @reader.line }, message }
 }
