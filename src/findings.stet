@@ -165,9 +165,9 @@ fn Stack.shaft_route(self, inside: Size, outside: Size, exposure: Exposure) -> R
 }
 
 // A room that's part of a shaft, or shares a boundary with it.
-data Touch { shaft: Size, room: Size }
+pub data Touch { shaft: Size, room: Size }
 
-fn Stack.touches(self) -> List<Touch> {
+pub fn Stack.touches(self) -> List<Touch> {
   claim every touch: Touch { result.has(touch) == @reaches(touch.shaft, touch.room) }
 
   var touches = List<Touch>()

@@ -1,4 +1,4 @@
-import ./samples { building_of }
+import ./samples { building_of, floor }
 
 fn found(plan: Str) -> List<Text> {
   stack = Stack.of(building_of(plan))
@@ -7,12 +7,6 @@ fn found(plan: Str) -> List<Text> {
     names = [pair.first, pair.second].map(room => "{stack.rooms[room].name()}")
     "{finding.route} {names.join("-")} {finding.boundary.units}"
   })
-}
-
-// A floor with one row of rooms, such as "bed|kit".
-fn floor(number: Int, row: Str) -> Text {
-  edge = "-".repeat(row.size)
-  "floor {number}\n@{edge}+\n|{row}|\n+{edge}+\n"
 }
 
 test "a noisy room beside someone else's bedroom is listed once" {

@@ -1,6 +1,7 @@
 // Compares the program with a plain model, on generated buildings. The model knows each room as a
 // rectangle and works from its coordinates, while the program only sees the typed plan.
 import ./findings { Stack }
+import ./needs
 import ./samples { building_of }
 
 pub table Kind | text: Str | is_noisy: Bool | is_quiet: Bool | is_private: Bool | is_shaft: Bool {
@@ -15,6 +16,20 @@ pub table Kind | text: Str | is_noisy: Bool | is_quiet: Bool | is_private: Bool 
   unlabeled    | ""        | false          | false          | false            | false
   misspelled   | "bde"     | false          | false          | false            | false
   two_labels   | "bed kit" | true           | true           | false            | false
+}
+
+table level(kind: Kind) -> Int? {
+  :kit or :two_labels => 75
+  :lift               => 78
+  :den                => 85
+  :gym                => 95
+  else                => none
+}
+
+table limit(kind: Kind) -> Int? {
+  :bed or :two_labels => 30
+  :den                => 40
+  else                => none
 }
 
 pub type Small = Int where 0 <= it <= 3
@@ -239,6 +254,50 @@ pub fn Model.boundaries(self) -> List<Shared> {
   all
 }
 
+// For each shaft that the room borders, the positions in `boundaries` of its sides on that shaft.
+fn Model.sides(self, room: Int, boundaries: [Shared]) -> Map<Int, List<Int>> {
+  var by_shaft = Map<Int, List<Int>>()
+  for at, shared in boundaries {
+    if shared.first != room and shared.second != room { continue }
+    other = shared.first + shared.second - room
+    if @blocks[other].choice.kind.is_shaft and @shafts[other] != @shafts[room] {
+      by_shaft.get_or_insert(@shafts[other], []).push(at)
+    }
+  }
+
+  by_shaft
+}
+
+// Tries every noisy room with every quiet one. A boundary's need is none if no pair asks for any.
+pub fn Model.needs(self, boundaries: [Shared]) -> List<Int?> {
+  var asked = boundaries.map(_ => List<Int>())
+  sides = List.filled_by(@blocks.size, room => @sides(room, boundaries))
+  for source, noisy in @blocks {
+    for listener, quiet in @blocks {
+      made = level(noisy.choice.kind) else continue
+      borne = limit(quiet.choice.kind) else continue
+      if @apartments[source] == @apartments[listener] { continue }
+      excess = max(made - borne, 0)
+
+      rooms = (min(source, listener), max(source, listener))
+      if boundaries.find_where(b => (b.first, b.second) == rooms) is some(at) {
+        asked[at].push(excess)
+      }
+
+      for shaft, exits in sides[listener] {
+        if @shafts[source] == shaft {
+          for at in exits { asked[at].push(excess) }
+        }
+
+        entries = sides[source].get(shaft) else continue
+        for at in entries + exits { asked[at].push((excess + 1) / 2) }
+      }
+    }
+  }
+
+  asked.map(amounts => amounts.max())
+}
+
 test "the program agrees with the model" (floors: [FloorChoice; 3]) {
   expect_agreement(floors, Walls { width: 1, height: 1 })
 }
@@ -263,6 +322,9 @@ fn expect_agreement(floors: [FloorChoice], walls: Walls) {
     pair = finding.boundary.rooms
     "{pair.first} {pair.second} {finding.boundary.units} {finding.route}"
   }) == found
+
+  expect needs.assess(stack, stack.findings()).map(need => Int(need.decibels))
+    == model.needs(shared).filter_map(need => need)
 
   expect tower.warnings.count(warning => warning.problem is :flawed_room(:missing_wall, _))
     == blocks.count(block => block.choice.kind is :two_labels)

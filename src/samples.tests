@@ -19,3 +19,9 @@ pub fn building_of(plan: Str) -> Building {
   types = room_types.parse("types", types_csv, reads_decibels: true)
   building.assemble(drawings.parse("plan", plan), types)
 }
+
+// A floor with one row of rooms, such as "bed|kit".
+pub fn floor(number: Int, row: Str) -> Text {
+  edge = "-".repeat(row.size)
+  "floor {number}\n@{edge}+\n|{row}|\n+{edge}+\n"
+}
