@@ -251,7 +251,9 @@ fn has_other(by_shaft: Map<Size, Set<Size>>, shaft: Size, apartment: Size) -> Bo
   by_shaft.get(shaft) is some(apartments) and apartments.any(other => other != apartment)
 }
 
-fn Stack.is_wall(self, pair: Pair) -> Bool { @rooms[pair.first].floor == @rooms[pair.second].floor }
+pub fn Stack.is_wall(self, pair: Pair) -> Bool {
+  @rooms[pair.first].floor == @rooms[pair.second].floor
+}
 
 // Whether noise from one room would bother someone else in the other, if it could get there.
 pub fn Stack.disturbs(self, source: Size, listener: Size) -> Bool {

@@ -1,15 +1,20 @@
 // Works out how many decibels a boundary has to stop.
+import ./catalog { Surface }
 import ./contacts { Pair }
 import ./findings { Finding, Stack, Touch }
 import ./peaks { Peaks, Reading }
 import ./room_types { Decibels }
 
-pub data Need { finding: Finding, decibels: Decibels }
+pub data Need { finding: Finding, surface: Surface, decibels: Decibels }
 
 // Gives each finding its need, in the same order.
 pub fn assess(stack: Stack, found: [Finding]) -> List<Need> {
   shafts = Shafts.of(stack)
-  found.map(finding => Need { finding, decibels: need(stack, shafts, finding.boundary.rooms) })
+  found.map(finding => Need {
+    finding,
+    surface: if stack.is_wall(finding.boundary.rooms) { :wall } else { :floor },
+    decibels: need(stack, shafts, finding.boundary.rooms),
+  })
 }
 
 // For each shaft, the levels of its own rooms, and the levels and limits of all that it touches.
