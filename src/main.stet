@@ -1,26 +1,32 @@
-// noisy-neighbor --types TABLE [--all] PLAN...
+// noisy-neighbor --types TABLE [--schedule CATALOG] [--all] PLAN...
 //
 // Reads the files, and prints the boundaries that need attention.
 import cli
 import io
 import system
 import ./building { Warning }
+import ./catalog { Treatment }
 import ./drawings { Drawing }
 import ./findings { Stack }
+import ./needs
 import ./report { Report }
 import ./room_types
+import ./schedule { Schedule }
 import ./source { InputError }
 
 // Lists every wall, floor and shaft where a noisy room meets someone else's bedroom.
 data Options {
-  plans: Plans,     // text files that hold the floor plans
-  types: cli.File,  // a CSV table of room types, with the columns room, sound and use
-  all: Bool,        // also list every room and every shared boundary
+  plans: Plans,         // text files that hold the floor plans
+  types: cli.File,      // a CSV table of room types, with the columns room, sound and use
+  schedule: cli.File?,  // choose and price each boundary's treatment, from this CSV catalog
+  all: Bool,            // also list every room and every shared boundary
 }
 
 type Plans = List<cli.File> where it.size > 0
 
-Options is cli.Cli { plans as "PLAN", types as "-t --types TABLE" }
+Options is cli.Cli {
+  plans as "PLAN", types as "-t --types TABLE", schedule as "--schedule CATALOG"
+}
 
 table Exit        | code: u8 {
   all_clear       | 0
@@ -32,17 +38,25 @@ table Exit        | code: u8 {
 data Outcome { text: Text, exit: Exit }
 
 fn check(options: Options) -> Outcome {
-  types = room_types.parse(options.types.text(), io.read_text(options.types.path()))
+  reads_decibels = options.schedule is not none
+  types = room_types.parse(options.types.text(), io.read_text(options.types.path()), reads_decibels)
+  treatments = options.schedule.map(file => catalog.parse(file.text(), io.read_text(file.path())))
   var floors = List<Drawing>()
   for plan in options.plans {
     floors.append(drawings.parse(plan.text(), io.read_text(plan.path())))
   }
 
   plans = building.assemble(floors, types)
-  conclude(Stack.of(plans), plans.warnings, options.all)
+  conclude(Stack.of(plans), plans.warnings, options.all, treatments)
 }
 
-fn conclude(take stack: Stack, warnings: [Warning], lists_all: Bool) -> Outcome {
+// With `treatments`, a schedule takes the place of the list of findings.
+fn conclude(
+  take stack: Stack,
+  warnings: [Warning],
+  lists_all: Bool,
+  treatments: List<Treatment>?,
+) -> Outcome {
   // It's all clear exactly when there's no warning, and no boundary needs attention.
   claim result.exit.code
     == if warnings.size > 0
@@ -53,10 +67,16 @@ fn conclude(take stack: Stack, warnings: [Warning], lists_all: Bool) -> Outcome 
         }
 
   found = stack.findings()
+  planned = treatments.map(choices => Schedule.of(needs.assess(stack, found), choices))
   wording = Report(stack)
   inventory = if lists_all { wording.inventory() } else { "" }
+  results = match planned {
+    some(work) => wording.schedule_text(work, found, warnings)
+    none => wording.text(found, warnings)
+  }
+
   Outcome {
-    text: inventory + wording.text(found, warnings),
+    text: inventory + results,
     exit: if found.is_empty() and warnings.is_empty() { :all_clear } else { :needs_attention },
   }
 }

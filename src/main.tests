@@ -415,6 +415,303 @@ test "bad input exits with 2, and prints no report" with scenarios {
   })
 }
 
+const rated_types = """
+  room,sound,use,level,limit
+  bedroom,quiet,private,,30
+  study,quiet,private,,35
+  kitchen,noisy,private,75,
+  living,noisy,private,80,
+  bath,noisy,private,70,
+  music,noisy,private,95,
+  pantry,noisy,private,28,
+  studio,both,private,80,30
+  den,both,private,85,40
+  entry,neutral,private,,
+  hallway,neutral,common,,
+  stairs,noisy,common,72,
+  gym,noisy,common,95,
+  lift,noisy,shaft,78,
+  duct,neutral,shaft,,
+  """
+
+const usual_catalog = """
+  name,for,rating,cost
+  single stud,wall,35,40
+  double board,wall,50,65
+  twin stud,wall,60,110
+  plain slab,floor,50,30
+  floating floor,floor,65,85
+  """
+
+fn expect_schedule(plan: Str, treatments: Str, stdout: Str, exit_code: Int = 1, flags: Str = "") {
+  with_plan("", () => {
+    write_file("types.csv", rated_types)
+    write_file("catalog.csv", treatments)
+    write_file("a.plan", plan)
+    expect run_command("{flags} --types types.csv --schedule catalog.csv a.plan")
+      == CommandResult { exit_code, stdout }
+  })
+}
+
+test "a schedule gives each boundary's need, its treatment and the cost" with scenarios {
+  plan = """
+    floor 1
+    @-----------+----------+----+-----------+-----------+
+    | gym                  |duct| bedroom   / living    |
+    |                      |    |           |           |
+    |                      +----+--+--------+           |
+    |                      | bath  / entry  /           |
+    |                      |       |        |           |
+    +-------/---+------+---+-------+---/----+-----------+
+    | stairs    | lift |     hallway                    |
+    |           |      |                                |
+    |           +--/---+                                |
+    |           /                                       |
+    +-----------+---------------------------------------+
+
+    floor 2
+    @-----------+----------+----+-----------+-----------+
+    | living    / kitchen  |duct| bedroom   / living    |
+    |           |          |    |           |           |
+    +-----/-----+--+-------+----+--+--------+           |
+    | bedroom      / entry | bath  / entry  /           |
+    |              |       |       |        |           |
+    +-----------+--+---+-/-+-------+---/----+-----------+
+    | stairs    | lift |     hallway                    |
+    |           |      |                                |
+    |           +--/---+                                |
+    |           /                                       |
+    +-----------+---------------------------------------+
+
+    floor 3
+    @-----------+----------+----+-----------+-----------+
+    | living    / kitchen  |duct| bedroom   / living    |
+    |           |          |    |           |           |
+    +-----/-----+--+-------+----+--+--------+           |
+    | bedroom      / entry | bath  / entry  /           |
+    |              |       |       |        |           |
+    +-----------+--+---+-/-+-------+---/----+-----------+
+    | stairs    | lift |     hallway                    |
+    |           |      |                                |
+    |           +--/---+                                |
+    |           /                                       |
+    +-----------+---------------------------------------+
+    """
+  expected = """
+    Walls with single stud, rated 35 dB: length 36, cost 1,440
+      33 dB  2  floor 1 gym (a.plan:3:3)      beside  floor 1 duct (a.plan:3:25)
+      33 dB  6  floor 1 gym (a.plan:3:3)      beside  floor 1 lift (a.plan:9:15)
+      33 dB  2  1A bedroom (a.plan:3:31)      beside  floor 1 duct (a.plan:3:25)
+      33 dB  2  2B bedroom (a.plan:17:31)     beside  floor 2 duct (a.plan:17:25)
+      33 dB  2  3B bedroom (a.plan:31:31)     beside  floor 3 duct (a.plan:31:25)
+      23 dB  2  2A kitchen (a.plan:17:15)     beside  floor 2 duct (a.plan:17:25)
+      23 dB  2  3A kitchen (a.plan:31:15)     beside  floor 3 duct (a.plan:31:25)
+      21 dB  2  floor 1 stairs (a.plan:9:3)   beside  floor 1 lift (a.plan:9:15)
+      21 dB  2  floor 2 stairs (a.plan:23:3)  beside  floor 2 lift (a.plan:23:15)
+      21 dB  2  floor 3 stairs (a.plan:37:3)  beside  floor 3 lift (a.plan:37:15)
+      20 dB  4  1A bath (a.plan:6:26)         beside  floor 1 duct (a.plan:3:25)
+      20 dB  4  2B bath (a.plan:20:26)        beside  floor 2 duct (a.plan:17:25)
+      20 dB  4  3B bath (a.plan:34:26)        beside  floor 3 duct (a.plan:31:25)
+
+    Walls with double board, rated 50 dB: length 26, cost 1,690
+      48 dB   2  2A bedroom (a.plan:20:3)      beside  floor 2 lift (a.plan:23:15)
+      48 dB   2  3A bedroom (a.plan:34:3)      beside  floor 3 lift (a.plan:37:15)
+      42 dB  11  floor 2 stairs (a.plan:23:3)  beside  2A bedroom (a.plan:20:3)
+      42 dB  11  floor 3 stairs (a.plan:37:3)  beside  3A bedroom (a.plan:34:3)
+
+    Floors with floating floor, rated 65 dB: area 28, cost 2,380
+      65 dB  28  floor 1 gym (a.plan:3:3)  below  2A bedroom (a.plan:20:3)
+
+    33 rooms, 5 apartments, 90 shared boundaries: 18 needing attention, 0 warnings
+    Total cost 5,510, leaving 0 boundaries untreated
+
+    """
+  expect_schedule(plan, usual_catalog, expected)
+}
+
+test "ties go to the higher rating and the earlier row, and a need may be 0" with scenarios {
+  plan = """
+    floor 1
+    @--------+-----+--------+---------+--------+
+    | studio | den | study  | pantry  | bedroom|
+    |        |     |        |         |        |
+    +--------+-----+--------+---------+--------+
+    """
+  treatments = """
+    name,for,rating,cost
+    Deep slab,floor,70,1
+    Brick,wall,60,90
+    Lining B,wall,55,70
+    Lining A,wall,55,70
+    Board,wall,50,70
+    Paint,wall,0,0
+    """
+  expected = """
+    Walls with Lining B, rated 55 dB: length 4, cost 280
+      55 dB  2  1A studio (a.plan:3:3)  beside  1B den (a.plan:3:12)
+      50 dB  2  1B den (a.plan:3:12)    beside  1C study (a.plan:3:18)
+
+    Walls with Paint, rated 0 dB: length 4, cost 0
+      0 dB  2  1D pantry (a.plan:3:27)  beside  1C study (a.plan:3:18)
+      0 dB  2  1D pantry (a.plan:3:27)  beside  1E bedroom (a.plan:3:37)
+
+    5 rooms, 5 apartments, 4 shared boundaries: 4 needing attention, 0 warnings
+    Total cost 280, leaving 0 boundaries untreated
+
+    """
+  expect_schedule(plan, treatments, expected)
+}
+
+test "a shaft's sides need nothing for rooms of one apartment" with scenarios {
+  plan = """
+    floor 1
+    @---------+------+-------+
+    | bedroom | duct | music |
+    |         +------+       |
+    |         /entry /       |
+    +---------+------+-------+
+    floor 2
+    @---------+------+-------+
+    | study   | duct | bath  |
+    |         +------+       |
+    |         |entry /       |
+    +---------+------+-------+
+    """
+  expected = """
+    Walls with single stud, rated 35 dB: length 4, cost 160
+      30 dB  1  1A music (a.plan:3:20)   beside  floor 1 duct (a.plan:3:13)
+      30 dB  1  2A study (a.plan:9:3)    beside  floor 2 duct (a.plan:9:13)
+      20 dB  1  1A bedroom (a.plan:3:3)  beside  floor 1 duct (a.plan:3:13)
+      20 dB  1  2B bath (a.plan:9:20)    beside  floor 2 duct (a.plan:9:13)
+
+    8 rooms, 3 apartments, 14 shared boundaries: 4 needing attention, 0 warnings
+    Total cost 160, leaving 0 boundaries untreated
+
+    """
+  expect_schedule(plan, usual_catalog, expected)
+}
+
+test "a lift is heard along its own shaft, and across the one beside it" with scenarios {
+  plan = """
+    floor 1
+    @------+------+---------+
+    | lift | duct | bedroom |
+    |      |      |         |
+    +------+------+---------+
+    floor 2
+    @------+------+---------+
+    | duct | hallway        |
+    +------+----------------+
+    floor 3
+    @------+
+    | study|
+    +------+
+    """
+  expected = """
+    Walls with single stud, rated 35 dB: length 4, cost 160
+      24 dB  2  floor 1 lift (a.plan:3:3)  beside  floor 1 duct (a.plan:3:10)
+      24 dB  2  1A bedroom (a.plan:3:17)   beside  floor 1 duct (a.plan:3:10)
+
+    Floors with plain slab, rated 50 dB: area 6, cost 180
+      43 dB  6  3A study (a.plan:12:3)  above  floor 2 duct (a.plan:8:3)
+
+    6 rooms, 2 apartments, 7 shared boundaries: 3 needing attention, 0 warnings
+    Total cost 340, leaving 0 boundaries untreated
+
+    """
+  expect_schedule(plan, usual_catalog, expected)
+}
+
+test "untreated boundaries come first, and several labels count at their worst" with scenarios {
+  plan = """
+    floor 1
+    @---------------+----------------+
+    | kitchen  gym  | study  bedroom |
+    |               |                |
+    +---------------+----------------+
+    floor 2
+    @---------------+----------------+
+    | study         | bath           |
+    +---------------+----------------+
+    """
+  treatments = """
+    name,for,rating,cost
+    twin stud,wall,60,110
+    plain slab,floor,50,30
+    """
+  expected = """
+    Walls that no treatment is good enough for: length 2
+      65 dB  2  floor 1 kitchen + gym (a.plan:3:3)  beside  floor 1 study + bedroom (a.plan:3:19)
+
+    Floors that no treatment is good enough for: area 15
+      60 dB  15  floor 1 kitchen + gym (a.plan:3:3)  below  2A study (a.plan:8:3)
+
+    Walls with twin stud, rated 60 dB: length 1, cost 110
+      35 dB  1  2B bath (a.plan:8:19)  beside  2A study (a.plan:8:3)
+
+    Floors with plain slab, rated 50 dB: area 16, cost 480
+      40 dB  16  2B bath (a.plan:8:19)  above  floor 1 study + bedroom (a.plan:3:19)
+
+    Warnings
+      a.plan:3:3: possible missing wall: one enclosure has the labels kitchen + gym
+      a.plan:3:19: possible missing wall: one enclosure has the labels study + bedroom
+
+    4 rooms, 2 apartments, 4 shared boundaries: 4 needing attention, 2 warnings
+    Total cost 590, leaving 2 boundaries untreated
+
+    """
+  expect_schedule(plan, treatments, expected)
+}
+
+test "an empty schedule is all clear, and comes after the lists of --all" with scenarios {
+  plan = """
+    floor 1
+    @---------+---------+
+    | kitchen / bedroom |
+    +---------+---------+
+    """
+  expected = """
+    All rooms, by area in grid cells
+      9  1A kitchen (a.plan:3:3)   noisy  private
+      9  1A bedroom (a.plan:3:13)  quiet  private
+
+    All shared boundaries
+      1  1A kitchen (a.plan:3:3)  beside  1A bedroom (a.plan:3:13)
+
+    2 rooms, 1 apartment, 1 shared boundary: 0 needing attention, 0 warnings
+    Total cost 0, leaving 0 boundaries untreated
+
+    """
+  expect_schedule(plan, "name,for,rating,cost\n", expected, exit_code: 0, flags: "--all")
+}
+
+test "a bad limit or rating is refused, even in a row that isn't used" with scenarios {
+  with_plan("floor 1\n@---------+---------+\n| kitchen / bedroom |\n+---------+---------+", () => {
+    command = "--types types.csv --schedule catalog.csv p"
+    write_file("types.csv", rated_types)
+    expect run_command(command) == refusal("catalog.csv: no such file or folder")
+
+    write_file("catalog.csv", usual_catalog.replace("wall,60", "wall,52.5"))
+    expect run_command(command)
+      == refusal("catalog.csv:4:1: rating has to be a whole number from 0 to 200")
+
+    write_file("catalog.csv", usual_catalog)
+    write_file("types.csv", rated_types.replace(",,35", ",35,"))
+    expect run_command(command)
+      == refusal("types.csv:3:1: limit has to be a whole number from 0 to 200")
+    expect run_command("--types types.csv p").exit_code == 0
+  })
+}
+
+test "a treatment's name can't break its heading" with scenarios {
+  with_plan(two_floors, () => {
+    write_file("c", "name,for,rating,cost\n\"a\nb\u{1b}\",wall,200,1000000")
+    expect run_command("-t types --schedule c p").stdout
+      .lines()
+      .has("Walls with a\u{fffd}b\u{fffd}, rated 200 dB: length 3, cost 3,000,000")
+  })
+}
+
 test "a reader that goes away ends the tool with 141" with scenarios {
   with_plan(two_floors, () => {
     process = start_command("-t types p")

@@ -5,7 +5,7 @@ import ./building { Warning }
 import ./contacts { Pair }
 import ./findings { Finding, Stack }
 import ./rooms { Room }
-import ./survey { Boundary }
+import ./schedule { Schedule, Section }
 
 // The rooms, with the name of each one and of each apartment, which is keyed by its first room.
 pub type Report { stack: Stack, room_names: List<Text>, apartment_names: Map<Size, Text> }
@@ -50,8 +50,23 @@ pub fn Report.text(self, found: [Finding], warnings: [Warning]) -> Text {
     @direct_section("Walls, by length in grid units", found.filter(f => f.route is :wall)),
     @direct_section("Floors, by area in grid cells", found.filter(f => f.route is :floor)),
     @shaft_sections(found),
-    section("Warnings", warnings.map(warning => "  {warning_text(warning)}\n").join("")),
+    warnings_section(warnings),
     @summary(found.size, warnings.size),
+  ].join("")
+}
+
+pub fn Report.schedule_text(
+  self,
+  planned: Schedule,
+  found: [Finding],
+  warnings: [Warning],
+) -> Text {
+  untreated = planned.untreated_count().with_noun("boundary", "boundaries")
+  [
+    planned.sections.map(work => @schedule_section(work)).join(""),
+    warnings_section(warnings),
+    @summary(found.size, warnings.size),
+    "Total cost {planned.cost().with_commas()}, leaving {untreated} untreated\n",
   ].join("")
 }
 
@@ -88,16 +103,20 @@ fn indented_table(rows: [List<Text>], alignments: List<unicode.Align>) -> Text {
   unicode.format_table(rows.map(row => blank + row), left + alignments)
 }
 
-// Each line has the noisy room first.
+// The noisy room comes first, or at a shaft's side, the room that's outside the shaft.
+fn Report.rooms_in_order(self, finding: Finding) -> (Size, Size) {
+  Pair { first, second } = finding.boundary.rooms
+  is_in_order = match finding.route {
+    :wall | :floor => @stack.disturbs(first, second)
+    :shaft(shaft) => @stack.shafts[first] != shaft
+  }
+
+  if is_in_order { (first, second) } else { (second, first) }
+}
+
 fn Report.direct_section(self, title: Str, found: [Finding]) -> Text {
   rows = found.map(finding => {
-    Pair { first, second } = finding.boundary.rooms
-    (source, listener) = if @stack.disturbs(first, second) {
-      (first, second)
-    } else {
-      (second, first)
-    }
-
+    (source, listener) = @rooms_in_order(finding)
     var row = @boundary_row(source, listener, finding.boundary.units)
     if @stack.disturbs(listener, source) { row.push("both ways") }
     row
@@ -110,7 +129,7 @@ fn Report.shaft_sections(self, found: [Finding]) -> Text {
   var rows_by_shaft = Map<Size, List<List<Text>>>()
   for finding in found {
     :shaft(shaft) = finding.route else continue
-    rows_by_shaft.get_or_insert(shaft, []).push(@shaft_row(shaft, finding.boundary))
+    rows_by_shaft.get_or_insert(shaft, []).push(@shaft_row(finding))
   }
 
   var parts_by_shaft = Map<Size, List<Room>>()
@@ -137,12 +156,30 @@ fn shaft_title(name: Str, parts: [Room]) -> Text {
   "Shaft: {name} on {height}, which {noise} noise"
 }
 
-fn Report.shaft_row(self, shaft: Size, boundary: Boundary) -> List<Text> {
-  Pair { first, second } = boundary.rooms
-  (inside, outside) = if @stack.shafts[first] == shaft { (first, second) } else { (second, first) }
-  var row = @boundary_row(outside, inside, boundary.units)
+fn Report.shaft_row(self, finding: Finding) -> List<Text> {
+  (outside, inside) = @rooms_in_order(finding)
+  var row = @boundary_row(outside, inside, finding.boundary.units)
   row.push(sound_text(@stack.rooms[outside]))
   row
+}
+
+fn Report.schedule_section(self, work: Section) -> Text {
+  rows = work.rows.map(need => {
+    (room, other) = @rooms_in_order(need.finding)
+    var row = @boundary_row(room, other, need.finding.boundary.units)
+    row.insert(0, "{need.decibels} dB")
+    row
+  })
+
+  section(schedule_title(work), indented_table(rows, [:right, :right]))
+}
+
+fn schedule_title(work: Section) -> Text {
+  (surfaces, measure) = if work.surface is :wall { ("Walls", "length") } else { ("Floors", "area") }
+  size = "{measure} {work.units().with_commas()}"
+  treatment = work.treatment else return "{surfaces} that no treatment is good enough for: {size}"
+  name = printf.replace_control_chars(treatment.name)
+  "{surfaces} with {name}, rated {treatment.rating} dB: {size}, cost {work.cost().with_commas()}"
 }
 
 fn Report.boundary_row(self, room: Size, other: Size, units: Int) -> List<Text> {
@@ -158,6 +195,10 @@ fn Report.describe(self, index: Size) -> Text {
   room = @stack.rooms[index]
   owner = @apartment_names.get(@stack.apartments[index]) else "floor {room.floor}"
   "{owner} {@room_names[index]} ({room.place.text()})"
+}
+
+fn warnings_section(warnings: [Warning]) -> Text {
+  section("Warnings", warnings.map(warning => "  {warning_text(warning)}\n").join(""))
 }
 
 fn warning_text(warning: Warning) -> Text {
