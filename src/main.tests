@@ -2,7 +2,7 @@
 import unicode
 import server/scenarios { CommandResult, run_command, start_command, write_file }
 import ./model { Small }
-import ./model_report { Tower }
+import ./model_report { Offer, Tower, typed_catalog }
 import ./samples
 
 fn with_plan(plan: Str, scene: fn()) {
@@ -386,14 +386,30 @@ test "only a warning's line grows with what's written in a room" with scenarios 
 
 test "the whole report and the exit code agree with the model" (generated: Tower, lists_all: Bool)
     with scenarios {
-  var tower = generated
+  expect_model_output(generated, lists_all, none)
+}
+
+test "the whole schedule and the exit code agree with the model" (
+  generated: Tower,
+  lists_all: Bool,
+  offers: List<Offer>,
+) with scenarios {
+  expect_model_output(generated, lists_all, offers)
+}
+
+fn expect_model_output(take tower: Tower, lists_all: Bool, offers: List<Offer>?) {
   if each(false, true) { tower.silence() }
   if each(false, true) { tower.mend() }
-  expected = tower.expected(lists_all)
+  expected = tower.expected(lists_all, offers)
   files = tower.files()
   with_plan("", () => {
     for (name, plan) in files { write_file(name, plan) }
-    options = if lists_all { "-t types --all" } else { "-t types" }
+    var options: Text = if lists_all { "-t types --all" } else { "-t types" }
+    if offers is some(rows) {
+      write_file("catalog", typed_catalog(rows))
+      options.add(" --schedule catalog")
+    }
+
     outcome = run_command("{options} {files.map(file => file.0).join(" ")}")
     expect outcome.stdout.lines().map(line => line.words().list().join(" ")) == expected.lines
     expect outcome.stderr == "" and outcome.exit_code == expected.exit_code
@@ -720,22 +736,44 @@ test "a reader that goes away ends the tool with 141" with scenarios {
   })
 }
 
+// Types over one character, or cuts the text off there.
+fn damaged(text: Str, position: u16, typed: Char?) -> Text {
+  var chars = text.char_list()
+  index = Int(position) % chars.size
+  if typed is some(char) { chars[index] = char } else { chars.truncate(index) }
+  chars.map(char => "{char}").join("")
+}
+
 test "a damaged plan or table gets a report or a refusal" (
   position: u16,
   typed: Char?,
   is_in_table: Bool,
 ) with scenarios {
-  var chars = (if is_in_table { samples.types_csv } else { two_floors }).char_list()
-  index = Int(position) % chars.size
-  if typed is some(char) { chars[index] = char } else { chars.truncate(index) }
+  text = if is_in_table { samples.types_csv } else { two_floors }
   with_plan(two_floors, () => {
-    write_file(if is_in_table { "types" } else { "p" }, chars.map(char => "{char}").join(""))
+    write_file(if is_in_table { "types" } else { "p" }, damaged(text, position, typed))
     outcome = run_command("-t types --all p")
     if outcome.exit_code == 2 {
       expect outcome.stdout == "" and outcome.stderr.starts_with("noisy-neighbor: ")
     } else {
       is_clear = outcome.stdout.ends_with(": 0 needing attention, 0 warnings\n")
       expect outcome.stderr == "" and outcome.exit_code == if is_clear { 0 } else { 1 }
+    }
+  })
+}
+
+test "a damaged catalog or table gets a schedule or a refusal" (position: u16, typed: Char?)
+    with scenarios {
+  (file, text) = each(("types", samples.types_csv), ("catalog", usual_catalog))
+  with_plan(two_floors, () => {
+    write_file("catalog", usual_catalog)
+    write_file(file, damaged(text, position, typed))
+    outcome = run_command("-t types --schedule catalog p")
+    if outcome.exit_code == 2 {
+      expect outcome.stdout == "" and outcome.stderr.starts_with("noisy-neighbor: {file}:")
+    } else {
+      expect outcome.stderr == "" and outcome.exit_code == 1
+      expect outcome.stdout.ends_with(" untreated\n")
     }
   })
 }

@@ -1,6 +1,6 @@
 // Carries the model of model.tests on to what the command prints, and its exit code. Runs of spaces
 // that only line up columns are left out.
-import ./model { Block, FloorChoice, Kind, Model, Shared, Walls, blocks_of, typed_floor }
+import ./model { Block, FloorChoice, Kind, Model, Shared, Small, Walls, blocks_of, typed_floor }
 
 pub type LowestFloor = Int where -3 <= it <= 1
 
@@ -132,11 +132,21 @@ fn Page.line(self, units: Int, room: Int, other: Int) -> Text {
   "{units} {@describe(room)} {position} {@describe(other)}"
 }
 
+fn Page.finding_line(self, shared: Shared) -> Text {
+  Shared { first, second, units, route } = shared
+  is_turned = if route == "wall" or route == "floor" {
+    not (@kind(first).is_noisy and @kind(second).is_quiet)
+  } else {
+    route == "shaft({@model.shafts[first]})"
+  }
+
+  if is_turned { @line(units, second, first) } else { @line(units, first, second) }
+}
+
 fn Page.direct_line(self, shared: Shared) -> Text {
-  (a, b) = (@kind(shared.first), @kind(shared.second))
-  if not (a.is_noisy and b.is_quiet) { return @line(shared.units, shared.second, shared.first) }
-  @line(shared.units, shared.first, shared.second)
-    + if b.is_noisy and a.is_quiet { " both ways" } else { "" }
+  is_mutual =
+    [shared.first, shared.second].all(room => @kind(room).is_noisy and @kind(room).is_quiet)
+  @finding_line(shared) + if is_mutual { " both ways" } else { "" }
 }
 
 fn Page.shaft_section(self, shaft: Int, boundaries: [Shared]) -> List<Text> {
@@ -146,10 +156,85 @@ fn Page.shaft_section(self, shaft: Int, boundaries: [Shared]) -> List<Text> {
   noise = if parts.any(part => @kind(part) is :lift) { "makes and carries" } else { "carries" }
   lines = boundaries.filter(shared => shared.route == "shaft({shaft})").map(shared => {
     outside = if parts.has(shared.first) { shared.second } else { shared.first }
-    @line(shared.units, outside, shared.first + shared.second - outside) + sound(@kind(outside))
+    @finding_line(shared) + sound(@kind(outside))
   })
 
   section("Shaft: {name(@kind(shaft))} on {height}, which {noise} noise", lines)
+}
+
+// A row of the catalog. There are few ratings and costs, so that they often tie or just meet a
+// need.
+pub type RatingChoice = Int where 0 <= it <= 7
+pub data Offer { is_wall: Bool, rating_choice: RatingChoice, cost_choice: Small }
+
+fn Offer.rating(self) -> Int { [200, 55, 48, 45, 33, 32, 23, 0][@rating_choice] }
+
+fn Offer.cost(self) -> Int { [1_000_000, 70, 40, 0][@cost_choice] }
+
+pub fn typed_catalog(offers: [Offer]) -> Text {
+  var text = "name,for,rating,cost\n"
+  for at, offer in offers {
+    text.add(
+      "T{at},{if offer.is_wall { "wall" } else { "floor" }},{offer.rating()},{offer.cost()}\n"
+    )
+  }
+
+  text
+}
+
+data Job { shared: Shared, need: Int, is_wall: Bool, chosen: Int? }
+
+// From the highest need down.
+fn Page.jobs(self, boundaries: [Shared], offers: [Offer]) -> List<Job> {
+  var jobs = List<Job>()
+  for index, asked in @model.needs(boundaries) {
+    need = asked else continue
+    shared = boundaries[index]
+    is_wall = @floor(shared.first) == @floor(shared.second)
+    var chosen: Int? = none
+    for at, offer in offers {
+      if offer.is_wall != is_wall or offer.rating() < need { continue }
+      best = offers[chosen else at]
+      is_better = offer.cost() < best.cost()
+        or (offer.cost() == best.cost() and offer.rating() > best.rating())
+      if chosen is none or is_better { chosen = at }
+    }
+
+    jobs.insert(jobs.count(job => job.need >= need), Job { shared, need, is_wall, chosen })
+  }
+
+  jobs
+}
+
+fn Page.job_section(self, jobs: [Job], offers: [Offer]) -> List<Text> {
+  sample = jobs.first() else return []
+  units = jobs.sum(job => job.shared.units)
+  (surfaces, measure) = if sample.is_wall { ("Walls", "length") } else { ("Floors", "area") }
+  size = "{measure} {units.with_commas()}"
+  title = if sample.chosen is some(at) {
+    cost = (units * offers[at].cost()).with_commas()
+    "{surfaces} with T{at}, rated {offers[at].rating()} dB: {size}, cost {cost}"
+  } else {
+    "{surfaces} that no treatment is good enough for: {size}"
+  }
+
+  section(title, jobs.map(job => "{job.need} dB {@finding_line(job.shared)}"))
+}
+
+fn Page.schedule(self, jobs: [Job], offers: [Offer]) -> List<Text> {
+  var lines = @job_section(jobs.filter(job => job.chosen is none and job.is_wall), offers)
+  lines += @job_section(jobs.filter(job => job.chosen is none and not job.is_wall), offers)
+  for at in 0..offers.size {
+    lines += @job_section(jobs.filter(job => job.chosen == at), offers)
+  }
+
+  lines
+}
+
+fn total_line(jobs: [Job], offers: [Offer]) -> Text {
+  cost = jobs.filter_map(job => job.shared.units * offers[try job.chosen].cost()).sum()
+  untreated = jobs.count(job => job.chosen is none).with_noun("boundary", "boundaries")
+  "Total cost {cost.with_commas()}, leaving {untreated} untreated"
 }
 
 fn Page.inventory(self, boundaries: [Shared]) -> List<Text> {
@@ -181,7 +266,7 @@ fn section(title: Str, lines: List<Text>) -> List<Text> {
 
 pub data Expected { lines: List<Text>, exit_code: Int }
 
-pub fn Tower.expected(self, lists_all: Bool) -> Expected {
+pub fn Tower.expected(self, lists_all: Bool, catalog: List<Offer>?) -> Expected {
   blocks = blocks_of(@floors, @numbers(), @walls)
   page = Page { tower: self, model: Model.of(blocks) }
   boundaries = page.model.boundaries()
@@ -190,14 +275,22 @@ pub fn Tower.expected(self, lists_all: Bool) -> Expected {
   floors = boundaries.filter(shared => shared.route == "floor")
 
   var lines = if lists_all { page.inventory(boundaries) } else { List<Text>() }
-  lines += section("Walls, by length in grid units", walls.map(wall => page.direct_line(wall)))
-  lines += section("Floors, by area in grid cells", floors.map(floor => page.direct_line(floor)))
-  for shaft in page.rooms() { lines += page.shaft_section(shaft, boundaries) }
+  var closing = List<Text>()
+  if catalog is some(offers) {
+    jobs = page.jobs(boundaries, offers)
+    lines += page.schedule(jobs, offers)
+    closing.push(total_line(jobs, offers))
+  } else {
+    lines += section("Walls, by length in grid units", walls.map(wall => page.direct_line(wall)))
+    lines += section("Floors, by area in grid cells", floors.map(floor => page.direct_line(floor)))
+    for shaft in page.rooms() { lines += page.shaft_section(shaft, boundaries) }
+  }
+
   lines += section("Warnings", warnings)
 
   listed = boundaries.count(shared => shared.route is not none)
   totals =
     "27 rooms, {page.homes().size.with_noun("apartment")}, {boundaries.size} shared boundaries"
   lines.push("{totals}: {listed} needing attention, {warnings.size.with_noun("warning")}")
-  Expected { lines, exit_code: Int(listed + warnings.size > 0) }
+  Expected { lines: lines + closing, exit_code: Int(listed + warnings.size > 0) }
 }

@@ -4,19 +4,25 @@ import os
 import subprocess
 
 with open("types", "w") as table:
-    table.write("room,sound,use\nbed,quiet,private\nkit,noisy,private\nduct,neutral,shaft\n")
+    table.write("room,sound,use,level,limit\n")
+    table.write("bed,quiet,private,,30\nkit,noisy,private,75,\nduct,neutral,shaft,,\n")
 
 
-def expect_summary(floors, expected, seconds=120):
+def run_on(floors, options, seconds=120):
     with open("plan", "w") as plan:
         for number, lines in enumerate(floors):
             plan.write(f"floor {number}\n" + "\n".join(lines) + "\n")
-    command = [os.environ["PROGRAM"], "--types", "types", "--all", "plan"]
+    command = [os.environ["PROGRAM"], "--types", "types", *options, "plan"]
     run = subprocess.run(command, capture_output=True, text=True, timeout=seconds)
     assert run.returncode == 1, (run.returncode, run.stderr)
-    summary = run.stdout.splitlines()[-1]
+    return run.stdout
+
+
+def expect_summary(floors, expected, seconds=120):
+    report = run_on(floors, ["--all"], seconds)
+    summary = report.splitlines()[-1]
     assert summary == expected, summary
-    return len(run.stdout)
+    return len(report)
 
 
 def summary(rooms, apartments, shared, listed, warnings):
@@ -47,6 +53,25 @@ floors = 20_000
 tower = [["@---+----+---+", "|bed|duct|kit|", "+---+----+---+"]] * floors
 shared = 2 * floors + 3 * (floors - 1)
 expect_summary(tower, summary(3 * floors, 2 * floors, shared, 2 * floors, 0))
+
+# Its schedule would take minutes if it tried every two rooms, or every treatment for each side.
+floors = 100_000
+with open("catalog", "w") as catalog:
+    catalog.write("name,for,rating,cost\n")
+    catalog.writelines(f"board {number},wall,23,1000000\n" for number in range(100_000))
+lines = run_on(tower[:1] * floors, ["--schedule", "catalog"], seconds=60).splitlines()
+heading = "Walls with board 0, rated 23 dB: length 200,000, cost 200,000,000,000"
+assert lines[0] == heading, lines[0]
+assert sum(line.startswith("  23 dB  1  ") for line in lines) == 2 * floors
+assert lines[-1] == "Total cost 200,000,000,000, leaving 0 boundaries untreated", lines[-1]
+
+# That catalog has nothing for floors. A row's size has no commas, though the totals do.
+edge = "-" * 1000 + "+"
+tower = [["@" + edge, f"|{label:1000}|", "+" + edge] for label in ("kit", "bed")] * 501
+lines = run_on(tower, ["--schedule", "catalog"]).splitlines()
+assert lines[0] == "Floors that no treatment is good enough for: area 1,001,000", lines[0]
+assert lines[1].startswith("  45 dB  1000  0A kit "), lines[1]
+assert lines[-1] == "Total cost 0, leaving 1,001 boundaries untreated", lines[-1]
 
 # A long zigzag of rooms, each one cell out of line with the next, and behind a double wall.
 pairs = 20_000
