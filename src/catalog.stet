@@ -39,8 +39,25 @@ fn read_treatment(row: Row) -> Treatment {
 // Finds the cheapest treatment that's good enough. Ties go to the higher rating, and then the
 // earlier row.
 pub fn choose(treatments: [Treatment], surface: Surface, need: Decibels) -> Size? {
+  claim is_choice(treatments, surface, need, result)
+
   List
     .filled_by(treatments.size, at => at)
     .filter(at => treatments[at].surface == surface and treatments[at].rating >= need)
     .min_by(at => (treatments[at].cost, -treatments[at].rating, at))
+}
+
+pub spec fn is_choice(treatments: [Treatment], surface: Surface, need: Int, choice: Size?) -> Bool {
+  at = choice else return every other in treatments { not other.meets(surface, need) }
+  chosen = treatments.get(at) else return false
+  chosen.meets(surface, need) and every row, other in treatments {
+    if other.meets(surface, need) and other.cost <= chosen.cost {
+      other.cost == chosen.cost
+        and (other.rating < chosen.rating or (other.rating == chosen.rating and row >= at))
+    }
+  }
+}
+
+pub spec fn Treatment.meets(self, surface: Surface, need: Int) -> Bool {
+  @surface == surface and @rating >= need
 }

@@ -1,5 +1,6 @@
 // Gives each need its treatment, and adds up the quantities.
 import ./catalog { Surface, Treatment }
+import ./contacts { Pair }
 import ./needs { Need }
 import ./room_types { Decibels }
 
@@ -9,7 +10,13 @@ pub data Section { surface: Surface, treatment: Treatment?, rows: List<Need> = [
 pub fn Section.units(self) -> Int { @rows.sum(row => row.finding.boundary.units) }
 
 pub fn Section.cost(self) -> Int {
+  claim result == @rows.sum(row => @cost_of(row))
+
   if @treatment is some(treatment) { @units() * treatment.cost } else { 0 }
+}
+
+spec fn Section.cost_of(self, row: Need) -> Int {
+  row.finding.boundary.units * (@treatment?.cost else 0)
 }
 
 // Untreated walls, untreated floors, and then each treatment in the catalog's order. Any of them
@@ -17,11 +24,34 @@ pub fn Section.cost(self) -> Int {
 pub type Schedule { pub readonly sections: List<Section> }
 
 pub fn Schedule.of(needed: [Need], treatments: [Treatment]) -> Schedule {
+  // No need is lost, repeated or made up.
+  claim every pair: Pair {
+    times_listed(result.sections, pair) == count_for(needed, pair)
+  }
+
+  claim every need: Need { lists(result.sections, need) == needed.has(need) }
+
+  // Each has the cheapest treatment that meets it, and is only untreated if none does.
+  claim every section in result.sections { section.suits_its_rows(treatments) }
+
   var sections = empty_sections(treatments)
 
   // There are few different needs, so a long catalog isn't searched for each boundary.
   var positions = Map<(Surface, Decibels), Size>()
-  for need in needed.sorted_by(need => -need.decibels) {
+  ranked = needed.sorted_by(need => -need.decibels)
+  for at, need in ranked {
+    invariant are_headed_by(sections, treatments)
+    invariant every (surface, decibels), position in positions {
+      position < sections.size and sections[position].suits(surface, decibels, treatments)
+    }
+
+    invariant every pair: Pair {
+      times_listed(sections, pair) == count_for(ranked[..at], pair)
+    }
+
+    invariant every done: Need { lists(sections, done) == ranked[..at].has(done) }
+    invariant every section in sections { section.suits_its_rows(treatments) }
+
     position = positions.get_or_insert_by((need.surface, need.decibels), () => {
       section_for(treatments, need.surface, need.decibels)
     })
@@ -30,6 +60,43 @@ pub fn Schedule.of(needed: [Need], treatments: [Treatment]) -> Schedule {
   }
 
   Schedule { sections }
+}
+
+pub spec fn lists(sections: [Section], need: Need) -> Bool {
+  any section in sections { section.rows.has(need) }
+}
+
+pub spec fn times_listed(sections: [Section], pair: Pair) -> Int {
+  sections.sum(section => count_for(section.rows, pair))
+}
+
+pub spec fn count_for(needed: [Need], pair: Pair) -> Int {
+  needed.count(need => need.finding.boundary.rooms == pair)
+}
+
+pub spec fn Section.suits_its_rows(self, treatments: [Treatment]) -> Bool {
+  every row in @rows { @suits(row.surface, row.decibels, treatments) }
+}
+
+spec fn Section.suits(self, surface: Surface, need: Int, treatments: [Treatment]) -> Bool {
+  @surface == surface and match @treatment {
+    some(chosen) => treatments.has(chosen)
+      and chosen.meets(surface, need)
+      and every other in treatments {
+        if other.meets(surface, need) { chosen.cost <= other.cost }
+      }
+    none => every other in treatments { not other.meets(surface, need) }
+  }
+}
+
+spec fn are_headed_by(sections: [Section], treatments: [Treatment]) -> Bool {
+  sections.size == 2 + treatments.size and every at, section in sections {
+    if at < 2 {
+      section.treatment is none and (section.surface is :wall) == (at == 0)
+    } else {
+      section.treatment == treatments[at - 2] and section.surface == treatments[at - 2].surface
+    }
+  }
 }
 
 fn empty_sections(treatments: [Treatment]) -> List<Section> {
@@ -46,7 +113,12 @@ fn section_for(treatments: [Treatment], surface: Surface, need: Decibels) -> Siz
   if surface is :wall { 0 } else { 1 }
 }
 
-pub fn Schedule.cost(self) -> Int { @sections.sum(section => section.cost()) }
+pub fn Schedule.cost(self) -> Int {
+  // The total is what the boundaries cost one by one.
+  claim result == @sections.sum(section => section.rows.sum(row => section.cost_of(row)))
+
+  @sections.sum(section => section.cost())
+}
 
 pub fn Schedule.untreated_count(self) -> Int {
   @sections.sum(section => if section.treatment is none { section.rows.size } else { 0 })
