@@ -18,6 +18,12 @@ pub type Stack {
   where apartments.size == rooms.size,
     shafts.size == rooms.size,
     every boundary in boundaries { boundary.rooms.second < rooms.size }
+  // A shaft has no other kind of room in it.
+  claim every a in 0..@rooms.size {
+    every b in 0..@rooms.size {
+      if @rooms[a].is_shaft() and @shafts[a] == @shafts[b] { @rooms[b].is_shaft() }
+    }
+  }
 
 pub fn Stack.of(building: Building) -> Stack {
   claim result.rooms == building.rooms
@@ -120,16 +126,16 @@ spec fn Stack.clashes_through(self, inside: Int, outside: Int) -> Bool {
     and any room in 0..@rooms.size { @reaches(@shafts[inside], room) and @clash(outside, room) }
 }
 
-spec fn Stack.reaches(self, shaft: Int, room: Int) -> Bool {
+pub spec fn Stack.reaches(self, shaft: Int, room: Int) -> Bool {
   @is_part(shaft, room) or any boundary in @boundaries { @borders(shaft, room, boundary.rooms) }
 }
 
-spec fn Stack.borders(self, shaft: Int, room: Int, pair: Pair) -> Bool {
+pub spec fn Stack.borders(self, shaft: Int, room: Int, pair: Pair) -> Bool {
   (@is_part(shaft, pair.first) and pair.second == room)
     or (@is_part(shaft, pair.second) and pair.first == room)
 }
 
-spec fn Stack.is_part(self, shaft: Int, room: Int) -> Bool {
+pub spec fn Stack.is_part(self, shaft: Int, room: Int) -> Bool {
   0 <= room < @rooms.size and @rooms[room].is_shaft() and @shafts[room] == shaft
 }
 

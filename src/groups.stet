@@ -62,6 +62,13 @@ pub fn shafts(rooms: [Room], boundaries: [Boundary]) -> List<Size> {
     }
   }
 
+  // Any other kind of room is alone.
+  claim every room in 0..rooms.size {
+    every other in 0..rooms.size {
+      if not rooms[room].is_used_as(:shaft) and other != room { result[other] != result[room] }
+    }
+  }
+
   pairs = boundaries.map(boundary => boundary.rooms)
   join(rooms.size, pairs.filter(pair => is_shaft_opening(rooms[pair.first], rooms[pair.second])))
 }

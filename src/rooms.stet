@@ -16,6 +16,29 @@ pub type Room {
   claim @has_noisy_label == any label in @labels { label.room_type?.sound is some(:noisy | :both) }
   claim @has_quiet_label == any label in @labels { label.room_type?.sound is some(:quiet | :both) }
 
+  // It has the highest level of its noisy labels, and the lowest limit of its quiet ones.
+  claim every label in @labels {
+    (level_of(label) else 0) <= @level and @limit <= (limit_of(label) else max_decibels)
+  }
+  claim if @has_noisy_label {
+    any label in @labels { level_of(label) == @level }
+  } else {
+    @level == 0
+  }
+  claim if @has_quiet_label {
+    any label in @labels { limit_of(label) == @limit }
+  } else {
+    @limit == max_decibels
+  }
+
+spec fn level_of(label: Label) -> Decibels? {
+  if label.room_type is some(known) and known.sound is :noisy | :both { known.level } else { none }
+}
+
+spec fn limit_of(label: Label) -> Decibels? {
+  if label.room_type is some(known) and known.sound is :quiet | :both { known.limit } else { none }
+}
+
 pub fn Room.new(floor: i32, corner: Place, area: Int) -> Room {
   Room { floor, place: corner, area }
 }
