@@ -18,6 +18,11 @@ pub type Stack {
   where apartments.size == rooms.size,
     shafts.size == rooms.size,
     every boundary in boundaries { boundary.rooms.second < rooms.size }
+  // No two rooms have more than one boundary.
+  claim every i in 0..@boundaries.size {
+    every j in 0..i { @boundaries[i].rooms != @boundaries[j].rooms }
+  }
+
   // A shaft has no other kind of room in it.
   claim every a in 0..@rooms.size {
     every b in 0..@rooms.size {

@@ -8,10 +8,9 @@ import ./building { Warning }
 import ./catalog { Treatment }
 import ./drawings { Drawing }
 import ./findings { Stack }
-import ./needs
 import ./report { Report }
 import ./room_types
-import ./schedule { Schedule }
+import ./schedule
 import ./source { InputError }
 
 // Lists every wall, floor and shaft where a noisy room meets someone else's bedroom.
@@ -67,7 +66,7 @@ fn conclude(
         }
 
   found = stack.findings()
-  planned = treatments.map(choices => Schedule.of(needs.assess(stack, found), choices))
+  planned = treatments.map(choices => schedule.plan(stack, found, choices))
   wording = Report(stack)
   inventory = if lists_all { wording.inventory() } else { "" }
   results = match planned {

@@ -19,6 +19,7 @@ pub type Decibels = Int where 0 <= it <= max_decibels
 // `level` is the noise that a noisy type makes, and `limit` the most that a quiet one may receive.
 // Where they don't apply, or weren't read, it makes none and can bear any.
 pub data RoomType { sound: Sound, use: Use, level: Decibels = 0, limit: Decibels = max_decibels }
+  where not (use is :shaft and sound.is_quiet)
 
 // `room_type` is none if the table doesn't have the label.
 pub data Label { text: Text, room_type: RoomType? }

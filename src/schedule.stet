@@ -1,6 +1,7 @@
 // Gives each need its treatment, and adds up the quantities.
 import ./catalog { Surface, Treatment }
 import ./contacts { Pair }
+import ./findings { Finding, Stack }
 import ./needs { Need }
 import ./room_types { Decibels }
 
@@ -23,7 +24,66 @@ spec fn Section.cost_of(self, row: Need) -> Int {
 // may have no rows.
 pub type Schedule { pub readonly sections: List<Section> }
 
-pub fn Schedule.of(needed: [Need], treatments: [Treatment]) -> Schedule {
+// `found` is the stack's findings.
+pub fn plan(stack: Stack, found: [Finding], treatments: [Treatment]) -> Schedule {
+  proved require found.map(finding => finding.boundary)
+    == stack.boundaries.filter(boundary => stack.needs_attention(boundary.rooms))
+  claim result.is_for(stack)
+  claim every pair: Pair { times_listed(result.sections, pair) <= 1 }
+  claim every section in result.sections { section.suits_its_rows(treatments) }
+
+  needed = needs.assess(stack, found)
+  spec listed = found.map(finding => finding.boundary)
+  prove every at, boundary in listed { needed[at].finding.boundary == boundary }
+  prove every boundary in stack.boundaries {
+    if stack.needs_attention(boundary.rooms) {
+      any need in needed { need.finding.boundary == boundary }
+    }
+  }
+
+  prove every i in 0..listed.size {
+    every j in 0..i { listed[i].rooms != listed[j].rooms }
+  }
+
+  prove every pair: Pair { count_for(needed, pair) <= 1 } by { counted_once(needed, pair) }
+  planned = Schedule.of(needed, treatments)
+  prove every need in needed { lists(planned.sections, need) }
+  planned
+}
+
+proof fn counted_once(needed: [Need], pair: Pair) {
+  require every i in 0..needed.size {
+    every j in 0..i {
+      needed[i].finding.boundary.rooms != needed[j].finding.boundary.rooms
+    }
+  }
+
+  claim count_for(needed, pair) <= 1
+
+  if needed.size > 0 { counted_once(needed[..needed.size - 1], pair) }
+}
+
+// It has the boundaries that need attention and no others, each with its size and its need, and any
+// treatment meets that need.
+pub spec fn Schedule.is_for(self, stack: Stack) -> Bool {
+  (every boundary in stack.boundaries {
+    if stack.needs_attention(boundary.rooms) {
+      any section in @sections {
+        any row in section.rows { row.finding.boundary == boundary }
+      }
+    }
+  })
+    and every section in @sections {
+      every row in section.rows {
+        stack.boundaries.has(row.finding.boundary)
+          and stack.needs_attention(row.finding.boundary.rooms)
+          and row.is_right_for(stack)
+          and if section.treatment is some(chosen) { chosen.rating >= row.decibels }
+      }
+    }
+}
+
+fn Schedule.of(needed: [Need], treatments: [Treatment]) -> Schedule {
   // No need is lost, repeated or made up.
   claim every pair: Pair {
     times_listed(result.sections, pair) == count_for(needed, pair)

@@ -1,10 +1,10 @@
 import ./findings { Stack }
 import ./samples { building_of, floor }
 
-fn schedule_of(plan: Str, catalog_rows: Str) -> Schedule {
-  stack = Stack.of(building_of(plan))
+fn schedule_of(drawn: Str, catalog_rows: Str) -> Schedule {
+  stack = Stack.of(building_of(drawn))
   treatments = catalog.parse("catalog", "name,for,rating,cost\n{catalog_rows}")
-  Schedule.of(needs.assess(stack, stack.findings()), treatments)
+  plan(stack, stack.findings(), treatments)
 }
 
 fn Schedule.outline(self) -> List<Text> {
@@ -16,8 +16,8 @@ fn Schedule.outline(self) -> List<Text> {
 }
 
 test "each need goes under its treatment, from the highest down, and the totals add up" {
-  plan = floor(1, "kit|bed|lift") + floor(2, "den|gym")
-  planned = schedule_of(plan, "slab,floor,50,30\nspare,wall,10,1\nboard,wall,48,65")
+  drawn = floor(1, "kit|bed|lift") + floor(2, "den|gym")
+  planned = schedule_of(drawn, "slab,floor,50,30\nspare,wall,10,1\nboard,wall,48,65")
   expect planned.outline() == [
     "untreated wall [55]: 1 for 0",
     "untreated floor [65]: 3 for 0",
