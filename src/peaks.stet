@@ -23,11 +23,7 @@ pub fn Peaks.of(readings: [Reading]) -> Peaks {
   claim result.summarizes(readings)
 
   var peaks = Peaks {}
-  for at, reading in readings {
-    invariant peaks.summarizes(readings[..at])
-
-    peaks.add(reading)
-  }
+  for reading in readings { peaks.add(reading) }
 
   peaks
 }

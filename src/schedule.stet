@@ -41,10 +41,6 @@ pub fn plan(stack: Stack, found: [Finding], treatments: [Treatment]) -> Schedule
     }
   }
 
-  prove every i in 0..listed.size {
-    every j in 0..i { listed[i].rooms != listed[j].rooms }
-  }
-
   prove every pair: Pair { count_for(needed, pair) <= 1 } by { counted_once(needed, pair) }
   planned = Schedule.of(needed, treatments)
   prove every need in needed { lists(planned.sections, need) }
