@@ -1,7 +1,7 @@
 # Noisy Neighbor Floor Plans
 
 Stacks text floor plans to find every wall, floor and shaft where a noisy room meets someone else's
-bedroom.
+bedroom. It can also [choose and price a treatment](#schedule) for each.
 
     stet build
     cd examples
@@ -93,6 +93,8 @@ The table is a CSV file, such as [examples/types.csv](examples/types.csv), with 
 - `use` is `private`, `common` or `shaft`. Doors join private rooms into apartments, so a hallway
   that neighbors share has to be `common`.
 
+A [schedule](#schedule) needs two more, which are otherwise ignored.
+
 A wall or a floor is listed if it has a noisy room on one side and a quiet one on the other, and
 they aren't in the same apartment. A shaft is taken to carry noise along its whole height. Its sides
 are listed where noise gets in and where someone else would hear it, whether that noise is a room's
@@ -103,9 +105,70 @@ they share a strip of floor wherever a cell of one lies straight beside a cell o
 never diagonally. Each such pair of cells adds 1 to its area. So a wall that's drawn one cell out
 from floor to floor hides nothing. A strip is a shared boundary like any other.
 
+## Schedule
+`--schedule CATALOG` works out what each boundary needs, and what that costs. In examples/:
+
+    ../tmp/main --types types.csv --schedule catalog.csv tower.plan
+
+Given the plan above and this catalog:
+
+```
+name,for,rating,cost
+single stud,wall,35,40
+double board,wall,50,65
+twin stud,wall,60,110
+plain slab,floor,50,30
+floating floor,floor,65,85
+```
+
+it prints:
+
+```
+Walls with single stud, rated 35 dB: length 12, cost 480
+  25 dB  6  1A bedroom (tower.plan:3:13)  beside  floor 1 duct (tower.plan:6:16)
+  25 dB  6  2A living (tower.plan:11:17)  beside  floor 2 duct (tower.plan:14:20)
+
+Walls with double board, rated 50 dB: length 2, cost 130
+  45 dB  2  1B kitchen (tower.plan:3:23)  beside  1A bedroom (tower.plan:3:13)
+
+Floors with plain slab, rated 50 dB: area 36, cost 1,080
+  50 dB  18  1A living (tower.plan:3:3)    below  2A bedroom (tower.plan:11:7)
+  50 dB  18  2A living (tower.plan:11:17)  above  1A bedroom (tower.plan:3:13)
+
+Warnings
+  tower.plan:11:27: possible missing wall: one enclosure has the labels entry + closet
+
+13 rooms, 3 apartments, 25 shared boundaries: 5 needing attention, 1 warning
+Total cost 1,690, leaving 0 boundaries untreated
+```
+
+Each row has a boundary's need and its size. In the catalog, `for` is `wall` or `floor`, `rating` is
+the decibels that a treatment stops, and `cost` is per unit of length or cell of area. A name can't
+be repeated with the same `for`. The table of room types needs two more columns, in decibels:
+
+- `level` is the noise that a `noisy` or `both` type makes.
+- `limit` is the most that a `quiet` or `both` type may receive.
+
+Cells that don't apply are ignored. Decibels are whole numbers from 0 to 200, and costs from 0 to
+1000000.
+
+The excess of a noisy room over someone else's quiet one is the level minus the limit, but at
+least 0. An enclosure with several labels has their highest level and lowest limit.
+
+- A wall or a floor between the two needs the whole excess.
+- If the noisy room is part of a shaft, on any floor, so does each side that the quiet room has on
+  that shaft.
+- If both border one shaft, on any floors, each side that either has on it needs half the excess,
+  rounded up. The noisy room may be part of another shaft.
+
+A boundary's need is the most that any pair asks of it. It gets the cheapest treatment whose rating
+is at least that, even if it's 0: a `wall` one if its rooms are on one floor, and otherwise a
+`floor` one. Ties go to the higher rating, and then the earlier row. If none is good enough, it's
+untreated, and is listed first.
+
 ## What's proved
 The proofs start from the grid of walls, doors and spaces that was read for each floor. They end at
-the list of findings and the choice of exit code, and they cover the runs that finish.
+the list of findings, the schedule and the choice of exit code, and they cover the runs that finish.
 
 Rooms and floors:
 - The rooms are exactly the enclosed regions of a drawing. None is split, merged with another or
@@ -143,22 +206,36 @@ Results:
 - The exit code chosen for a report is 1 if there's a warning or a boundary that needs attention,
   and otherwise 0.
 
-The terms that these claims use are defined in src/enclosures.stet and src/geometry.stet, and the
-checks on them are in src/wall_rules.stet and src/floor_rules.stet.
+The schedule, for the levels, limits and treatments that were read:
+- Built to it, no quiet room receives more than its limit from someone else's noisy room, by a wall,
+  a floor or one shaft, unless a boundary on the way is listed as untreated.
+- Each boundary that needs attention is scheduled once, at its size, and no other is.
+- Its need is exactly the most that any two rooms ask of it. A room has the highest level and the
+  lowest limit of its labels.
+- It gets the cheapest treatment of its kind that meets the need, and is only untreated if none
+  does.
+- Each section's cost, and the total, is what its boundaries cost one by one.
+
+The terms that these claims use are defined in src/enclosures.stet, src/geometry.stet and
+src/needs.stet, and the checks on them are in src/wall_rules.stet, src/floor_rules.stet and
+src/schedule_rules.stet.
 
 ## What's only tested
-- Reading the plans and the table, matching labels to room types, and giving each room its labels.
-  So what makes a slash a wall or a door, and a room noisy, quiet, private or a shaft, is tested,
-  and what follows is proved.
+- Reading the plans, the table and the catalog, matching labels to room types, and giving each room
+  its labels. So what makes a slash a wall or a door, and a room noisy, quiet, private or a shaft,
+  is tested, and what follows is proved.
 - The other warnings, and a room's area, place and name.
 - The text of the report: that each finding and warning is printed once, in its section, with the
   noisy room first. So are the few lines of src/main.stet that pass each step's result to the next,
   and exit with the chosen code.
+- The text of the schedule, the order of its sections and rows, which of two equally cheap
+  treatments it shows, and its count of untreated boundaries.
 
-The tests compare the whole report and the exit code with a plain model's, on generated buildings
-with walls up to four cells thick. A second model checks the rooms, lengths, areas and doors of
-irregular plans, though it follows the same rules for reading a slash and crossing a wall as the
-code does. Other tests turn and mirror plans, retype slanting walls with `#`, damage the input, try
-the width of each character, and run a building of 90,000 rooms, which takes about a second.
+The tests compare the whole report, the whole schedule and the exit code with a plain model's, on
+generated buildings with walls up to four cells thick. A second model checks the rooms, lengths,
+areas and doors of irregular plans, though it follows the same rules for reading a slash and
+crossing a wall as the code does. Other tests turn and mirror plans, retype slanting walls with `#`,
+damage the input, try the width of each character, schedule a shaft of 100,000 floors, and run a
+building of 90,000 rooms, which takes about a second.
 
 That each door and boundary names rooms that exist is also checked at run time.

@@ -781,12 +781,18 @@ test "a damaged catalog or table gets a schedule or a refusal" (position: u16, t
 const example_types: [u8] = embed "../examples/types.csv"
 const example_plan: [u8] = embed "../examples/tower.plan"
 const example_report: [u8] = embed "../examples/tower.report"
+const example_catalog: [u8] = embed "../examples/catalog.csv"
+const example_schedule: [u8] = embed "../examples/tower.schedule"
 
-test "the example gives the report that's kept beside it" with scenarios {
+test "the example gives the report and the schedule that are kept beside it" with scenarios {
   with_plan("", () => {
     write_file("types.csv", example_types)
     write_file("tower.plan", example_plan)
     expect run_command("--types types.csv tower.plan")
       == CommandResult { exit_code: 1, stdout: example_report.utf8_lossy() }
+
+    write_file("catalog.csv", example_catalog)
+    expect run_command("--types types.csv --schedule catalog.csv tower.plan")
+      == CommandResult { exit_code: 1, stdout: example_schedule.utf8_lossy() }
   })
 }
