@@ -1,7 +1,11 @@
 # Notes
 
 ## Open questions about the spec
-None.
+- Should an open-plan room with a private part and a common one, such as `entry & hallway`, join the
+  rooms that its doors lead to? The ticket on open-plan rooms makes it private, but then two
+  neighbors' doors to it would merge their apartments, against rule 5. So for now it's common where
+  that would happen, and private everywhere else. The price is that `living & stairs` can't hold an
+  apartment together, since its bedroom and its bath look just like two neighbors.
 
 ## Rules that must always hold
 1. Wherever a noisy room meets someone else's bedroom, at a wall, a floor or a shaft, I'm told, even
@@ -9,8 +13,10 @@ None.
 2. I'm not sent to a boundary inside one apartment, or to one that carries no noise to a quiet room.
 3. Each shared boundary is counted once, at its full size in whole grid units.
 4. Rooms that touch only at a corner share nothing.
-5. A door to a common hallway never merges apartments.
-6. An enclosure with two room labels is reported as a possible missing wall.
+5. A door to a common hallway never merges apartments, even if the hallway is part of an open-plan
+   room.
+6. An enclosure with two room labels is reported as a possible missing wall. An open-plan label,
+   such as `kitchen & living`, counts as one.
 7. Floors line up on the marked column, wherever on the page I typed them.
 8. A slanting wall typed with slashes gives the same report as if it were typed with `#`. README.md
    says which slashes are a slanting wall. The rule's limit is that a slash that's set in a straight
@@ -21,6 +27,8 @@ None.
 10. Every boundary that needs attention is scheduled exactly once, no other is, and the totals add
     up.
 11. I never pay for a treatment where a cheaper one meets the need.
+12. The order of an open-plan label's parts changes nothing but the room's name.
+13. A plan with no `&` gets the same answers as it did before there were open-plan rooms.
 
 ## Other rules that a user would notice
 - A wall is measured face to face: its length is the number of cells over which the two rooms face
@@ -48,6 +56,12 @@ None.
   apartment, since it might be the hallway or span two homes.
 - An apartment has one floor, so the floor inside a duplex counts as one between neighbors.
 - An enclosure with several labels is noisy if any of them is, and quiet if any of them is.
+- An `&` joins just the two labels beside it, so `bed kitchen & living` is `bed` and an open-plan
+  label. As in any phrase, one word that isn't in the table makes all of it one unknown label.
+- A number by itself isn't a label, so the `&` in `bed 1 & 2` is refused.
+- A name in the table that has an `&` in it matches no label, since each part is matched by itself.
+- In counting the apartments that a partly common open-plan room has doors to, each other such room
+  is an apartment of its own.
 - A room's name is cut to 60 characters, except in a warning, which gives all its labels.
 - Floors are stacked only if their numbers are consecutive. A gap in the numbers is a warning.
 - A shaft is both a source of noise, as a lift is, and a path for it, as a duct is.
