@@ -21,6 +21,25 @@ pub type Decibels = Int where 0 <= it <= max_decibels
 pub data RoomType { sound: Sound, use: Use, level: Decibels = 0, limit: Decibels = max_decibels }
   where not (use is :shaft and sound.is_quiet)
 
+// The type of a room that's each of `parts` at once.
+fn open_plan_type(parts: [RoomType]) -> RoomType {
+  noisy = parts.filter(part => part.sound.is_noisy)
+  quiet = parts.filter(part => part.sound.is_quiet)
+  RoomType {
+    sound: sound_of(not noisy.is_empty(), not quiet.is_empty()),
+    use: if parts.any(part => part.use is :private) { :private } else { :common },
+    level: noisy.map(part => part.level).max() else 0,
+    limit: quiet.map(part => part.limit).min() else max_decibels,
+  }
+}
+
+table sound_of(is_noisy: Bool, is_quiet: Bool) -> Sound {
+  true  | true  => :both
+  true  | false => :noisy
+  false | true  => :quiet
+  false | false => :neutral
+}
+
 // `room_type` is none if the table doesn't have the label.
 pub data Label { text: Text, room_type: RoomType? }
 
@@ -54,10 +73,42 @@ fn RoomTypes.add_row(edit self, row: Row, reads_decibels: Bool) {
   @most_words = max(@most_words, name.words().count())
 }
 
-// A phrase is usually one label, but "bed kitchen" is two if the table has each and not the pair.
-// A phrase with any word left over is one unknown label, so "dining hall" is never taken for
-// "hall".
+const between_labels = ascii_set(" &")
+
+// Labels that are joined by & are one open-plan label. `phrase` has no two spaces in a row, and has
+// a word at each end and between any two &s.
 pub fn RoomTypes.labels_in(self, phrase: Str) -> List<Label> {
+  if not phrase.has('&') { return @plain_labels(phrase) }
+
+  parts = phrase.split('&').list().flat_map(piece => @plain_labels(piece.trim()))
+  if parts.any(part => part.room_type is none) { return [Label { text: phrase, room_type: none }] }
+
+  // The label that's being read begins with `parts[first]`, which is at `start` in the phrase.
+  var labels = List<Label>(), first = 0, start = 0, next = 0
+  for index, part in parts {
+    end = next + part.text.size
+    next = phrase.skip(end, between_labels)
+    if phrase[end..next].has('&') { continue }
+
+    labels.append(joined_labels(phrase[start..end], parts[first..=index]))
+    first = index + 1
+    start = next
+  }
+
+  labels
+}
+
+// A shaft is always walled off, so if one is among the parts, they stay separate labels.
+fn joined_labels(text: Str, parts: [Label]) -> List<Label> {
+  types = parts.filter_map(part => part.room_type)
+  if types.any(known => known.use is :shaft) { return parts }
+  [Label { text, room_type: open_plan_type(types) }]
+}
+
+// A phrase with no & is usually one label, but "bed kitchen" is two if the table has each and not
+// the pair. A phrase with any word left over is one unknown label, so "dining hall" is never taken
+// for "hall".
+fn RoomTypes.plain_labels(self, phrase: Str) -> List<Label> {
   words = phrase.words().list()
   var labels = List<Label>(), start = 0
   while start < words.size {

@@ -1,3 +1,5 @@
+import ./samples
+
 const sample = """
   room,sound,use
   bed,quiet,private
@@ -5,6 +7,7 @@ const sample = """
   Living  Room,noisy,private
   hall,neutral,common
   café,both,common
+  duct,neutral,shaft
   """
 
 // Gives each label with its sound.
@@ -45,6 +48,44 @@ test "a number may be in any script" {
   number = each("２", "٢", "२")
   label = each("bed{number}", "bed-{number}", "bed {number}")
   expect labels(label) == ["{label}: quiet"] and labels(number) == []
+}
+
+test "labels that are joined by & are one, which is named as it was typed" {
+  (bed, living) = (each("bed", "Bed 2", "bed-2"), each("living room", "CAFE\u{301}"))
+  ampersand = each("&", " &", "& ", " & ")
+  label =
+    each("{bed}{ampersand}{living}", "{living}{ampersand}{bed}", "hall & {bed}{ampersand}{living}")
+  expect labels(label) == ["{label}: both"]
+}
+
+test "an & joins just the labels beside it" {
+  expect labels("bed 2 living&hall café") == ["bed 2: quiet", "living&hall: neutral", "café: both"]
+  expect labels("hall & bed café &hall") == ["hall & bed: quiet", "café &hall: both"]
+  expect labels("duct bed & hall") == ["duct: neutral", "bed & hall: quiet"]
+}
+
+test "an open-plan label with an unknown part is one unknown label, even with a shaft" {
+  phrase = each("bed & dining", "dining&bed", "duct & dining & bed", "hall bed & dining")
+  expect labels(phrase) == ["{phrase}: unknown"]
+}
+
+test "a shaft leaves all the parts of an open-plan label separate" {
+  expect labels("bed 2&hall & duct") == ["bed 2: quiet", "hall: neutral", "duct: neutral"]
+  expect labels("duct & duct") == ["duct: neutral", "duct: neutral"]
+}
+
+fn type_of(phrase: Str) -> (Sound, Use, Int, Int) {
+  types = parse("types", samples.types_csv, reads_decibels: true)
+  [Label { room_type: some(known), .. }] = types.labels_in(phrase) else panic("not one known label")
+  (known.sound, known.use, known.level, known.limit)
+}
+
+test "an open-plan room has the highest level and lowest limit, and is private if any part is" {
+  expect type_of(each("kit & den & bed", "bed & kit & den")) == (:both, :private, 85, 30)
+  expect type_of(each("kit & gym", "gym & kit")) == (:noisy, :private, 95, 200)
+  expect type_of(each("way & gym", "gym & way")) == (:noisy, :common, 95, 200)
+  expect type_of("hall & bed") == (:quiet, :private, 0, 30)
+  expect type_of("way & way") == (:neutral, :common, 0, 200)
 }
 
 test "a table may come from a spreadsheet" {
