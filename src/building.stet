@@ -42,10 +42,12 @@ pub fn assemble(take drawings: List<Drawing>, types: RoomTypes) -> Building {
       }
   }
 
-  // The only plans that are refused are those that draw a floor twice.
+  // The only plans that are refused are those that draw a floor twice, or have an & that doesn't
+  // join two labels.
   claim if fails {
     any drawing in old drawings {
       (old drawings).count(other => other.number == drawing.number) > 1
+        or has_stray_ampersand(drawing, types)
     }
   }
 
@@ -56,6 +58,7 @@ pub fn assemble(take drawings: List<Drawing>, types: RoomTypes) -> Building {
     invariant every done in 0..index { building.floors[done].is_drawn_by(drawings[done]) }
 
     if index > 0 { building.check_order(drawings[index - 1], drawing) }
+    check_ampersands(drawing, types)
     building.add_floor(drawing, types)
   }
 
@@ -99,6 +102,21 @@ fn Building.check_order(edit self, below: Drawing, above: Drawing) {
 
   if not is_next_floor(below.number, above.number) {
     @warn(above.heading, :missing_floor(below.number, above.number))
+  }
+}
+
+// This can't be done as a drawing is read, since the table may have a number as a room's name.
+fn check_ampersands(drawing: Drawing, types: RoomTypes) {
+  for phrase in drawing.phrases {
+    if types.stray_ampersand(phrase.text) is some(position) {
+      fail drawing.ampersand_error(phrase, position)
+    }
+  }
+}
+
+spec fn has_stray_ampersand(drawing: Drawing, types: RoomTypes) -> Bool {
+  any phrase in drawing.phrases {
+    phrase.text.has('&') and types.stray_ampersand(phrase.text) is not none
   }
 }
 

@@ -70,6 +70,34 @@ test "a word that isn't in the table is never passed over, whatever number comes
   expect flaw_with([word, other], gap, "") is not none
 }
 
+test "an open-plan label is one label, wherever another is in its enclosure" {
+  expect problems(samples.floor(1, "kit & den")) == []
+  (row, name) = each(
+    ("kit & den  bed", "kit & den + bed"),
+    ("bed kit&den", "bed + kit&den"),
+    ("kit & den.bed & hall", "kit & den + bed & hall"),
+    ("kit & den & lift", "kit + den + lift"),
+  )
+  expect problems(samples.floor(1, row)) == [("plan:3:2", :flawed_room(:missing_wall, name))]
+}
+
+test "an open-plan label that isn't enclosed is reported" {
+  expect problems("floor 1\n@---+\n|bed| kit & den\n+---+")
+    == [("plan:3:7", :label_outdoors("kit & den"))]
+}
+
+test "an & beside a number by itself is refused" {
+  phrase = each("bed 1 & 2", "10001 & bed", "1 2 3 & 4", "a & b &2b", "寝室1 & 2")
+  expect building_of(samples.floor(1, phrase)) fails InputError {
+    place: Place { file: "plan", line: 3, column: 8 },
+    message: `"&" isn't a wall (+ - | # =), a door (/), the column (@) or part of a label`,
+  }
+}
+
+test "a number that the table has as a name can be a part" {
+  expect flaw_with(["kit", "2b"], " & ", "2b,quiet,private,,") is none
+}
+
 test "rooms that can't be read, or aren't closed, are reported" {
   plan = """
     floor 1

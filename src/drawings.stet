@@ -8,7 +8,8 @@ pub type Mark = space | wall | door | column
 // What was typed in a cell. Whether a slash is a wall or a door depends on the cells around it.
 type Symbol = space | wall | column | slash | backslash
 
-// Words with single spaces between them, such as "living room 2". `at` is its first cell.
+// Words with single spaces or an & between them, such as "living room 2" or "kitchen & living".
+// `at` is its first cell.
 pub data Phrase { text: Text, at: Point }
 
 pub data Drawing {
@@ -22,6 +23,15 @@ pub data Drawing {
 
 pub fn Drawing.place(self, point: Point) -> Place {
   Place { file: @heading.file, line: @line_numbers[point.y], column: point.x + 1 }
+}
+
+// Refuses the & at a position in a phrase's text, in the same words as one that's in no phrase.
+pub fn Drawing.ampersand_error(self, phrase: Phrase, position: Size) -> InputError {
+  cells_before = phrase.text[..position].char_list().sum(char => unicode.char_width(char))
+  InputError {
+    place: @place(phrase.at.plus(Point { x: cells_before, y: 0 })),
+    message: refusal('&'),
+  }
 }
 
 // A floor's heading and the lines below it, with their comments removed.
@@ -132,6 +142,7 @@ fn starts_phrase(char: Char) -> Bool {
 
 fn continues_phrase(chars: [Char], index: Size) -> Bool {
   char = chars[index]
+  if joins_words(chars, if char == ' ' { index + 1 } else { index }) { return true }
   if char is ' ' | '-' | '_' | '\'' | '’' {
     return chars.get(index + 1) is some(next)
       and (unicode.is_letter(next) or unicode.is_digit(next))
@@ -140,6 +151,11 @@ fn continues_phrase(chars: [Char], index: Size) -> Bool {
   unicode.is_letter(char)
     or unicode.is_digit(char)
     or unicode.category(char) is :nonspacing_mark | :spacing_mark
+}
+
+// Whether there's an & at `index`, with a word after it and at most one space between them.
+fn joins_words(chars: [Char], index: Size) -> Bool {
+  chars[index..] is ['&', ' ', next, ..] | ['&', next, ..] and starts_phrase(next)
 }
 
 fn symbol_for(char: Char) -> Symbol? {

@@ -45,6 +45,31 @@ test "a phrase ends at a wall, a door or two spaces" {
   expect phrases_in("--walk-in--maid's room |") == [("walk-in", 2), ("maid's room", 11)]
 }
 
+test "an & between two words is part of their phrase" {
+  phrase = "bed 2{each("&", " &", "& ", " & ")}書斎 & wc"
+  expect phrases_in("|{phrase}|") == [(phrase, 1)]
+}
+
+test "any other & is refused" {
+  row = each(
+    "|bed &",
+    "|bed & |kit",
+    "|bed &  kit",
+    "|be  & kit",
+    "|bed && kit",
+    "|bed & & kit",
+    "|bed &-kit",
+    "|bed-&kit",
+    "|bed.&.kit",
+    "|bed &\u{a0}kit",
+    "|bed &\u{1161}",
+    "|bed/& kit",
+    "|    &",
+  )
+  expect error_in("floor 1\n@\n{row}\n|kit")
+    == `plan:3:6: "&" isn't a wall (+ - | # =), a door (/), the column (@) or part of a label`
+}
+
 test "cells follow the width on screen" {
   expect phrases_in("|寝室|cafe\u{301}|wc") == [("寝室", 1), ("cafe\u{301}", 6), ("wc", 11)]
 }
@@ -55,7 +80,7 @@ test "a Korean label is as wide when its syllables are stored as separate letter
 }
 
 test "whatever character is accepted, the wall after it is where the screen shows it" {
-  before = each("", "a", "a ")
+  before = each("", "a", "a ", "a & ")
   for code in 0..0x2_0000 {
     char = Char.of(u32(code)) else continue
     line = Line { text: "|{before}{char}|", place: Place { file: "plan", line: 1 } }

@@ -728,6 +728,196 @@ test "a treatment's name can't break its heading" with scenarios {
   })
 }
 
+const open_plan_types = """
+  room,sound,use,level,limit
+  bedroom,quiet,private,,30
+  bed,quiet,private,,30
+  study,quiet,private,,35
+  kitchen,noisy,private,75,
+  living,noisy,private,80,
+  living room,noisy,private,80,
+  bath,noisy,private,70,
+  entry,neutral,private,,
+  hallway,neutral,common,,
+  stairs,noisy,common,72,
+  gym,noisy,common,95,
+  duct,neutral,shaft,,
+  """
+
+fn expect_open_plan(plan: Str, flags: Str, expected: CommandResult) {
+  with_plan("", () => {
+    write_file("types.csv", open_plan_types)
+    write_file("catalog.csv", usual_catalog)
+    write_file("a.plan", plan)
+    expect run_command("{flags} --types types.csv a.plan") == expected
+  })
+}
+
+test "doors join an open-plan room to its apartment, whose inner walls aren't priced"
+    with scenarios {
+  plan = """
+    floor 1
+    @---------+-------------------+---------+-------------------+
+    | bedroom / kitchen & living  | bedroom / kitchen & living  |
+    |         |                   |         |                   |
+    +---------+-/-+---------+     +---------+-/-+---------+     |
+    | bath        | study   /     | bath        | study   /     |
+    +-------------+---------+--/--+-------------+---------+--/--+
+    | hallway                                                   |
+    +-----------------------------------------------------------+
+    """
+  expected = """
+    Walls with double board, rated 50 dB: length 2, cost 130
+      50 dB  2  1A kitchen & living (a.plan:3:13)  beside  1B bedroom (a.plan:3:33)
+
+    9 rooms, 2 apartments, 18 shared boundaries: 1 needing attention, 0 warnings
+    Total cost 130, leaving 0 boundaries untreated
+
+    """
+  expect_open_plan(plan, "--schedule catalog.csv", CommandResult { exit_code: 1, stdout: expected })
+}
+
+test "--all names an open-plan room as it was typed" with scenarios {
+  plan = """
+    floor 1
+    @-------------+-------------------------------+
+    | Bed 2&study / entry & kitchen & living room |
+    +-------------+--/----------------------------+
+    | hallway                                     |
+    +---------------------------------------------+
+    """
+  expected = """
+    All rooms, by area in grid cells
+      13  1A Bed 2&study (a.plan:3:3)                     quiet  private
+      31  1A entry & kitchen & living room (a.plan:3:17)  noisy  private
+      45  floor 1 hallway (a.plan:5:3)                           common
+
+    All shared boundaries
+       1  1A Bed 2&study (a.plan:3:3)                     beside  1A entry & kitchen & living room (a.plan:3:17)
+      13  1A Bed 2&study (a.plan:3:3)                     beside  floor 1 hallway (a.plan:5:3)
+      31  1A entry & kitchen & living room (a.plan:3:17)  beside  floor 1 hallway (a.plan:5:3)
+
+    3 rooms, 1 apartment, 3 shared boundaries: 0 needing attention, 0 warnings
+
+    """
+  expect_open_plan(plan, "--all", CommandResult { exit_code: 0, stdout: expected })
+}
+
+test "an open-plan room is noisy if any part is, and quiet if any is" with scenarios {
+  plan = """
+    floor 1
+    @-----------------+----------------------+
+    | study & kitchen | living & study & bed |
+    +--/--------------+--/-------------------+
+    | hallway                                |
+    +----------------------------------------+
+
+    floor 2
+    @-----------------+----------------------+
+    | bedroom         / living & kitchen     |
+    +-----------------+--/-------------------+
+    | hallway                                |
+    +----------------------------------------+
+    """
+  expected = """
+    Walls, by length in grid units
+      1  1A study & kitchen (a.plan:3:3)  beside  1B living & study & bed (a.plan:3:21)  both ways
+
+    Floors, by area in grid cells
+      17  1A study & kitchen (a.plan:3:3)     below  2A bedroom (a.plan:10:3)
+      22  2A living & kitchen (a.plan:10:21)  above  1B living & study & bed (a.plan:3:21)
+
+    6 rooms, 3 apartments, 9 shared boundaries: 3 needing attention, 0 warnings
+
+    """
+  expect_open_plan(plan, "", CommandResult { exit_code: 1, stdout: expected })
+}
+
+test "an open-plan room is scheduled at its highest level and lowest limit" with scenarios {
+  plan = """
+    floor 1
+    @----------------+------+-----------------+
+    | bath& kitchen  | duct | study & kitchen |
+    +----------------+------+-----------------+
+
+    floor 2
+    @----------------+------+-----------------+
+    | study &bedroom | duct | stairs & gym    |
+    +----------------+------+-----------------+
+    """
+  expected = """
+    Walls with single stud, rated 35 dB: length 4, cost 160
+      33 dB  1  2A study &bedroom (a.plan:8:3)      beside  floor 2 duct (a.plan:8:20)
+      33 dB  1  floor 2 stairs & gym (a.plan:8:27)  beside  floor 2 duct (a.plan:8:20)
+      30 dB  1  1B study & kitchen (a.plan:3:27)    beside  floor 1 duct (a.plan:3:20)
+      23 dB  1  1A bath& kitchen (a.plan:3:3)       beside  floor 1 duct (a.plan:3:20)
+
+    Floors with plain slab, rated 50 dB: area 16, cost 480
+      45 dB  16  1A bath& kitchen (a.plan:3:3)  below  2A study &bedroom (a.plan:8:3)
+
+    Floors with floating floor, rated 65 dB: area 17, cost 1,445
+      60 dB  17  floor 2 stairs & gym (a.plan:8:27)  above  1B study & kitchen (a.plan:3:27)
+
+    6 rooms, 3 apartments, 7 shared boundaries: 6 needing attention, 0 warnings
+    Total cost 2,085, leaving 0 boundaries untreated
+
+    """
+  expect_open_plan(plan, "--schedule catalog.csv", CommandResult { exit_code: 1, stdout: expected })
+}
+
+test "an open-plan label with another label is a possible missing wall" with scenarios {
+  plan = """
+    floor 1
+    @---------+-----------------------------+
+    | bedroom / kitchen & living    bedroom |
+    +---------+-----------------------------+
+    """
+  expected = """
+    Walls, by length in grid units
+      1  floor 1 kitchen & living + bedroom (a.plan:3:13)  beside  1A bedroom (a.plan:3:3)
+
+    Warnings
+      a.plan:3:13: possible missing wall: one enclosure has the labels kitchen & living + bedroom
+
+    2 rooms, 1 apartment, 1 shared boundary: 1 needing attention, 1 warning
+
+    """
+  expect_open_plan(plan, "", CommandResult { exit_code: 1, stdout: expected })
+}
+
+test "an unknown part makes an unknown label, and a shaft makes separate ones" with scenarios {
+  plan = """
+    floor 1
+    @------------------+---------+-------------+
+    | kitchen & dining / bedroom / bath & duct |
+    +------------------+---------+-------------+
+    """
+  expected = """
+    Walls, by length in grid units
+      1  floor 1 bath + duct (a.plan:3:32)  beside  1A bedroom (a.plan:3:22)
+
+    Warnings
+      a.plan:3:3: "kitchen & dining" isn't in the table of room types, so this room wasn't checked
+      a.plan:3:32: possible missing wall: one enclosure has the labels bath + duct
+
+    3 rooms, 1 apartment, 2 shared boundaries: 1 needing attention, 2 warnings
+
+    """
+  expect_open_plan(plan, "", CommandResult { exit_code: 1, stdout: expected })
+}
+
+test "an open-plan label can't go on to the next line" with scenarios {
+  plan = """
+    floor 1
+    @-------------------+
+    | kitchen &         |
+    | living            |
+    +-------------------+
+    """
+  message = `"&" isn't a wall (+ - | # =), a door (/), the column (@) or part of a label`
+  expect_open_plan(plan, "", refusal("a.plan:3:11: {message}"))
+}
+
 test "a reader that goes away ends the tool with 141" with scenarios {
   with_plan(two_floors, () => {
     process = start_command("-t types p")

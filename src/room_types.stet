@@ -105,6 +105,18 @@ fn joined_labels(text: Str, parts: [Label]) -> List<Label> {
   [Label { text, room_type: open_plan_type(types) }]
 }
 
+// The position of the first & that has a number by itself on one side, and so doesn't join labels.
+pub fn RoomTypes.stray_ampersand(self, phrase: Str) -> Size? {
+  var ampersand = try phrase.find('&'), start = 0
+  for piece in phrase.split('&') {
+    if start > 0 { ampersand = start - 1 }
+    if @plain_labels(piece.trim()).is_empty() { return ampersand }
+    start += piece.size + 1
+  }
+
+  none
+}
+
 // A phrase with no & is usually one label, but "bed kitchen" is two if the table has each and not
 // the pair. A phrase with any word left over is one unknown label, so "dining hall" is never taken
 // for "hall".
