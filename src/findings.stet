@@ -3,6 +3,7 @@ import ./building { Building }
 import ./contacts { Pair }
 import ./geometry { is_doorway, shared_units }
 import ./groups
+import ./room_types { Use }
 import ./rooms { Room }
 import ./survey { Boundary }
 
@@ -14,6 +15,7 @@ pub type Stack {
   pub readonly boundaries: List<Boundary>,
   pub readonly apartments: List<Size>,
   pub readonly shafts: List<Size>,
+  pub readonly shared_hallways: Set<Size>,
 }
   where apartments.size == rooms.size,
     shafts.size == rooms.size,
@@ -35,11 +37,14 @@ pub fn Stack.of(building: Building) -> Stack {
   claim survey.are_boundaries_of(result.boundaries, building.floors)
 
   // Apartments are joined by the doors that were drawn between private rooms, and by nothing else.
-  claim groups.follows(result.apartments, pair => is_inner_door(building, pair))
+  claim groups.follows(
+    result.apartments,
+    pair => is_inner_door(building, result.shared_hallways, pair),
+  )
 
   // A hallway, or any other room that isn't private, is in nobody's apartment.
-  claim every at, room in result.rooms {
-    room.is_used_as(:private)
+  claim every at in 0..result.rooms.size {
+    groups.is_home(result.rooms, result.shared_hallways, at)
       or every other, first in result.apartments { other == at or first != result.apartments[at] }
   }
 
@@ -47,18 +52,24 @@ pub fn Stack.of(building: Building) -> Stack {
   claim groups.follows(result.shafts, pair => is_shaft_opening(building, pair))
 
   measured = survey.measure(building)
+  shared_hallways = groups.shared_hallways(building.rooms, measured.doors)
   Stack {
     rooms: building.rooms,
     boundaries: measured.boundaries,
-    apartments: groups.apartments(building.rooms, measured.doors),
+    apartments: groups.apartments(building.rooms, measured.doors, shared_hallways),
     shafts: groups.shafts(building.rooms, measured.boundaries),
+    shared_hallways,
   }
 }
 
-spec fn is_inner_door(building: Building, pair: Pair) -> Bool {
-  pair.second < building.rooms.size
-    and building.rooms[pair.first].is_used_as(:private)
-    and building.rooms[pair.second].is_used_as(:private)
+// An open-plan room that neighbors share as a hallway is common, even if a part of it is private.
+pub fn Stack.use(self, room: Size) -> Use? {
+  if @shared_hallways.has(room) { :common } else { @rooms[room].use() }
+}
+
+spec fn is_inner_door(building: Building, hallways: Set<Size>, pair: Pair) -> Bool {
+  groups.is_home(building.rooms, hallways, pair.first)
+    and groups.is_home(building.rooms, hallways, pair.second)
     and is_doorway(building.floors, pair)
 }
 

@@ -4,14 +4,39 @@ import ./contacts { Pair }
 import ./rooms { Room }
 import ./survey { Boundary }
 
-// For each room, gives the first room of its apartment. A room that isn't private is alone.
-pub fn apartments(rooms: [Room], doors: [Pair]) -> List<Size> {
+// The partly common rooms that have doors to two apartments, and would merge them if they were
+// private. The apartments here are those that wholly private rooms make by themselves, and each
+// partly common room is one of its own.
+pub fn shared_hallways(rooms: [Room], doors: [Pair]) -> Set<Size> {
+  require every door in doors { door.second < rooms.size }
+
+  homes = join(
+    rooms.size,
+    doors.filter(
+      door => rooms[door.first].is_wholly_private() and rooms[door.second].is_wholly_private()
+    ),
+  )
+
+  var first_home = Map<Size, Size>(), hallways = Set<Size>()
+  for door in doors {
+    for (room, other) in [(door.first, door.second), (door.second, door.first)] {
+      if not rooms[room].is_partly_common() or not rooms[other].is_private() { continue }
+      if first_home.get_or_insert(room, homes[other]) != homes[other] { hallways.add(room) }
+    }
+  }
+
+  hallways
+}
+
+// For each room, gives the first room of its apartment. A room that isn't private, or is one of the
+// shared `hallways`, is alone.
+pub fn apartments(rooms: [Room], doors: [Pair], hallways: Set<Size>) -> List<Size> {
   require every door in doors { door.second < rooms.size }
   claim result.size == rooms.size
 
   // A door between two private rooms puts them in one apartment.
   claim every door in doors {
-    if is_home(rooms[door.first]) and is_home(rooms[door.second]) {
+    if is_home(rooms, hallways, door.first) and is_home(rooms, hallways, door.second) {
       result[door.first] == result[door.second]
     }
   }
@@ -20,7 +45,7 @@ pub fn apartments(rooms: [Room], doors: [Pair]) -> List<Size> {
   // private, on one side. No apartment is partly in that set and partly out of it.
   claim every side: Set<Int> {
     if (every door in doors {
-      if is_home(rooms[door.first]) and is_home(rooms[door.second]) {
+      if is_home(rooms, hallways, door.first) and is_home(rooms, hallways, door.second) {
         side.has(door.first) == side.has(door.second)
       }
     }) {
@@ -31,17 +56,23 @@ pub fn apartments(rooms: [Room], doors: [Pair]) -> List<Size> {
   // A hallway, or any other room that isn't private, is in nobody's apartment.
   claim every room in 0..rooms.size {
     every other in 0..rooms.size {
-      if not is_home(rooms[room]) and other != room { result[other] != result[room] }
+      if not is_home(rooms, hallways, room) and other != room { result[other] != result[room] }
     }
   }
 
   join(
     rooms.size,
-    doors.filter(door => rooms[door.first].is_private() and rooms[door.second].is_private()),
+    doors.filter(
+      door => [door.first, door.second].all(
+        room => rooms[room].is_private() and not hallways.has(room)
+      )
+    ),
   )
 }
 
-spec fn is_home(room: Room) -> Bool { room.is_used_as(:private) }
+pub spec fn is_home(rooms: [Room], hallways: Set<Size>, room: Size) -> Bool {
+  room < rooms.size and rooms[room].is_used_as(:private) and not hallways.has(room)
+}
 
 // For each room, gives the lowest room of its shaft. A room that isn't in a shaft is alone.
 pub fn shafts(rooms: [Room], boundaries: [Boundary]) -> List<Size> {

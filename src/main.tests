@@ -918,6 +918,37 @@ test "an open-plan label can't go on to the next line" with scenarios {
   expect_open_plan(plan, "", refusal("a.plan:3:11: {message}"))
 }
 
+test "an open-plan hallway is common if two apartments share it, and else private" with scenarios {
+  plan = """
+    floor 1
+    @---------+---------+--------------+
+    | bedroom | kitchen / stairs & bed |
+    +----/----+----/----+--------------+
+    | entry & hallway   |
+    +-------------------+
+    """
+  expected = """
+    All rooms, by area in grid cells
+       9  1A bedroom (a.plan:3:3)               quiet  private
+       9  1B kitchen (a.plan:3:13)              noisy  private
+      14  1B stairs & bed (a.plan:3:23)         both   private
+      19  floor 1 entry & hallway (a.plan:5:3)         common
+
+    All shared boundaries
+      1  1A bedroom (a.plan:3:3)   beside  1B kitchen (a.plan:3:13)
+      9  1A bedroom (a.plan:3:3)   beside  floor 1 entry & hallway (a.plan:5:3)
+      1  1B kitchen (a.plan:3:13)  beside  1B stairs & bed (a.plan:3:23)
+      9  1B kitchen (a.plan:3:13)  beside  floor 1 entry & hallway (a.plan:5:3)
+
+    Walls, by length in grid units
+      1  1B kitchen (a.plan:3:13)  beside  1A bedroom (a.plan:3:3)
+
+    4 rooms, 2 apartments, 4 shared boundaries: 1 needing attention, 0 warnings
+
+    """
+  expect_open_plan(plan, "--all", CommandResult { exit_code: 1, stdout: expected })
+}
+
 test "a reader that goes away ends the tool with 141" with scenarios {
   with_plan(two_floors, () => {
     process = start_command("-t types p")

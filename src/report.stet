@@ -14,7 +14,7 @@ pub type Report { stack: Stack, room_names: List<Text>, apartment_names: Map<Siz
 pub fn Report.new(take stack: Stack) -> Report {
   var apartment_names = Map<Size, Text>(), counts = Map<i32, Int>()
   for index, room in stack.rooms {
-    if not room.is_private() or stack.apartments[index] != index { continue }
+    if stack.use(index) != :private or stack.apartments[index] != index { continue }
     edit count = counts.get_or_insert(room.floor, 0)
     count += 1
     apartment_names[index] = "{room.floor}{letters(count)}"
@@ -84,7 +84,7 @@ pub fn Report.inventory(self) -> Text {
 
 fn Report.room_row(self, index: Size) -> List<Text> {
   room = @stack.rooms[index]
-  ["{room.area}", @describe(index), sound_text(room), room.use()?.name else "unknown"]
+  ["{room.area}", @describe(index), sound_text(room), @stack.use(index)?.name else "unknown"]
 }
 
 fn sound_text(room: Room) -> Text {

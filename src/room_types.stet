@@ -18,8 +18,13 @@ pub type Decibels = Int where 0 <= it <= max_decibels
 
 // `level` is the noise that a noisy type makes, and `limit` the most that a quiet one may receive.
 // Where they don't apply, or weren't read, it makes none and can bear any.
-pub data RoomType { sound: Sound, use: Use, level: Decibels = 0, limit: Decibels = max_decibels }
-  where not (use is :shaft and sound.is_quiet)
+pub data RoomType {
+  sound: Sound,
+  use: Use,
+  level: Decibels = 0,
+  limit: Decibels = max_decibels,
+  has_common_part: Bool = false,  // Only an open-plan room has parts.
+} where not (use is :shaft and sound.is_quiet)
 
 // The type of a room that's each of `parts` at once.
 fn open_plan_type(parts: [RoomType]) -> RoomType {
@@ -30,6 +35,7 @@ fn open_plan_type(parts: [RoomType]) -> RoomType {
     use: if parts.any(part => part.use is :private) { :private } else { :common },
     level: noisy.map(part => part.level).max() else 0,
     limit: quiet.map(part => part.limit).min() else max_decibels,
+    has_common_part: parts.any(part => part.use is :common),
   }
 }
 

@@ -84,6 +84,16 @@ pub fn Room.is_private(self) -> Bool {
   @use() == :private
 }
 
+// An open-plan room such as "entry & hallway".
+pub fn Room.is_partly_common(self) -> Bool {
+  @labels is [label]
+    and label.room_type is some(known)
+    and known.use is :private
+    and known.has_common_part
+}
+
+pub fn Room.is_wholly_private(self) -> Bool { @is_private() and not @is_partly_common() }
+
 pub fn Room.is_shaft(self) -> Bool {
   claim result == @is_used_as(:shaft)
 
