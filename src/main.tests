@@ -918,7 +918,7 @@ test "an open-plan label can't go on to the next line" with scenarios {
   expect_open_plan(plan, "", refusal("a.plan:3:11: {message}"))
 }
 
-test "an open-plan hallway is common if two apartments share it, and else private" with scenarios {
+test "an open-plan hallway is only common if two apartments share it" with scenarios {
   plan = """
     floor 1
     @---------+---------+--------------+
@@ -947,6 +947,38 @@ test "an open-plan hallway is common if two apartments share it, and else privat
 
     """
   expect_open_plan(plan, "--all", CommandResult { exit_code: 1, stdout: expected })
+}
+
+// Each type in the sample table, and one that's not in it.
+type Part = bed | kit | den | hall | way | gym | lift | duct | xyz
+
+// What's printed for a room with those parts among its neighbors, with its name left out.
+fn outcome_with(parts: [Part], has_two_doors: Bool, flags: Str) -> CommandResult {
+  names = parts.map(part => part.name)
+  room = names.join(" & ").pad_end(25)
+  door = if has_two_doors { "/" } else { "|" }
+  lower = samples.floor(1, "duct|bed/{room}{door}den")
+  write_file("p", lower + samples.floor(2, "duct|kit|den |duct|bed"))
+
+  var outcome = run_command("-t types --all {flags} p")
+  outcome.stdout = outcome.stdout.replace(names.join(" & "), "").replace(names.join(" + "), "")
+  outcome
+}
+
+test "the order of an open-plan label's parts changes nothing but the room's name" (
+  placed: [(Part, Small); 4],
+  has_two_doors: Bool,
+) with scenarios {
+  chosen = placed[..each(2..=4)]
+  parts = chosen.map(pair => pair.0)
+  shuffled = chosen.reversed().sorted_by(pair => pair.1).map(pair => pair.0)
+  with_plan("", () => {
+    write_file("catalog", usual_catalog)
+    for flags in ["", "--schedule catalog"] {
+      outcome = outcome_with(parts, has_two_doors, flags)
+      expect outcome.exit_code == 1 and outcome == outcome_with(shuffled, has_two_doors, flags)
+    }
+  })
 }
 
 test "a reader that goes away ends the tool with 141" with scenarios {

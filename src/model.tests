@@ -4,32 +4,37 @@ import ./findings { Stack }
 import ./needs
 import ./samples { building_of }
 
-pub table Kind | text: Str | is_noisy: Bool | is_quiet: Bool | is_private: Bool | is_shaft: Bool {
-  bed          | "bed"     | false          | true           | true             | false
-  kit          | "kit"     | true           | false          | true             | false
-  den          | "den"     | true           | true           | true             | false
-  hall         | "hall"    | false          | false          | true             | false
-  way          | "way"     | false          | false          | false            | false
-  gym          | "gym"     | true           | false          | false            | false
-  lift         | "lift"    | true           | false          | false            | true
-  duct         | "duct"    | false          | false          | false            | true
-  unlabeled    | ""        | false          | false          | false            | false
-  misspelled   | "bde"     | false          | false          | false            | false
-  two_labels   | "bed kit" | true           | true           | false            | false
+pub table Kind | text: Str  | is_noisy: Bool | is_quiet: Bool | is_private: Bool | is_shaft: Bool {
+  bed          | "bed"      | false          | true           | true             | false
+  kit          | "kit"      | true           | false          | true             | false
+  den          | "den"      | true           | true           | true             | false
+  hall         | "hall"     | false          | false          | true             | false
+  way          | "way"      | false          | false          | false            | false
+  gym          | "gym"      | true           | false          | false            | false
+  lift         | "lift"     | true           | false          | false            | true
+  duct         | "duct"     | false          | false          | false            | true
+  unlabeled    | ""         | false          | false          | false            | false
+  misspelled   | "bde"      | false          | false          | false            | false
+  two_labels   | "bed kit"  | true           | true           | false            | false
+  kit_bed      | "kit&bed"  | true           | true           | true             | false
+  way_gym      | "way& gym" | true           | false          | false            | false
+  den_gym      | "den &gym" | true           | true           | true             | false
+  kit_bde      | "kit&bde"  | false          | false          | false            | false
+  bed_lift     | "bed&lift" | true           | true           | false            | false
 }
 
 table level(kind: Kind) -> Int? {
-  :kit or :two_labels => 75
-  :lift               => 78
-  :den                => 85
-  :gym                => 95
-  else                => none
+  :kit or :two_labels or :kit_bed => 75
+  :lift or :bed_lift              => 78
+  :den                            => 85
+  :gym or :way_gym or :den_gym    => 95
+  else                            => none
 }
 
 table limit(kind: Kind) -> Int? {
-  :bed or :two_labels => 30
-  :den                => 40
-  else                => none
+  :bed or :two_labels or :kit_bed or :bed_lift => 30
+  :den or :den_gym                             => 40
+  else                                         => none
 }
 
 pub type Small = Int where 0 <= it <= 3
@@ -69,7 +74,7 @@ pub fn blocks_of(floors: [FloorChoice], numbers: [Int], walls: Walls) -> List<Bl
       var left = 1 + walls.width + row.indent
       bottom = top + 1 + row.extra_height
       for choice in row.rooms {
-        right = left + 7 + choice.extra_width
+        right = left + max(7, choice.kind.text.size) + choice.extra_width
         blocks.push(Block { choice, walls, floor, left, right, top, bottom })
         left = right + walls.width
       }
@@ -92,7 +97,7 @@ fn has_door(a: Block, b: Block) -> Bool {
 }
 
 pub fn typed_floor(blocks: [Block], floor: Int, plan: FloorChoice) -> Text {
-  var page = List.filled(32, List.filled(50, u8(' ')))
+  var page = List.filled(32, List.filled(53, u8(' ')))
   page[0][0] = '@'
   for block in blocks.filter(block => block.floor == floor) {
     for y in block.top - block.walls.height..block.bottom + block.walls.height {
@@ -190,13 +195,40 @@ fn lowest_reachable(blocks: [Block], is_linked: fn(Block, Block) -> Bool) -> Lis
   lowest
 }
 
-pub data Model { blocks: List<Block>, apartments: List<Int>, shafts: List<Int> }
+// The rooms that are partly common, and have doors to two apartments.
+fn shared_hallways(blocks: [Block]) -> List<Block> {
+  homes = lowest_reachable(blocks, (a, b) => {
+    [a, b].all(block => block.choice.kind is :bed | :kit | :den | :hall | :kit_bed)
+      and has_door(a, b)
+  })
+
+  blocks.filter(block => {
+    var reached = Set<Int>()
+    for at, other in blocks {
+      if other.choice.kind.is_private and (has_door(block, other) or has_door(other, block)) {
+        reached.add(homes[at])
+      }
+    }
+
+    block.choice.kind is :den_gym and reached.size >= 2
+  })
+}
+
+pub data Model {
+  blocks: List<Block>,
+  is_private: List<Bool>,
+  apartments: List<Int>,
+  shafts: List<Int>,
+}
 
 pub fn Model.of(blocks: [Block]) -> Model {
+  hallways = shared_hallways(blocks)
   Model {
     blocks,
+    is_private: blocks.map(block => block.choice.kind.is_private and not hallways.has(block)),
     apartments: lowest_reachable(blocks, (a, b) => {
-      a.choice.kind.is_private and b.choice.kind.is_private and has_door(a, b)
+      has_door(a, b)
+        and [a, b].all(block => block.choice.kind.is_private and not hallways.has(block))
     }),
     shafts: lowest_reachable(blocks, (a, b) => {
       a.choice.kind.is_shaft
@@ -327,5 +359,5 @@ fn expect_agreement(floors: [FloorChoice], walls: Walls) {
     == model.needs(shared).filter_map(need => need)
 
   expect tower.warnings.count(warning => warning.problem is :flawed_room(:missing_wall, _))
-    == blocks.count(block => block.choice.kind is :two_labels)
+    == blocks.count(block => block.choice.kind is :two_labels | :bed_lift)
 }

@@ -18,7 +18,12 @@ pub fn Tower.silence(edit self) {
 }
 
 pub fn Tower.mend(edit self) {
-  @replace_kinds(kind => if kind is :unlabeled | :misspelled | :two_labels { :duct } else { kind })
+  @replace_kinds(kind => if kind is :unlabeled | :misspelled | :two_labels | :kit_bde | :bed_lift {
+    :duct
+  } else {
+    kind
+  })
+
   @skips_a_number = false
   @has_empty_roof = false
   for edit floor in @floors {
@@ -71,10 +76,12 @@ fn Tower.warnings(self, blocks: [Block]) -> List<Text> {
     }
 
     for block in blocks.filter(block => block.floor == floor) {
+      label = name(block.choice.kind)
       message = match block.choice.kind {
-        :two_labels => "possible missing wall: one enclosure has the labels bed + kit"
+        :two_labels | :bed_lift => "possible missing wall: one enclosure has the labels {label}"
         :unlabeled => "this room has no label, so it wasn't checked"
-        :misspelled => "\"bde\" isn't in the table of room types, so this room wasn't checked"
+        :misspelled | :kit_bde =>
+          "\"{label}\" isn't in the table of room types, so this room wasn't checked"
         else => continue
       }
 
@@ -90,12 +97,11 @@ fn Tower.warnings(self, blocks: [Block]) -> List<Text> {
 }
 
 fn name(kind: Kind) -> Str {
-  if kind is :unlabeled {
-    "(no label)"
-  } else if kind is :two_labels {
-    "bed + kit"
-  } else {
-    kind.text
+  match kind {
+    :unlabeled => "(no label)"
+    :two_labels => "bed + kit"
+    :bed_lift => "bed + lift"
+    else => kind.text
   }
 }
 
@@ -113,7 +119,7 @@ fn Page.rooms(self) -> List<Int> { List.filled_by(@model.blocks.size, room => In
 
 // The first room of each apartment.
 fn Page.homes(self) -> List<Int> {
-  @rooms().filter(room => @kind(room).is_private and @model.apartments[room] == room)
+  @rooms().filter(room => @model.is_private[room] and @model.apartments[room] == room)
 }
 
 fn Page.describe(self, room: Int) -> Text {
@@ -241,10 +247,11 @@ fn Page.inventory(self, boundaries: [Shared]) -> List<Text> {
   rooms = @rooms().sorted_by(room => @model.apartments[room]).map(room => {
     block = @model.blocks[room]
     use = match @kind(room) {
-      :bed | :kit | :den | :hall => "private"
-      :way | :gym => "common"
+      :bed | :kit | :den | :hall | :kit_bed => "private"
+      :den_gym => if @model.is_private[room] { "private" } else { "common" }
+      :way | :gym | :way_gym => "common"
       :lift | :duct => "shaft"
-      :unlabeled | :misspelled | :two_labels => "unknown"
+      :unlabeled | :misspelled | :two_labels | :kit_bde | :bed_lift => "unknown"
     }
 
     area = (block.right - block.left) * (block.bottom - block.top)

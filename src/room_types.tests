@@ -80,7 +80,7 @@ fn type_of(phrase: Str) -> (Sound, Use, Int, Int) {
   (known.sound, known.use, known.level, known.limit)
 }
 
-test "an open-plan room has the highest level and lowest limit, and is private if any part is" {
+test "an open-plan room has its parts' worst level and limit, and is private if any is" {
   expect type_of(each("kit & den & bed", "bed & kit & den")) == (:both, :private, 85, 30)
   expect type_of(each("kit & gym", "gym & kit")) == (:noisy, :private, 95, 200)
   expect type_of(each("way & gym", "gym & way")) == (:noisy, :common, 95, 200)
