@@ -6,6 +6,7 @@ import subprocess
 with open("types", "w") as table:
     table.write("room,sound,use,level,limit\n")
     table.write("bed,quiet,private,,30\nkit,noisy,private,75,\nduct,neutral,shaft,,\n")
+    table.write("way,neutral,common,,\n")
 
 
 def run_on(floors, options, seconds=120):
@@ -117,3 +118,14 @@ edge = "+----" * count + "+"
 rows = ["@" + edge[1:], "|bed " * count + "|", edge, "|" + " ".join(["duct"] * count) + "|", edge]
 totals = summary(count + 1, count, 2 * count - 1, 0, 1).replace("warnings", "warning")
 expect_summary([rows], totals, seconds=60)
+
+# An open-plan label has a part for each bedroom that opens onto it. They're all one apartment,
+# unless one of the parts makes it their hallway.
+doors = "+-/--" * count + "+"
+for last, apartments, listed in (("kit", 1, 0), ("way", count, count)):
+    label = "& ".join(["kit"] * (count - 1) + [last])
+    rows = ["@" + edge[1:], "|bed " * count + "|", doors, f"|{label} |", edge]
+    # The unlabeled room below gives a warning, and so the exit code that's expected.
+    totals = summary(count + 2, apartments, 2 * count, listed, 1).replace("warnings", "warning")
+    totals = totals.replace(" 1 apartments", " 1 apartment")
+    expect_summary([rows + ["|    |", "+----+"]], totals, seconds=60)
