@@ -60,14 +60,12 @@ pub fn apartments(rooms: [Room], doors: [Pair], hallways: Set<Size>) -> List<Siz
     }
   }
 
-  join(
-    rooms.size,
-    doors.filter(
-      door => [door.first, door.second].all(
-        room => rooms[room].is_private() and not hallways.has(room)
-      )
-    ),
-  )
+  join(rooms.size, doors.filter(door => {
+    rooms[door.first].is_private()
+      and rooms[door.second].is_private()
+      and not hallways.has(door.first)
+      and not hallways.has(door.second)
+  }))
 }
 
 pub spec fn is_home(rooms: [Room], hallways: Set<Size>, room: Size) -> Bool {

@@ -28,6 +28,29 @@ pub data RoomType {
 
 // The type of a room that's each of `parts` at once.
 fn open_plan_type(parts: [RoomType]) -> RoomType {
+  claim result.sound.is_noisy == any part in parts { part.sound is :noisy | :both }
+  claim result.sound.is_quiet == any part in parts { part.sound is :quiet | :both }
+  claim result.use == if (any part in parts { part.use is :private }) { :private } else { :common }
+  claim result.has_common_part == any part in parts { part.use is :common }
+
+  // It has the highest level of its noisy parts, and the lowest limit of its quiet ones.
+  claim every part in parts {
+    (not part.sound.is_noisy or part.level <= result.level)
+      and (not part.sound.is_quiet or result.limit <= part.limit)
+  }
+
+  claim if result.sound.is_noisy {
+    any part in parts { part.sound.is_noisy and part.level == result.level }
+  } else {
+    result.level == 0
+  }
+
+  claim if result.sound.is_quiet {
+    any part in parts { part.sound.is_quiet and part.limit == result.limit }
+  } else {
+    result.limit == max_decibels
+  }
+
   noisy = parts.filter(part => part.sound.is_noisy)
   quiet = parts.filter(part => part.sound.is_quiet)
   RoomType {
@@ -37,6 +60,12 @@ fn open_plan_type(parts: [RoomType]) -> RoomType {
     limit: quiet.map(part => part.limit).min() else max_decibels,
     has_common_part: parts.any(part => part.use is :common),
   }
+}
+
+pub proof fn the_order_of_parts_is_ignored(parts: [RoomType], shuffled: [RoomType]) {
+  require is_permutation(parts, shuffled)
+
+  claim open_plan_type(parts) == open_plan_type(shuffled)
 }
 
 table sound_of(is_noisy: Bool, is_quiet: Bool) -> Sound {
