@@ -42,6 +42,36 @@ pub fn Stack.of(building: Building) -> Stack {
     pair => is_inner_door(building, result.shared_hallways, pair),
   )
 
+  // The rooms that are taken for shared hallways are the partly common ones with doors to two
+  // apartments.
+  spec doors = survey.measure(building).doors
+  claim groups.are_shared(
+    result.shared_hallways,
+    building.rooms,
+    doors,
+    groups.cores(building.rooms, doors),
+  )
+
+  // No door to a hallway merges apartments, even if it's part of an open-plan room. Two wholly
+  // private rooms are only in one apartment if doors between such rooms join them.
+  claim every side: [Int] {
+    if (every pair: Pair {
+      if groups.is_core_door(building.rooms, pair) and is_doorway(building.floors, pair) {
+        side.has(pair.first) == side.has(pair.second)
+      }
+    }) {
+      every a, room in result.rooms {
+        every b, other in result.rooms {
+          if room.is_wholly_private()
+              and other.is_wholly_private()
+              and result.apartments[a] == result.apartments[b] {
+            side.has(a) == side.has(b)
+          }
+        }
+      }
+    }
+  }
+
   // A hallway, or any other room that isn't private, is in nobody's apartment.
   claim every at in 0..result.rooms.size {
     groups.is_home(result.rooms, result.shared_hallways, at)
@@ -52,11 +82,27 @@ pub fn Stack.of(building: Building) -> Stack {
   claim groups.follows(result.shafts, pair => is_shaft_opening(building, pair))
 
   measured = survey.measure(building)
-  shared_hallways = groups.shared_hallways(building.rooms, measured.doors)
+  cores = groups.cores(building.rooms, measured.doors)
+  shared_hallways = groups.shared_hallways(building.rooms, measured.doors, cores)
+  apartments = groups.apartments(building.rooms, measured.doors, shared_hallways)
+  prove every a in 0..building.rooms.size {
+    every b in 0..building.rooms.size {
+      if building.rooms[a].is_wholly_private()
+          and building.rooms[b].is_wholly_private()
+          and apartments[a] == apartments[b] {
+        cores[a] == cores[b]
+      }
+    }
+  } by {
+    if building.rooms[a].is_wholly_private() {
+      groups.cores_stay_apart(building.rooms, measured.doors, cores, shared_hallways, apartments, a)
+    }
+  }
+
   Stack {
     rooms: building.rooms,
     boundaries: measured.boundaries,
-    apartments: groups.apartments(building.rooms, measured.doors, shared_hallways),
+    apartments,
     shafts: groups.shafts(building.rooms, measured.boundaries),
     shared_hallways,
   }

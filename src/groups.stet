@@ -4,28 +4,148 @@ import ./contacts { Pair }
 import ./rooms { Room }
 import ./survey { Boundary }
 
-// The partly common rooms that have doors to two apartments, and would merge them if they were
-// private. The apartments here are those that wholly private rooms make by themselves, and each
-// partly common room is one of its own.
-pub fn shared_hallways(rooms: [Room], doors: [Pair]) -> Set<Size> {
+// For each room, gives the first room of its core, which is the apartment that wholly private rooms
+// make by themselves. Any other room is alone.
+pub fn cores(rooms: [Room], doors: [Pair]) -> List<Size> {
   require every door in doors { door.second < rooms.size }
+  claim result.size == rooms.size
+  claim follows(result, pair => doors.has(pair) and is_core_door(rooms, pair))
+  claim are_others_alone(rooms, result)
 
-  homes = join(
-    rooms.size,
-    doors.filter(
-      door => rooms[door.first].is_wholly_private() and rooms[door.second].is_wholly_private()
-    ),
+  join(rooms.size, doors.filter(door => {
+    rooms[door.first].is_wholly_private() and rooms[door.second].is_wholly_private()
+  }))
+}
+
+spec fn are_others_alone(rooms: [Room], homes: [Size]) -> Bool {
+  homes.size == rooms.size and every room in 0..rooms.size {
+    every other in 0..rooms.size {
+      if not rooms[room].is_wholly_private() and other != room { homes[other] != homes[room] }
+    }
+  }
+}
+
+pub spec fn is_core_door(rooms: [Room], pair: Pair) -> Bool {
+  pair.second < rooms.size
+    and rooms[pair.first].is_wholly_private()
+    and rooms[pair.second].is_wholly_private()
+}
+
+// A door from a partly common room, and the room that it leads to.
+data Way { from: Size, to: Size }
+
+// The partly common rooms that have doors to two apartments, and would merge them if they were
+// private. `homes` are the cores, so each partly common room counts as an apartment of its own.
+pub fn shared_hallways(rooms: [Room], doors: [Pair], homes: [Size]) -> Set<Size> {
+  require homes.size == rooms.size, every door in doors { door.second < rooms.size }
+  claim are_shared(result, rooms, doors, homes)
+
+  ways = doors.filter_map(door => way(rooms, door.first, door.second))
+    + doors.filter_map(door => way(rooms, door.second, door.first))
+  prove every from: Size, to: Size {
+    ways.has(Way { from, to }) == leads_to(rooms, doors, from, to)
+  }
+
+  one_home = Map.of(ways, found => (found.from, homes[found.to]))
+  prove every found in ways {
+    any other in ways {
+      other.from == found.from and one_home.get(found.from) == homes[other.to]
+    }
+  }
+
+  prove every found in ways { leads_to(rooms, doors, found.from, found.to) }
+  hallways = Set.of(
+    ways.filter(found => one_home.get(found.from) != homes[found.to]).map(found => found.from)
   )
+  prove every room: Size, other: Size {
+    if leads_to(rooms, doors, room, other) {
+      hallways.has(room) or one_home.get(room) == homes[other]
+    }
+  } by {
+    prove ways.has(Way { from: room, to: other }) == leads_to(rooms, doors, room, other)
+  }
 
-  var first_home = Map<Size, Size>(), hallways = Set<Size>()
-  for door in doors {
-    for (room, other) in [(door.first, door.second), (door.second, door.first)] {
-      if not rooms[room].is_partly_common() or not rooms[other].is_private() { continue }
-      if first_home.get_or_insert(room, homes[other]) != homes[other] { hallways.add(room) }
+  prove every room: Size {
+    if hallways.has(room) {
+      any found in ways { found.from == room and one_home.get(room) != homes[found.to] }
     }
   }
 
   hallways
+}
+
+fn way(rooms: [Room], from: Size, to: Size) -> Way? {
+  if rooms[from].is_partly_common() and rooms[to].is_private() { Way { from, to } } else { none }
+}
+
+pub spec fn are_shared(hallways: Set<Size>, rooms: [Room], doors: [Pair], homes: [Size]) -> Bool {
+  every room: Size {
+    hallways.has(room) == any a: Size, b: Size {
+      a < homes.size
+        and b < homes.size
+        and leads_to(rooms, doors, room, a)
+        and leads_to(rooms, doors, room, b)
+        and homes[a] != homes[b]
+    }
+  }
+}
+
+// `room` is partly common, and has a door to `other`, which is private at least in part.
+spec fn leads_to(rooms: [Room], doors: [Pair], room: Int, other: Int) -> Bool {
+  0 <= room < rooms.size
+    and 0 <= other < rooms.size
+    and rooms[room].is_partly_common()
+    and rooms[other].is_used_as(:private)
+    and any door in doors {
+      (door.first == room and door.second == other) or (door.first == other and door.second == room)
+    }
+}
+
+// The core of `a` isn't joined to any other.
+pub proof fn cores_stay_apart(
+  rooms: [Room],
+  doors: [Pair],
+  homes: [Size],
+  hallways: Set<Size>,
+  joined: [Size],
+  a: Size,
+) {
+  require homes.size == rooms.size, joined.size == rooms.size
+  require a < rooms.size, rooms[a].is_wholly_private()
+  require every door in doors { door.second < rooms.size }
+  require every door in doors {
+    if is_core_door(rooms, door) { homes[door.first] == homes[door.second] }
+  }
+
+  require are_others_alone(rooms, homes)
+  require are_shared(hallways, rooms, doors, homes)
+  require follows(
+    joined,
+    pair => doors.has(pair)
+      and is_home(rooms, hallways, pair.first)
+      and is_home(rooms, hallways, pair.second),
+  )
+
+  claim every b in 0..rooms.size {
+    if rooms[b].is_wholly_private() and joined[a] == joined[b] { homes[a] == homes[b] }
+  }
+
+  // No door that counts leads out of that core and the partly common rooms that open onto it.
+  spec side = range_list(0, rooms.size).filter(room => is_near(rooms, doors, homes, a, room))
+  prove every room: Int { side.has(room) == is_near(rooms, doors, homes, a, room) }
+  prove every door in doors {
+    if is_home(rooms, hallways, door.first) and is_home(rooms, hallways, door.second) {
+      side.has(door.first) == side.has(door.second)
+    }
+  }
+}
+
+spec fn is_near(rooms: [Room], doors: [Pair], homes: [Size], a: Size, room: Int) -> Bool {
+  0 <= room < homes.size
+    and a < homes.size
+    and (homes[room] == homes[a] or any other in 0..homes.size {
+      leads_to(rooms, doors, room, other) and homes[other] == homes[a]
+    })
 }
 
 // For each room, gives the first room of its apartment. A room that isn't private, or is one of the
@@ -43,7 +163,7 @@ pub fn apartments(rooms: [Room], doors: [Pair], hallways: Set<Size>) -> List<Siz
 
   // Take any set of rooms whose every door to the rest has a hallway, or another room that isn't
   // private, on one side. No apartment is partly in that set and partly out of it.
-  claim every side: Set<Int> {
+  claim every side: [Int] {
     if (every door in doors {
       if is_home(rooms, hallways, door.first) and is_home(rooms, hallways, door.second) {
         side.has(door.first) == side.has(door.second)
@@ -81,7 +201,7 @@ pub fn shafts(rooms: [Room], boundaries: [Boundary]) -> List<Size> {
     }
   }
 
-  claim every side: Set<Int> {
+  claim every side: [Int] {
     if (every boundary in boundaries {
       if opens_shaft(rooms, boundary.rooms) {
         side.has(boundary.rooms.first) == side.has(boundary.rooms.second)
@@ -120,7 +240,7 @@ fn join(room_count: Size, links: [Pair]) -> List<Size> {
     if link.second < room_count { result[link.first] == result[link.second] }
   }
 
-  claim every side: Set<Int> {
+  claim every side: [Int] {
     if never_leave(links, side) {
       every room in 0..room_count { side.has(result[room]) == side.has(room) }
     }
@@ -137,7 +257,7 @@ fn join(room_count: Size, links: [Pair]) -> List<Size> {
       sets.smallest_in_set(done.first) == sets.smallest_in_set(done.second)
     }
 
-    invariant every side: Set<Int> {
+    invariant every side: [Int] {
       if never_leave(links, side) {
         every room: Int { side.has(sets.smallest_in_set(room)) == side.has(room) }
       }
@@ -160,7 +280,7 @@ pub spec fn follows(groups: [Size], is_link: fn(Pair) -> Bool) -> Bool {
   (every pair: Pair {
     if pair.second < groups.size and is_link(pair) { groups[pair.first] == groups[pair.second] }
   })
-    and every side: Set<Int> {
+    and every side: [Int] {
       if (every pair: Pair {
         if is_link(pair) { side.has(pair.first) == side.has(pair.second) }
       }) {
@@ -169,7 +289,7 @@ pub spec fn follows(groups: [Size], is_link: fn(Pair) -> Bool) -> Bool {
     }
 }
 
-spec fn never_leave(links: [Pair], side: Set<Int>) -> Bool {
+spec fn never_leave(links: [Pair], side: [Int]) -> Bool {
   every link in links { side.has(link.first) == side.has(link.second) }
 }
 

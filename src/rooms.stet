@@ -86,6 +86,8 @@ pub fn Room.is_private(self) -> Bool {
 
 // An open-plan room such as "entry & hallway".
 pub fn Room.is_partly_common(self) -> Bool {
+  claim result == (@is_used_as(:private) and @labels[0].room_type?.has_common_part == true)
+
   @labels is [label]
     and label.room_type is some(known)
     and known.use is :private
