@@ -63,6 +63,7 @@ in one file or several. One character is one grid unit.
 | `@` | the column that the floors are aligned on, once on each floor |
 | a space or `.` | open floor |
 | words, such as `living room` or `Bed 2` | a room's label, on one line. Case and a number at its end don't matter, and a number by itself isn't a label |
+| `&` between labels, as in `kitchen & living` | an [open-plan room](#open-plan-rooms) |
 | `;` | a comment, to the end of the line |
 
 A `/` or `\` is a wall, just as a `#` is, if both of these are true of the plan as it was typed:
@@ -104,6 +105,33 @@ A floor's area is the cells that two rooms on consecutive floors have in common.
 they share a strip of floor wherever a cell of one lies straight beside a cell of the other, and
 never diagonally. Each such pair of cells adds 1 to its area. So a wall that's drawn one cell out
 from floor to floor hides nothing. A strip is a shared boundary like any other.
+
+## Open-plan rooms
+Join labels with `&` to say that their space is meant to be open:
+
+```
+floor 1
+@-------------+-------------------------------+
+| Bed 2&study / entry & kitchen & living room |
++-------------+--/----------------------------+
+| hallway                                     |
++---------------------------------------------+
+```
+
+Two or more labels that are joined this way, on one line and with at most one space on each side of
+each `&`, are one open-plan label. Any other `&` in a drawing is refused. Each part is matched to
+the table as any label is, and their order changes nothing but the room's name.
+
+The room is of each of its types at once. It's noisy if any is, with their highest level, and quiet
+if any is, with their lowest limit. It's private if any is, so doors join it to its apartment, and
+is otherwise common. It's named as typed, is placed at its first character, and gets no warning.
+
+- With another label in the same enclosure, it's a possible missing wall.
+- If any part isn't in the table, the whole is one unknown label.
+- Otherwise, if any part is a shaft, the parts are separate labels, since a shaft is walled off.
+- A door to a common hallway never merges apartments. So a room that's partly common, such as
+  `entry & hallway` or `living & stairs`, is common if it has doors to two private rooms that aren't
+  otherwise in one apartment. `--all` shows which it was taken for.
 
 ## Schedule
 `--schedule CATALOG` works out what each boundary needs, and what that costs. In examples/:
@@ -191,10 +219,17 @@ Boundaries:
 - As a check on that, rooms of any shape on consecutive floors share a ceiling if a cell of one is
   over a cell of the other or straight beside it, and otherwise share nothing, as at a corner.
 
+Open-plan rooms, for the types that their parts were matched to:
+- The type that the parts make together has the sound, the use, the level and the limit that are
+  described above, whatever their order.
+
 Apartments and shafts:
 - A door that's drawn through the wall between two private rooms puts them in one apartment,
   unless it also opens onto a third room or, in a thick wall, onto the outdoors. Nothing else merges
   apartments.
+- A partly common open-plan room counts as private, unless it has doors to two apartments, as
+  NOTES.md counts them. As a check on that, two wholly private rooms are only in one apartment if
+  doors between wholly private rooms join them.
 - A common hallway is in nobody's apartment, so a door to one never merges any. As a check on that,
   a room whose doors all open onto the hallway has a door to no other room.
 - Shaft rooms that share a ceiling, even a strip, are one shaft, and nothing else joins shafts.
@@ -224,6 +259,8 @@ src/schedule_rules.stet.
 - Reading the plans, the table and the catalog, matching labels to room types, and giving each room
   its labels. So what makes a slash a wall or a door, and a room noisy, quiet, private or a shaft,
   is tested, and what follows is proved.
+- Which `&` is accepted, finding an open-plan label's parts, and what an unknown part or a shaft
+  does to it. So it's only tested that their order changes nothing else in what's printed.
 - The other warnings, and a room's area, place and name.
 - The text of the report: that each finding and warning is printed once, in its section, with the
   noisy room first. So are the few lines of src/main.stet that pass each step's result to the next,
@@ -235,7 +272,7 @@ The tests compare the whole report, the whole schedule and the exit code with a 
 generated buildings with walls up to four cells thick. A second model checks the rooms, lengths,
 areas and doors of irregular plans, though it follows the same rules for reading a slash and
 crossing a wall as the code does. Other tests turn and mirror plans, retype slanting walls with `#`,
-damage the input, try the width of each character, schedule a shaft of 100,000 floors, and run a
-building of 90,000 rooms, which takes about a second.
+shuffle an open-plan label's parts, damage the input, try the width of each character, schedule a
+shaft of 100,000 floors, and run a building of 90,000 rooms, which takes about a second.
 
 That each door and boundary names rooms that exist is also checked at run time.
