@@ -206,50 +206,59 @@ Rooms and floors:
 Boundaries:
 - Every two rooms that share something have one boundary, and no others have any. It's a wall if
   they're on one floor, a ceiling if they're on consecutive floors, and never both.
-- A wall's length is the number of lines that cross it under the rules in [NOTES.md](NOTES.md), or
-  else 1 if the rooms are one cell out of line. That holds for any shape and thickness.
-- As a check on those rules, two rectangular rooms with a solid wall between them share its full
-  length, however thick it is, or 1 unit if they're one cell out of line. The corners needn't be
-  drawn, but the middle of a wall that's three cells thick or more has to reach past the rooms.
-- Rooms of any shape share nothing if they're only diagonally across a junction of walls, with a
-  whole row and a whole column between them. Nor do two rectangular rooms whose corner cells touch.
-  That leaves out the tips of diagonal walls, which can count as a wall.
-- A ceiling's area is exactly the cells where two rooms overlap, once the columns are lined up, or
-  their strip if there are none.
-- As a check on that, rooms of any shape on consecutive floors share a ceiling if a cell of one is
-  over a cell of the other or straight beside it, and otherwise share nothing, as at a corner.
+- A wall's length is the number of cells over which two rooms face each other through it, whatever
+  their shapes. In a wall that's three cells thick or more, [NOTES.md](NOTES.md) says which count.
+- Two rectangular rooms that face each other through a solid wall share its full length, even if
+  their corners aren't drawn.
+- Two rectangular rooms that just miss facing each other, by one cell, share 1 unit of wall. This is
+  only proved if both rooms' corners are drawn where they meet. If one isn't, the wall is missed
+  with no warning, which is a bug: see [REVIEWS.md](REVIEWS.md).
+- For those last two rules, a wall that's three cells thick or more needs its middle to reach past
+  the rooms.
+- Rooms that only touch at a corner share nothing. This is proved for rooms of any shape that have a
+  whole row and a whole column between them, and for rectangular rooms whose corner cells touch. The
+  tips of diagonal walls can still count as a wall.
+- Once the columns are lined up, rooms on consecutive floors share a ceiling if a cell of one is
+  over a cell of the other or straight beside it, and otherwise share nothing.
+- A ceiling's area is exactly the cells where the two rooms overlap, or their strip if there are
+  none.
 
-Open-plan rooms, for the types that their parts were matched to:
-- The type that the parts make together has the sound, the use, the level and the limit that are
-  described above, whatever their order.
+Open-plan rooms, once their parts have been matched to the table:
+- The room is noisy if any part is, with their highest level, and quiet if any is, with their lowest
+  limit. The order of the parts changes none of that, nor whether it's private.
+- It's private if any part is, and otherwise common. The one exception is that a partly common room
+  is common if it has doors to two apartments. A door to another partly common room counts as a door
+  to an apartment.
 
 Apartments and shafts:
 - A door that's drawn through the wall between two private rooms puts them in one apartment,
   unless it also opens onto a third room or, in a thick wall, onto the outdoors. Nothing else merges
   apartments.
-- A partly common open-plan room counts as private, unless it has doors to two apartments, as
-  NOTES.md counts them. As a check on that, two wholly private rooms are only in one apartment if
-  doors between wholly private rooms join them.
-- A common hallway is in nobody's apartment, so a door to one never merges any. As a check on that,
-  a room whose doors all open onto the hallway has a door to no other room.
+- A common hallway is in nobody's apartment, so a door to one never merges any. A room whose doors
+  all open onto the hallway is joined to no other room.
+- Nor does an open-plan hallway merge any. Two wholly private rooms are only in one apartment if you
+  can walk from one to the other through wholly private rooms.
 - Shaft rooms that share a ceiling, even a strip, are one shaft, and nothing else joins shafts.
 
-Results:
-- The boundaries that need attention under the rules above are picked out once each, with their
-  sizes, and no others are. Each is filed as the wall, the floor or the shaft's side that it is.
+Results, where a room with no known label counts as neither noisy nor quiet:
+- The boundaries that need attention, as [Room types](#room-types) describes, are picked out once
+  each, with their sizes, and no others are. Each is rightly filed as a wall, a floor or a shaft's
+  side.
 - Every room that was given two labels or more gets a warning of a possible missing wall.
 - The exit code chosen for a report is 1 if there's a warning or a boundary that needs attention,
   and otherwise 0.
 
 The schedule, for the levels, limits and treatments that were read:
 - Built to it, no quiet room receives more than its limit from someone else's noisy room, by a wall,
-  a floor or one shaft, unless a boundary on the way is listed as untreated.
+  a floor or one shaft, unless a boundary on the way is listed as untreated. That's for one noisy
+  room and one route at a time: noise from several isn't added up.
 - Each boundary that needs attention is scheduled once, at its size, and no other is.
 - Its need is exactly the most that any two rooms ask of it. A room has the highest level and the
   lowest limit of its labels.
 - It gets the cheapest treatment of its kind that meets the need, and is only untreated if none
   does.
-- Each section's cost, and the total, is what its boundaries cost one by one.
+- Each section's cost, and the total, is the sum of its boundaries' costs. An untreated boundary
+  adds nothing.
 
 The terms that these claims use are defined in src/enclosures.stet, src/geometry.stet and
 src/needs.stet, and the checks on them are in src/wall_rules.stet, src/floor_rules.stet and
