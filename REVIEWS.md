@@ -79,3 +79,99 @@ These list or price too much:
   the highest and lowest floor numbers, and output to a closed or full file.
 - 100,000 floors, 300,000 rooms in a row, 200,000 doors onto one hallway, a label of 200,000 parts,
   and a table and a catalog of 100,000 rows. Each took under 2 s with `--all --schedule`.
+
+## 2027-01-07, at c72b79e
+A second review, of what the first didn't try. Two more bugs were found, and the one above is still
+there. Every case was run on the built program, with the table and catalog in examples/ unless it
+says otherwise.
+
+### Bug: a door onto the hallway merges two homes if it's more than one cell deep
+```
+floor 1
+@-----+---------+
+| bed / kitchen |
++----+/+--------+
+| hallway       |
++---------------+
+```
+
+**The right answer** is two apartments, a wall of 1 unit between the kitchen and the bed, a warning
+about the door, and exit code 1. The two slashes are one opening onto three rooms. NOTES.md says that
+"a door that opens onto more than two rooms joins none of them", and SPEC.md that a door to a common
+hallway never merges apartments. The program gives that answer if the lower slash is a space. One
+could take the slashes for two doors, but then the hallway's leads into the end of a wall, which
+should get a warning too.
+
+**The program** gives an all clear, with exit code 0, and a schedule that costs 0:
+
+    3 rooms, 1 apartment, 3 shared boundaries: 0 needing attention, 0 warnings
+
+It does the same in a double wall, with `//` over `//`.
+
+### Bug: a comment that's indented with a no-break or full-width space moves the rooms below it
+Type each `~` here as U+00A0, as text pasted from a web page may have it, or as U+3000, as a
+Japanese or Chinese keyboard gives it. A drawing accepts both as spaces.
+```
+floor 1
+@-------+
+|hallway|
++-------+
+~; The annex,
+~; which was built later.
++---+
+|gym|
++---+
+floor 2
+@-------+
+|hallway|
++-------+
++---+
+|bed|
++---+
+```
+
+**The right answer** is a floor of 3 cells between the gym and the bed, which costs 255, and exit
+code 1. NOTES.md says that "a line that only holds a comment isn't a row of the plan". The program
+gives that answer if each `~` is a plain space.
+
+**The program** gives an all clear, with exit code 0, and a schedule that costs 0:
+
+    4 rooms, 1 apartment, 2 shared boundaries: 0 needing attention, 0 warnings
+
+If such a comment is between two rows of a room, the room is lost, with a warning of a gap in a wall.
+
+### For the owner to decide
+Each of these follows README.md's rules, but could hurt a user. The first three get no warning.
+
+1. **A slanting wall that's steeper or shallower than the diagonal has doors in it.** This one is a
+   single cell thick, yet it merges the two homes, and it's all clear. So does a wall that goes down
+   two rows for each column.
+   ```
+   @---------+
+   | bed     |
+   |      ///|
+   |   ///   |
+   |///      |
+   | kitchen |
+   +---------+
+   ```
+2. **The table accepts a name with a `/`, which no label can match.** With a row for `living/bed`
+   that's `both`, `|gym|living/bed|` is all clear in a plan that's one row deep, since the slash is
+   read as a door between two rooms.
+3. **Two doors on the two sides of a corner can become walls if the corner is left out.** With
+   `+--/ ---` under `|bed/kitchen|`, one home is taken for two, and its inner door is listed as a
+   wall. NOTES.md says that corners needn't be drawn.
+4. **Some labels that look right aren't matched,** and get a warning: `living room` with a no-break
+   space, `bed2b` and `bed-2b`, `kid's room` if the table has a curly apostrophe, and the Turkish
+   capitals `YATAK ODASI` if it has `yatak odası`.
+
+### What else was tried, and was right
+- 3,000 random buildings of two to four floors, with doors, shafts and walls that shift from floor
+  to floor, against a model that was written for this review. Every scheduled boundary, size, need,
+  total and exit code agreed. The floors were shuffled and indented, with comments, CR LF, dots and
+  mixed wall characters.
+- Two floors of 2,000 by 2,000 cells that were empty, solid, all doors, a comb, diagonal stripes or
+  partly a checkerboard. Each took under 2 s with `--all --schedule`.
+- Greek, Hindi, Thai and German labels, decomposed accents, and odd floor numbers.
+- Missing, empty and repeated arguments, a folder as a plan, and file names with a line break, an
+  escape code or bytes that aren't UTF-8.
