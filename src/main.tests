@@ -745,8 +745,12 @@ const open_plan_types = """
   """
 
 fn expect_open_plan(plan: Str, flags: Str, expected: CommandResult) {
+  expect_run(open_plan_types, plan, flags, expected)
+}
+
+fn expect_run(types: Str, plan: Str, flags: Str, expected: CommandResult) {
   with_plan("", () => {
-    write_file("types.csv", open_plan_types)
+    write_file("types.csv", types)
     write_file("catalog.csv", usual_catalog)
     write_file("a.plan", plan)
     expect run_command("{flags} --types types.csv a.plan") == expected
@@ -979,6 +983,62 @@ test "the order of an open-plan label's parts changes nothing but the room's nam
       expect outcome.exit_code == 1 and outcome == outcome_with(shuffled, has_two_doors, flags)
     }
   })
+}
+
+const few_types = """
+  room,sound,use,level,limit
+  bed,quiet,private,,30
+  kitchen,noisy,private,75,
+  living,noisy,private,80,
+  bath,noisy,private,70,
+  hallway,neutral,common,,
+  gym,noisy,common,95,
+  """
+
+test "a door that's two cells deep onto the hallway merges no homes" with scenarios {
+  plan = """
+    floor 1
+    @-----+---------+
+    | bed / kitchen |
+    +----+/+--------+
+    | hallway       |
+    +---------------+
+    """
+  stdout = """
+    Walls, by length in grid units
+      1  1B kitchen (a.plan:3:9)  beside  1A bed (a.plan:3:3)
+
+    Warnings
+      a.plan:3:7: this door opens onto more than two rooms, so it joins none
+
+    3 rooms, 2 apartments, 3 shared boundaries: 1 needing attention, 1 warning
+
+    """
+  expect_run(few_types, plan, "", CommandResult { exit_code: 1, stdout })
+}
+
+test "a wide, deep door onto three rooms gets one warning, at its first slash" with scenarios {
+  plan = """
+    floor 1
+    @------++-----++---------+
+    | bath // bed || kitchen |
+    |      //     //         |
+    +--//--++----+//+--------+
+    | hallway                |
+    +------------------------+
+    """
+  stdout = """
+    Walls with double board, rated 50 dB: length 2, cost 130
+      45 dB  2  1B kitchen (a.plan:3:18)  beside  1A bed (a.plan:3:11)
+
+    Warnings
+      a.plan:4:15: this door opens onto more than two rooms, so it joins none
+
+    4 rooms, 2 apartments, 5 shared boundaries: 1 needing attention, 1 warning
+    Total cost 130, leaving 0 boundaries untreated
+
+    """
+  expect_run(few_types, plan, "--schedule catalog.csv", CommandResult { exit_code: 1, stdout })
 }
 
 test "a reader that goes away ends the tool with 141" with scenarios {
