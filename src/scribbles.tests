@@ -1,6 +1,8 @@
 // Rooms and walls of any shape, which the rectangles in model.tests leave out. The model here works
 // on the typed characters, and looks at every two cells.
+import graph
 import random
+import ./layout { DoorFlaw }
 import ./samples { building_of }
 import ./survey
 
@@ -113,8 +115,42 @@ fn Sheet.is_door(self, x: Int, y: Int) -> Bool {
   @typed(x, y) is some('/' | '\\') and not @is_slanting_wall(x, y)
 }
 
+// All the slashes of the door that has one at (x, y), in reading order.
+fn Sheet.whole_door(self, x: Int, y: Int) -> List<(Int, Int)> {
+  slashes = graph.reachable([(x, y)], slash => {
+    neighbors(slash.0, slash.1).filter(cell => @is_door(cell.0, cell.1))
+  })
+
+  slashes.keys().sorted_by(slash => (slash.1, slash.0))
+}
+
 fn Sheet.is_ambiguous_door(self, x: Int, y: Int) -> Bool {
-  @is_door(x, y) and Set.of(neighbors(x, y).filter_map(cell => @rooms.get(cell))).size > 2
+  if not @is_door(x, y) { return false }
+  rooms = @whole_door(x, y).flat_map(slash => {
+    neighbors(slash.0, slash.1).filter_map(cell => @rooms.get(cell))
+  })
+
+  Set.of(rooms).size > 2
+}
+
+fn Sheet.is_wall(self, x: Int, y: Int) -> Bool { @is_solid(x, y) and not @is_door(x, y) }
+
+fn Sheet.door_warnings(self) -> List<(Int, Int, DoorFlaw)> {
+  var warnings = List<(Int, Int, DoorFlaw)>()
+  for y, line in @lines {
+    for x in 0..line.size {
+      if not @is_door(x, y) { continue }
+      if (@is_wall(x - 1, y) or @is_wall(x + 1, y)) and (@is_wall(x, y - 1) or @is_wall(x, y + 1)) {
+        warnings.push((x, y, :blocked))
+      }
+
+      if @whole_door(x, y)[0] == (x, y) and @is_ambiguous_door(x, y) {
+        warnings.push((x, y, :ambiguous))
+      }
+    }
+  }
+
+  warnings
 }
 
 type Meeting = wall | door | stagger
@@ -195,14 +231,12 @@ test "rooms, walls and doors of any shape agree with the model" (seed: u64) {
     expect (sheet.lines, walls) == (sheet.lines, sheet.walls())
 
     // The heading is line 1.
-    ambiguous = tower.warnings
-      .filter(warning => warning.problem is :flawed_door(:ambiguous))
-      .map(warning => (warning.place.column - 1, warning.place.line - 2))
-    for y, line in sheet.lines {
-      for x in 0..line.size {
-        expect ambiguous.has((x, y)) == sheet.is_ambiguous_door(x, y)
-      }
-    }
+    door_warnings = tower.warnings.filter_map(warning => {
+      :flawed_door(flaw) = warning.problem else return none
+      (warning.place.column - 1, warning.place.line - 2, flaw)
+    })
+
+    expect (sheet.lines, door_warnings) == (sheet.lines, sheet.door_warnings())
   }
 }
 

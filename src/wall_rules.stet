@@ -7,6 +7,7 @@ import ./geometry {
   ceiling_area, shared_units, units_below, are_rooms, are_staggered, cell_at, cell_from,
   facing_units, is_solid, is_stagger, is_unit, row_units, stagger_at, unit_at, wall_length,
 }
+import ./grid { Point }
 import ./layout { Layout }
 
 // Rooms of any shape share nothing if they're diagonally across a junction of walls, so that a
@@ -177,7 +178,25 @@ spec fn touches(floor: Layout, x: Int, y: Int, room: Size) -> Bool {
     or cell_at(floor, x, y + 1) == :room(room)
 }
 
-// If all the doors of a room open onto the hallway, then none of them joins it to another room.
+// Each of the points is a door's slash, and is beside, above or below the one before it.
+spec fn is_run_of_slashes(floor: Layout, run: [Point]) -> Bool {
+  (every slash in run { cell_at(floor, slash.x, slash.y) is :door }) and every at in 1..run.size {
+    (run[at].x - run[at - 1].x).abs() + (run[at].y - run[at - 1].y).abs() == 1
+  }
+}
+
+spec fn leads_to(floor: Layout, x: Int, y: Int, room: Size) -> Bool {
+  any run: [Point] {
+    is_run_of_slashes(floor, run)
+      and run.size > 0
+      and run[0].x == x
+      and run[0].y == y
+      and touches(floor, run[run.size - 1].x, run[run.size - 1].y, room)
+  }
+}
+
+// If all the doors of a room open onto the hallway, however wide or deep they are, then none of
+// them joins it to another room.
 pub proof fn a_door_to_the_hallway_leads_nowhere_else(
   floor: Layout,
   rooms: Pair,
@@ -188,7 +207,7 @@ pub proof fn a_door_to_the_hallway_leads_nowhere_else(
   require hallway != rooms.first, hallway != rooms.second
   require every x: Int, y: Int {
     if cell_at(floor, x, y) is :door and touches(floor, x, y, home) {
-      touches(floor, x, y, hallway)
+      leads_to(floor, x, y, hallway)
     }
   }
 
