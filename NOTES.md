@@ -13,8 +13,8 @@
 2. I'm not sent to a boundary inside one apartment, or to one that carries no noise to a quiet room.
 3. Each shared boundary is counted once, at its full size in whole grid units.
 4. Rooms that touch only at a corner share nothing.
-5. A door to a common hallway never merges apartments, even if the hallway is part of an open-plan
-   room.
+5. A door to a common hallway never merges apartments, however wide or deep it's drawn, and even if
+   the hallway is part of an open-plan room.
 6. An enclosure with two room labels is reported as a possible missing wall. An open-plan label,
    such as `kitchen & living`, counts as one.
 7. Floors line up on the marked column, wherever on the page I typed them.
@@ -28,7 +28,7 @@
     up.
 11. I never pay for a treatment where a cheaper one meets the need.
 12. The order of an open-plan label's parts changes nothing but the room's name.
-13. A plan with no `&` gets the same answers as it did before there were open-plan rooms.
+13. Open-plan rooms change no answer for a plan with no `&`.
 
 ## Other rules that a user would notice
 - A wall is measured face to face: its length is the number of cells over which the two rooms face
@@ -46,7 +46,8 @@
   if the same two rooms face each other somewhere else.
 - A door in a thick wall has to be drawn all the way through it. If the outdoors or a third room is
   beside it, it's taken for two front doors, and doesn't join the rooms at its ends.
-- A door that opens onto more than two rooms joins none of them, since one may be the hallway.
+- A door opens onto each room that's beside, above or below any of its slashes. A slash that opens
+  onto a wall gets its own warning, even if its door also opens onto more than two rooms.
 - A diagonal wall is measured by its steps, across and down.
 - The marked column is a cell of wall, so inside a room it takes one cell from the room's area.
 - A line that only holds a comment isn't a row of the plan, but a blank line is.

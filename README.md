@@ -78,6 +78,10 @@ slanting wall is typed with the opposite slash. A lone slash can't be told from 
 all that's left of a slanting wall on one side of its door. Nor can one that ends a slanting wall
 inside a straight one. Type those with `#`, and a slanting wall that's more than one cell thick too.
 
+Door slashes that touch, side by side or one above the other, are one door, however wide or deep. If
+it opens onto more than two rooms in all, it joins none, since one may be the hallway. It gets one
+warning for that, at its first slash in reading order.
+
 Draw the corners of a wall that's three or more cells thick. Without them the row at each open end
 isn't counted, which hides the wall between rooms that face each other for only one or two cells.
 
@@ -232,10 +236,10 @@ Open-plan rooms, once their parts have been matched to the table:
 
 Apartments and shafts:
 - A door that's drawn through the wall between two private rooms puts them in one apartment,
-  unless it also opens onto a third room or, in a thick wall, onto the outdoors. Nothing else merges
-  apartments.
+  unless any of its slashes opens onto a third room or, in a thick wall, each way through it has the
+  outdoors beside it. Nothing else merges apartments.
 - A common hallway is in nobody's apartment, so a door to one never merges any. A room whose doors
-  all open onto the hallway is joined to no other room.
+  all open onto the hallway, however wide or deep they are, is joined to no other room.
 - Nor does an open-plan hallway merge any. Two wholly private rooms are only in one apartment if you
   can walk from one to the other through wholly private rooms.
 - Shaft rooms that share a ceiling, even a strip, are one shaft, and nothing else joins shafts.

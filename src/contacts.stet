@@ -1,10 +1,11 @@
 // Finds each grid unit at which two rooms meet.
+import ./doors
 import ./geometry {
   are_staggered, stagger_at, is_stagger, cell_from, door_at, faces, has_door, is_solid, overlap,
   row_overlap, row_units, unit_at, facing_units, is_unit, floor_area, strip, row_strip, strip_at,
   are_rooms, cell_at, cell_over,
 }
-import ./grid { Point }
+import ./grid { Grid, Point }
 import ./layout { Cell, Layout }
 
 // Two different rooms, always in the same order, so that a boundary has only one name.
@@ -30,6 +31,7 @@ pub fn through_walls(floor: Layout) -> List<WallContact> {
   // The doors are exactly those that were drawn.
   claim every pair: Pair { lists_door(result, pair) == has_door(floor, pair) }
 
+  ambiguous = doors.find_ambiguous(floor).has_slash
   var contacts = List<WallContact>()
   for y, row in floor.cells.rows {
     for x in 0..row.size {
@@ -49,8 +51,9 @@ pub fn through_walls(floor: Layout) -> List<WallContact> {
         }
       }
 
-      if cross_wall(floor, Point { x, y }, :right) is some(contact) { contacts.push(contact) }
-      if cross_wall(floor, Point { x, y }, :down) is some(contact) { contacts.push(contact) }
+      start = Point { x, y }
+      if cross_wall(floor, ambiguous, start, :right) is some(contact) { contacts.push(contact) }
+      if cross_wall(floor, ambiguous, start, :down) is some(contact) { contacts.push(contact) }
     }
   }
 
@@ -63,7 +66,14 @@ pub spec fn lists_door(contacts: [WallContact], pair: Pair) -> Bool {
 
 // Goes in a straight line from a room's cell through the wall beside it, if there is one. A line
 // is never diagonal, so rooms that only touch at a corner don't meet.
-fn cross_wall(floor: Layout, start: Point, direction: Direction) -> WallContact? {
+fn cross_wall(
+  floor: Layout,
+  ambiguous: Grid<Bool>,
+  start: Point,
+  direction: Direction,
+) -> WallContact? {
+  proved require doors.marks_ambiguous(ambiguous, floor)
+
   // The two rooms face each other along one row or one column, with only wall or door between.
   claim if result is some(contact) {
     any distance: Int {
@@ -115,11 +125,11 @@ fn cross_wall(floor: Layout, start: Point, direction: Direction) -> WallContact?
     prove is_between_rooms == geometry.is_flanked(floor, start.x, start.y, direction, depth, rooms)
     if is_core(depth, distance) and not is_between_rooms { return none }
 
-    // A door with a third room beside it may be that room's, and that may be the hallway. A thick
+    // A door that opens onto a third room may be that room's, and that may be the hallway. A thick
     // one with the outdoors beside it may be two front doors.
-    if floor.at(direction.ahead(start, depth)) is :wall
-        or rooms.is_third_room(one_side)
-        or rooms.is_third_room(other_side)
+    here = direction.ahead(start, depth)
+    if floor.at(here) is :wall
+        or ambiguous.get(here) == true
         or (distance > 2 and not is_between_rooms) {
       is_door = false
     }

@@ -28,13 +28,13 @@ pub spec fn is_step(marks: Grid<Mark>, from: Point, to: Point) -> Bool {
 }
 
 // No step leads out of the area.
-pub spec fn is_sealed(marks: Grid<Mark>, area: Set<Point>) -> Bool {
+pub spec fn is_sealed(marks: Grid<Mark>, area: [Point]) -> Bool {
   every from: Point, to: Point {
     if is_step(marks, from, to) and area.has(from) { area.has(to) }
   }
 }
 
-pub spec fn is_indoors(marks: Grid<Mark>, area: Set<Point>) -> Bool {
+pub spec fn is_indoors(marks: Grid<Mark>, area: [Point]) -> Bool {
   is_sealed(marks, area) and every point: Point {
     if area.has(point) { not is_at_edge(marks, point) }
   }
@@ -70,7 +70,7 @@ pub spec fn rooms_are_closed(floor: Layout, marks: Grid<Mark>) -> Bool {
 
 // No two rooms are merged: no room is partly inside a sealed area and partly out of it.
 pub spec fn rooms_are_connected(floor: Layout, marks: Grid<Mark>) -> Bool {
-  every area: Set<Point>, a: Point, b: Point {
+  every area: [Point], a: Point, b: Point {
     if is_sealed(marks, area)
         and cell_of(floor, a) is :room(_)
         and cell_of(floor, a) == cell_of(floor, b) {
@@ -81,7 +81,7 @@ pub spec fn rooms_are_connected(floor: Layout, marks: Grid<Mark>) -> Bool {
 
 // No room is missed: a sealed area that doesn't reach the edge has no outdoors in it.
 pub spec fn misses_no_room(floor: Layout, marks: Grid<Mark>) -> Bool {
-  every area: Set<Point>, point: Point {
+  every area: [Point], point: Point {
     if is_indoors(marks, area) and area.has(point) { cell_of(floor, point) is not :outdoors }
   }
 }

@@ -3,6 +3,7 @@
 // them.
 import ./building { Floor }
 import ./contacts { Direction, Pair }
+import ./grid { Point }
 import ./layout { Cell, Layout }
 
 pub spec fn cell_at(floor: Layout, x: Int, y: Int) -> Cell {
@@ -24,6 +25,10 @@ pub spec fn cell_from(
   } else {
     cell_at(floor, x + side, y + ahead)
   }
+}
+
+pub spec fn point_from(x: Int, y: Int, direction: Direction, ahead: Int) -> Point {
+  if direction is :right { Point { x: x + ahead, y } } else { Point { x, y: y + ahead } }
 }
 
 pub spec fn is_solid(cell: Cell) -> Bool { cell is :wall | :door }
@@ -102,8 +107,55 @@ pub spec fn row_units(floor: Layout, rooms: Pair, y: Int, width: Int) -> Int {
     + Int(unit_at(floor, x, y, :down, rooms))
 }
 
-// This cell of the line is a door that doesn't open onto a third room, nor, if the wall is thick,
-// onto the outdoors.
+pub spec fn touches(floor: Layout, x: Int, y: Int, room: Size) -> Bool {
+  cell_at(floor, x - 1, y) == :room(room)
+    or cell_at(floor, x + 1, y) == :room(room)
+    or cell_at(floor, x, y - 1) == :room(room)
+    or cell_at(floor, x, y + 1) == :room(room)
+}
+
+pub spec fn is_slash(floor: Layout, point: Point) -> Bool {
+  cell_at(floor, point.x, point.y) is :door
+}
+
+// Both are a door's slashes, and they share a side.
+pub spec fn are_linked(floor: Layout, a: Point, b: Point) -> Bool {
+  is_slash(floor, a) and is_slash(floor, b) and (a.x - b.x).abs() + (a.y - b.y).abs() == 1
+}
+
+pub spec fn splits_no_door(floor: Layout, area: [Point]) -> Bool {
+  every a: Point, b: Point {
+    if are_linked(floor, a, b) and area.has(a) { area.has(b) }
+  }
+}
+
+pub spec fn is_same_door(floor: Layout, a: Point, b: Point) -> Bool {
+  every area: [Point] {
+    if splits_no_door(floor, area) { area.has(a) == area.has(b) }
+  }
+}
+
+pub spec fn opens_onto(floor: Layout, slash: Point, room: Size) -> Bool {
+  any other: Point {
+    is_same_door(floor, slash, other) and touches(floor, other.x, other.y, room)
+  }
+}
+
+// The door that has this slash opens onto more than two rooms in all.
+pub spec fn is_ambiguous(floor: Layout, slash: Point) -> Bool {
+  opaque
+  any a: Size, b: Size, c: Size {
+    a != b
+      and a != c
+      and b != c
+      and opens_onto(floor, slash, a)
+      and opens_onto(floor, slash, b)
+      and opens_onto(floor, slash, c)
+  }
+}
+
+// This cell of the line is part of a door that opens onto no third room. If the wall is thick, the
+// outdoors isn't beside the cell either.
 pub spec fn is_passage(
   floor: Layout,
   x: Int,
@@ -114,8 +166,7 @@ pub spec fn is_passage(
   rooms: Pair,
 ) -> Bool {
   cell_from(floor, x, y, direction, depth, 0) is :door
-    and not is_third_room(cell_from(floor, x, y, direction, depth, -1), rooms)
-    and not is_third_room(cell_from(floor, x, y, direction, depth, 1), rooms)
+    and not is_ambiguous(floor, point_from(x, y, direction, depth))
     and (distance == 2 or is_flanked(floor, x, y, direction, depth, rooms))
 }
 

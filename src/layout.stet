@@ -1,4 +1,5 @@
 // Finds the enclosed rooms of one floor.
+import ./doors
 import ./drawings { Drawing, Mark }
 import ./enclosures as rules {
   cell_of, is_layout_of, has_rooms, is_at_edge, is_open, is_sealed, is_step,
@@ -23,23 +24,21 @@ pub fn Layout.flawed_doors(self) -> List<(Point, DoorFlaw)> {
   for y, row in @cells.rows {
     for x, cell in row {
       door = Point { x, y }
-      if cell is :door and @door_flaw(door) is some(flaw) { flawed.push((door, flaw)) }
+      if cell is :door and @is_blocked(door) { flawed.push((door, :blocked)) }
     }
   }
 
+  for first in doors.find_ambiguous(self).firsts { flawed.push((first, :ambiguous)) }
   flawed
 }
 
-// A door is blocked if nobody could walk through it, as at the corner of a room, or halfway through
-// a thick wall. It's ambiguous if it opens onto more than two rooms.
-fn Layout.door_flaw(self, door: Point) -> DoorFlaw? {
+// A slash is blocked if nobody could walk through it, as at the corner of a room, or halfway
+// through a thick wall.
+fn Layout.is_blocked(self, door: Point) -> Bool {
   Point { x, y } = door
   across = [x - 1, x + 1].map(beside => @at(Point { x: beside, y }))
   down = [y - 1, y + 1].map(beside => @at(Point { x, y: beside }))
-  if across.has(:wall) and down.has(:wall) { return :blocked }
-
-  rooms = Set.of((across + down).filter(cell => cell is :room(_)))
-  if rooms.size > 2 { :ambiguous } else { none }
+  across.has(:wall) and down.has(:wall)
 }
 
 // Cells that only meet at a corner aren't neighbors, so a diagonal wall doesn't leak.
@@ -148,7 +147,7 @@ spec fn is_right_so_far(floor: Layout, marks: Grid<Mark>, is_seen: Grid<Bool>) -
     and (every point: Point {
       if cell_of(floor, point) is :room(_) { has(is_seen, point) }
     })
-    and every area: Set<Point>, point: Point {
+    and every area: [Point], point: Point {
       if rules.is_indoors(marks, area) and area.has(point) and has(is_seen, point) {
         cell_of(floor, point) is not :outdoors
       }
@@ -162,10 +161,10 @@ table cell_for(mark: Mark) -> Cell {
   :door            => :door
 }
 
-data Region { points: List<Point>, is_enclosed: Bool }
+pub data Region { points: List<Point>, is_enclosed: Bool }
 
 // Visits every space that can be reached from `start` without crossing a wall or a door.
-fn flood(marks: Grid<Mark>, start: Point, edit is_seen: Grid<Bool>) -> Region {
+pub fn flood(marks: Grid<Mark>, start: Point, edit is_seen: Grid<Bool>) -> Region {
   proved require fits(is_seen, marks), is_open(marks, start), not has(is_seen, start)
   proved require is_finished(is_seen, marks)
   claim fits(is_seen, marks) and is_finished(is_seen, marks) and result.points.has(start)
@@ -232,26 +231,26 @@ fn visit(
   true
 }
 
-spec fn fits(grid: Grid<Bool>, marks: Grid<Mark>) -> Bool {
+pub spec fn fits(grid: Grid<Bool>, marks: Grid<Mark>) -> Bool {
   grid.rows.size == marks.rows.size
     and every y in 0..marks.rows.size { grid.rows[y].size == marks.rows[y].size }
 }
 
-spec fn has(is_seen: Grid<Bool>, point: Point) -> Bool {
+pub spec fn has(is_seen: Grid<Bool>, point: Point) -> Bool {
   0 <= point.y < is_seen.rows.size
     and 0 <= point.x < is_seen.rows[point.y].size
     and is_seen.rows[point.y][point.x]
 }
 
 // No region has been seen only in part.
-spec fn is_finished(is_seen: Grid<Bool>, marks: Grid<Mark>) -> Bool {
+pub spec fn is_finished(is_seen: Grid<Bool>, marks: Grid<Mark>) -> Bool {
   every from: Point, to: Point {
     if is_step(marks, from, to) and has(is_seen, from) { has(is_seen, to) }
   }
 }
 
-spec fn is_reached_from(marks: Grid<Mark>, start: Point, points: [Point]) -> Bool {
-  every area: Set<Point> {
+pub spec fn is_reached_from(marks: Grid<Mark>, start: Point, points: [Point]) -> Bool {
+  every area: [Point] {
     if is_sealed(marks, area) {
       every point in points { area.has(point) == area.has(start) }
     }

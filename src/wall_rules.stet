@@ -5,7 +5,8 @@ import ./contacts { Direction, Pair }
 import ./floor_rules { distant_rooms_share_no_floor }
 import ./geometry {
   ceiling_area, shared_units, units_below, are_rooms, are_staggered, cell_at, cell_from,
-  facing_units, is_solid, is_stagger, is_unit, row_units, stagger_at, unit_at, wall_length,
+  facing_units, is_solid, is_stagger, is_unit, row_units, stagger_at, unit_at, wall_length, touches,
+  point_from, are_linked, is_ambiguous, is_same_door, opens_onto,
 }
 import ./grid { Point }
 import ./layout { Layout }
@@ -171,13 +172,6 @@ pub proof fn a_column_out_of_line_is_one_unit(
   prove stagger_at(floor, x, a.bottom - 1, :down, side, rooms)
 }
 
-spec fn touches(floor: Layout, x: Int, y: Int, room: Size) -> Bool {
-  cell_at(floor, x - 1, y) == :room(room)
-    or cell_at(floor, x + 1, y) == :room(room)
-    or cell_at(floor, x, y - 1) == :room(room)
-    or cell_at(floor, x, y + 1) == :room(room)
-}
-
 // Each of the points is a door's slash, and is beside, above or below the one before it.
 spec fn is_run_of_slashes(floor: Layout, run: [Point]) -> Bool {
   (every slash in run { cell_at(floor, slash.x, slash.y) is :door }) and every at in 1..run.size {
@@ -212,6 +206,66 @@ pub proof fn a_door_to_the_hallway_leads_nowhere_else(
   }
 
   claim not geometry.has_door(floor, rooms)
+
+  prove every run: [Point] {
+    if is_run_of_slashes(floor, run) and run.size > 0 {
+      is_same_door(floor, run[0], run[run.size - 1])
+    }
+  } by {
+    a_run_is_one_door(floor, run, run.size - 1)
+  }
+
+  prove every slash: Point {
+    if leads_to(floor, slash.x, slash.y, hallway) { opens_onto(floor, slash, hallway) }
+  }
+
+  // A way through would begin or end at a slash that's beside `home`.
+  prove every x: Int, y: Int, direction: Direction, distance: Int {
+    if is_way_through(floor, x, y, direction, distance, rooms) {
+      is_ambiguous(floor, point_from(x, y, direction, 1))
+    }
+  } by {
+    (first, last) = (point_from(x, y, direction, 1), point_from(x, y, direction, distance - 1))
+    a_line_is_one_door(floor, x, y, direction, distance - 1)
+    prove opens_onto(floor, first, rooms.first) and opens_onto(floor, first, rooms.second)
+    prove opens_onto(floor, first, hallway) or opens_onto(floor, last, hallway)
+    prove opens_onto(floor, first, hallway)
+  }
+}
+
+spec fn is_way_through(
+  floor: Layout,
+  x: Int,
+  y: Int,
+  direction: Direction,
+  distance: Int,
+  rooms: Pair,
+) -> Bool {
+  geometry.faces(floor, x, y, direction, distance, rooms)
+    and every depth in 1..distance { cell_from(floor, x, y, direction, depth, 0) is :door }
+}
+
+proof fn a_run_is_one_door(floor: Layout, run: [Point], last: Int) {
+  require is_run_of_slashes(floor, run), 0 <= last < run.size
+  claim is_same_door(floor, run[0], run[last])
+
+  if last > 0 {
+    a_run_is_one_door(floor, run, last - 1)
+    prove are_linked(floor, run[last - 1], run[last])
+      and are_linked(floor, run[last], run[last - 1])
+  }
+}
+
+proof fn a_line_is_one_door(floor: Layout, x: Int, y: Int, direction: Direction, last: Int) {
+  require last >= 1,
+    every depth in 1..last + 1 { cell_from(floor, x, y, direction, depth, 0) is :door }
+  claim is_same_door(floor, point_from(x, y, direction, 1), point_from(x, y, direction, last))
+
+  if last > 1 {
+    a_line_is_one_door(floor, x, y, direction, last - 1)
+    (a, b) = (point_from(x, y, direction, last - 1), point_from(x, y, direction, last))
+    prove are_linked(floor, a, b) and are_linked(floor, b, a)
+  }
 }
 
 // Nothing is counted twice. Two rooms share just a wall if they're on one floor, and otherwise just

@@ -129,3 +129,10 @@ for last, apartments, listed in (("kit", 1, 0), ("way", count, count)):
     totals = summary(count + 2, apartments, 2 * count, listed, 1).replace("warnings", "warning")
     totals = totals.replace(" 1 apartments", " 1 apartment")
     expect_summary([rows + ["|    |", "+----+"]], totals, seconds=60)
+
+# One door of four million slashes opens onto two homes and their hallway, so it joins none of them.
+# The other warning is for the slash in its top right corner, which opens onto a wall.
+side = 2000
+rows = ["@" + "#" * side, "#bed/kit#way".ljust(side + 1, "#")]
+rows += ["#" + "/" * (side - 1) + "#"] * side
+expect_summary([rows], summary(3, 2, 2, 1, 2), seconds=60)
