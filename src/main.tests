@@ -1041,6 +1041,62 @@ test "a wide, deep door onto three rooms gets one warning, at its first slash" w
   expect_run(few_types, plan, "--schedule catalog.csv", CommandResult { exit_code: 1, stdout })
 }
 
+test "rooms that are one cell out of line share a wall if a corner isn't drawn" with scenarios {
+  plan = """
+    floor 1
+    @---+
+    |bed|+---+
+    +--- |gym|
+         +---+
+    """
+  stdout = """
+    Walls, by length in grid units
+      1  floor 1 gym (a.plan:4:7)  beside  1A bed (a.plan:3:2)
+
+    2 rooms, 1 apartment, 1 shared boundary: 1 needing attention, 0 warnings
+
+    """
+  expect_run(few_types, plan, "", CommandResult { exit_code: 1, stdout })
+}
+
+test "without corners, rooms share a wall if they're one cell out of line, but not two"
+    with scenarios {
+  plan = """
+    floor 1
+    @---.
+    |bed|
+    .---.
+       .---.
+       |gym|
+       .---.
+
+         #
+    +---+#
+    |bed|# ----+
+    +--- #|bath|
+         #+----+
+         #
+
+    +---+
+    |bed|
+    +---  -------+
+         |kitchen|
+         +-------+
+    """
+  stdout = """
+    Walls that no treatment is good enough for: length 1
+      65 dB  1  floor 1 gym (a.plan:6:5)  beside  1A bed (a.plan:3:2)
+
+    Walls with double board, rated 50 dB: length 1, cost 65
+      40 dB  1  1C bath (a.plan:12:8)  beside  1B bed (a.plan:11:2)
+
+    6 rooms, 5 apartments, 2 shared boundaries: 2 needing attention, 0 warnings
+    Total cost 65, leaving 1 boundary untreated
+
+    """
+  expect_run(few_types, plan, "--schedule catalog.csv", CommandResult { exit_code: 1, stdout })
+}
+
 test "a reader that goes away ends the tool with 141" with scenarios {
   with_plan(two_floors, () => {
     process = start_command("-t types p")
