@@ -161,6 +161,8 @@ fn Sheet.meeting(self, a: Int, from: (Int, Int), b: Int, to: (Int, Int)) -> Meet
   if bottom - top > 1 or to.0 - from.0 < 2 { return none }
   for y in top..=bottom {
     for x in from.0..=to.0 {
+      is_corner = top < bottom and [(from.0 + 1, to.1), (to.0 - 1, from.1)].has((x, y))
+      if is_corner and @is_foreign(x, y, a, b) { continue }
       if (x, y) != from and (x, y) != to and not @is_solid(x, y) { return none }
     }
   }

@@ -70,6 +70,33 @@ test "rooms that are one cell out of line share a double wall, whatever is aroun
   expect walls(drawing) == ["a-m 1", "a-b 1", "a-n 3", "m-b 3", "m-n 1", "b-n 1"]
 }
 
+// Swaps the rows and columns of lines that are all the same length.
+fn transposed(lines: [Text]) -> List<Text> {
+  List.filled_by(lines[0].size, x => lines.map(line => "{Char(line[x])}").join(""))
+}
+
+test "only rooms that are one cell out of line share a unit, with or without their corners" {
+  (core, rows_between) = ("#".repeat(each(0..=3)), each(0, 1))
+  (a_corner, b_corner) = (each("+", " ", "."), each("+", " ", "."))
+  left = ["   ", "+-+", "|a|", "+-{a_corner}", "   ", "   ", "   "]
+  var right: List<Text> = ["   ", "   ", "{b_corner}-+", "|b|", "+-+", "   ", "   "]
+  if rows_between == 1 { right.insert(0, "   ") }
+
+  var lines = List.filled_by(left.size, y => " {left[y]}{core}{right[y]} ")
+  if each(false, true) { lines.reverse() }
+  if each(false, true) { lines = transposed(lines) }
+
+  // A frame of walls turns the outdoors into other rooms.
+  frame = each(" ", "#")
+  edge = frame.repeat(lines[0].size + 2)
+  drawing = "@\n{edge}\n{lines.map(line => "{frame}{line}{frame}\n").join("")}{edge}"
+  lengths = walls(drawing).filter_map(wall => {
+    (try (wall.strip_prefix("a-b ") else wall.strip_prefix("b-a "))).to_int()
+  })
+
+  expect lengths == List.filled(1 - rows_between, 1)
+}
+
 test "rooms that are two cells out of line share none of a thick wall" {
   expect walls("@#####\n# a ##\n##########\n    ## b #\n    ######") == []
 }
@@ -104,6 +131,7 @@ test "rooms at the two ends of a triple wall share its middle" {
 test "rooms that touch at one point share nothing, however it's drawn" {
   expect walls("@---+\n| a |\n+---+---+\n    | b |\n    +---+") == []
   expect walls("@###\n#a ###\n### b#\n  ####") == []
+  expect walls("@##\n#a####\n## # #\n # b #\n #####") == []  // b has a stub of wall.
 }
 
 test "rooms whose diagonal walls meet at their tips share that piece of wall" {

@@ -117,27 +117,22 @@ pub proof fn a_wall_across_the_page_has_its_full_length(
   units_of_edge(floor, rooms, :down, edge, floor.cells.rows.size)
 }
 
-spec fn has_nothing_foreign(
-  floor: Layout,
-  rooms: Pair,
-  left: Int,
-  right: Int,
-  top: Int,
-  bottom: Int,
-) -> Bool {
-  every x in left..right {
-    every y in top..bottom { not geometry.is_foreign(cell_at(floor, x, y), rooms) }
-  }
+// The room has a wall along each of its four sides. Anything may be in its corners.
+spec fn is_walled_in(floor: Layout, room: Rectangle) -> Bool {
+  is_all_wall(floor, room.left - 1, room.left, room.top, room.bottom)
+    and is_all_wall(floor, room.right, room.right + 1, room.top, room.bottom)
+    and is_all_wall(floor, room.left, room.right, room.top - 1, room.top)
+    and is_all_wall(floor, room.left, room.right, room.bottom, room.bottom + 1)
 }
 
-// Rooms that are one row out of line share one unit, however thick the wall is. The wall has to
-// fill the rest of their two rows, and its core has to reach one row further.
+// Rooms that are one row out of line share one unit, however thick the wall is, and whether or not
+// their corners are drawn. Its core, if it has one, has to fill their two rows and one more.
 pub proof fn a_row_out_of_line_is_one_unit(floor: Layout, rooms: Pair, a: Rectangle, b: Rectangle) {
   spec line = max(a.top, b.top)
 
   require are_shaped(floor, rooms, a, b)
   require a.right < b.left, line == min(a.bottom, b.bottom)
-  require has_nothing_foreign(floor, rooms, a.right - 1, b.left + 1, line - 1, line + 1)
+  require is_walled_in(floor, a), is_walled_in(floor, b)
   require is_all_wall(floor, a.right + 1, b.left - 1, line - 2, line + 1)
     or is_all_wall(floor, a.right + 1, b.left - 1, line - 1, line + 2)
 
@@ -160,7 +155,7 @@ pub proof fn a_column_out_of_line_is_one_unit(
 
   require are_shaped(floor, rooms, a, b)
   require a.bottom < b.top, line == min(a.right, b.right)
-  require has_nothing_foreign(floor, rooms, line - 1, line + 1, a.bottom - 1, b.top + 1)
+  require is_walled_in(floor, a), is_walled_in(floor, b)
   require is_all_wall(floor, line - 2, line + 1, a.bottom + 1, b.top - 1)
     or is_all_wall(floor, line - 1, line + 2, a.bottom + 1, b.top - 1)
 
