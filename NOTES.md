@@ -29,6 +29,7 @@
 11. I never pay for a treatment where a cheaper one meets the need.
 12. The order of an open-plan label's parts changes nothing but the room's name.
 13. Open-plan rooms change no answer for a plan with no `&`.
+14. Rooms that are one cell out of line share their unit of wall whether or not I draw their corners.
 
 ## Other rules that a user would notice
 - A wall is measured face to face: its length is the number of cells over which the two rooms face
@@ -44,6 +45,9 @@
   one is crossed along both rooms' lines, and counts unless a point in the core has a third room or
   the outdoors on both sides, as it would down the length of a double wall. The unit isn't added
   if the same two rooms face each other somewhere else.
+- A corner is only left out if the outdoors or a third room fills the gap. If one of the two rooms
+  does, as it would behind a single wall, the cell is part of that room, and they may then touch
+  only at a corner.
 - A door in a thick wall has to be drawn all the way through it. If the outdoors or a third room is
   beside it, it's taken for two front doors, and doesn't join the rooms at its ends.
 - A door opens onto each room that's beside, above or below any of its slashes. A slash that opens

@@ -214,9 +214,8 @@ Boundaries:
   their shapes. In a wall that's three cells thick or more, [NOTES.md](NOTES.md) says which count.
 - Two rectangular rooms that face each other through a solid wall share its full length, even if
   their corners aren't drawn.
-- Two rectangular rooms that just miss facing each other, by one cell, share 1 unit of wall. This is
-  only proved if both rooms' corners are drawn where they meet. If one isn't, the wall is missed
-  with no warning, which is a bug: see [REVIEWS.md](REVIEWS.md).
+- Two rectangular rooms that just miss facing each other, by one cell, share 1 unit of wall. That holds
+  whether or not their corners are drawn.
 - For those last two rules, a wall that's three cells thick or more needs its middle to reach past
   the rooms.
 - Rooms that only touch at a corner share nothing. This is proved for rooms of any shape that have a

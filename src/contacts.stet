@@ -151,21 +151,21 @@ fn Direction.aside(self, start: Point, distance: Int, side: Int) -> Point {
   }
 }
 
-fn Pair.is_third_room(self, cell: Cell) -> Bool {
-  cell is :room(room) and room != @first and room != @second
+fn is_wall(floor: Layout, point: Point) -> Bool { floor.at(point) is :wall | :door }
+
+fn Pair.has(self, cell: Cell) -> Bool {
+  cell is :room(room) and (room == @first or room == @second)
 }
 
-fn Pair.is_side_or_wall(self, cell: Cell) -> Bool {
-  cell is not :outdoors and not @is_third_room(cell)
-}
+fn Pair.is_side_or_wall(self, cell: Cell) -> Bool { cell is :wall | :door or @has(cell) }
 
 // Returns the rooms that are on the two sides of a wall, one cell out of line with each other. They
 // may have no cells face to face, yet their outlines share more than a corner:
 //
-//   +---+        +---+
-//   | a +---+    | a |+---+
-//   +---+ b |    +---+| b |
-//       +---+         +---+
+//   +---+        +---+         +---+
+//   | a +---+    | a |+---+    | a | ---+
+//   +---+ b |    +---+| b |    +--- | b |
+//       +---+         +---+         +---+
 pub fn staggered(floor: Layout) -> Set<Pair> {
   claim every pair: Pair { result.has(pair) == are_staggered(floor, pair) }
 
@@ -196,7 +196,8 @@ pub fn staggered(floor: Layout) -> Set<Pair> {
 }
 
 // Goes through the wall along two lines at once: the one that `start` is on, and the next one to
-// `side`. The far room has to be on the second, and all the rest of both has to be wall.
+// `side`. The far room has to be on the second, and all the rest of both has to be wall, apart from
+// the corner of each room's own walls, which needn't be drawn.
 fn cross_stagger(floor: Layout, start: Point, direction: Direction, side: Int) -> Pair? {
   proved require side == -1 or side == 1
   claim every pair: Pair {
@@ -204,23 +205,38 @@ fn cross_stagger(floor: Layout, start: Point, direction: Direction, side: Int) -
   }
 
   :room(near) = floor.at(start) else return none
-  var distance = 0
-  while floor.at(direction.aside(start, distance, side)) is :wall | :door {
-    invariant distance >= 0 and every depth in 0..distance {
+  if not is_wall(floor, direction.aside(start, 0, side))
+      or not is_wall(floor, direction.ahead(start, 1)) {
+    return none
+  }
+
+  var distance = 2
+  while is_wall(floor, direction.aside(start, distance, side)) {
+    invariant distance >= 2 and every depth in 2..distance {
       is_solid(cell_from(floor, start.x, start.y, direction, depth, side))
     }
 
-    invariant every depth in 1..distance + 1 {
+    invariant every depth in 1..distance - 1 {
       is_solid(cell_from(floor, start.x, start.y, direction, depth, 0))
     }
 
+    // The first line is checked a cell behind, so that this stops short of the far room's corner.
+    if not is_wall(floor, direction.ahead(start, distance - 1)) { return none }
     distance += 1
-    if floor.at(direction.ahead(start, distance)) is not (:wall | :door) { return none }
   }
 
   :room(far) = floor.at(direction.aside(start, distance, side)) else return none
   rooms = try pair_of(near, far)
-  if distance < 2 { return none }  // With no wall between them, the cells only meet at a corner.
+  if not is_wall(floor, direction.ahead(start, distance))
+      or not is_wall(floor, direction.aside(start, distance - 1, side)) {
+    return none
+  }
+
+  // If one of the two has a corner's cell, then they face each other there, or only touch.
+  if rooms.has(floor.at(direction.aside(start, 1, side)))
+      or rooms.has(floor.at(direction.ahead(start, distance - 1))) {
+    return none
+  }
 
   for depth in 1..distance {
     invariant every done in 2..min(depth, distance - 1) {

@@ -183,10 +183,11 @@ pub spec fn has_door(floor: Layout, rooms: Pair) -> Bool {
   any x: Int, y: Int, direction: Direction { door_at(floor, x, y, direction, rooms) }
 }
 
-// The rooms have the opposite corners of a strip that's two cells wide, and the rest of it is wall:
+// The rooms have the opposite corners of a strip that's two cells wide, and the rest of it is wall.
+// Only the corners of their own walls, shown as +, may be left to something foreign:
 //
-//   a###
-//   ###b
+//   a###+#
+//   #+###b
 pub spec fn is_stagger(
   floor: Layout,
   x: Int,
@@ -199,12 +200,20 @@ pub spec fn is_stagger(
   (side == -1 or side == 1)
     and distance >= 2
     and are_rooms(cell_at(floor, x, y), cell_from(floor, x, y, direction, distance, side), rooms)
-    and (every depth in 1..distance + 1 { is_solid(cell_from(floor, x, y, direction, depth, 0)) })
-    and (every depth in 0..distance { is_solid(cell_from(floor, x, y, direction, depth, side)) })
+    and is_solid(cell_from(floor, x, y, direction, 1, 0))
+    and is_solid(cell_from(floor, x, y, direction, 0, side))
+    and is_corner(cell_from(floor, x, y, direction, 1, side), rooms)
+    and is_solid(cell_from(floor, x, y, direction, distance - 1, side))
+    and is_solid(cell_from(floor, x, y, direction, distance, 0))
+    and is_corner(cell_from(floor, x, y, direction, distance - 1, 0), rooms)
     and every depth in 2..distance - 1 {
-      not is_hemmed_in(floor, x, y, direction, side, depth, rooms)
+      is_solid(cell_from(floor, x, y, direction, depth, 0))
+        and is_solid(cell_from(floor, x, y, direction, depth, side))
+        and not is_hemmed_in(floor, x, y, direction, side, depth, rooms)
     }
 }
+
+spec fn is_corner(cell: Cell, rooms: Pair) -> Bool { is_solid(cell) or is_foreign(cell, rooms) }
 
 pub spec fn is_hemmed_in(
   floor: Layout,

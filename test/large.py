@@ -81,6 +81,10 @@ zigzag = ["@" + edge[1:], "#bed######" * pairs, "######kit#" * pairs, edge]
 rooms = 2 * pairs
 expect_summary([zigzag], summary(rooms, rooms, rooms - 1, rooms - 1, 0))
 
+# The same, with none of their corners drawn.
+zigzag = ["@", " ---      " * pairs, "|bed| --- " * pairs, " --- |kit|" * pairs, "      --- " * pairs]
+expect_summary([zigzag], summary(rooms, rooms, rooms - 1, rooms - 1, 0))
+
 # Two rooms of a million cells each, one above the other, with a wall of a million cells behind.
 side = 1000
 hall = ["#" * (side + 2)] * side + ["#" + " " * side + "#"] * side + ["@" + "#" * (side + 1)]
