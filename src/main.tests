@@ -1097,6 +1097,34 @@ test "without corners, rooms share a wall if they're one cell out of line, but n
   expect_run(few_types, plan, "--schedule catalog.csv", CommandResult { exit_code: 1, stdout })
 }
 
+test "a table is refused if no label could match one of its names" with scenarios {
+  open_plan = """
+    floor 1
+    @-----+------------------+
+    | bed | kitchen & living |
+    +-----+------------------+
+    """
+  plan = each(open_plan, "floor 1\n@---+----------+\n|gym|living/bed|\n+---+----------+\n")
+  flags = each("", "--schedule catalog.csv")
+
+  expect_run(
+    "{few_types}\nkitchen & living,noisy,private,95,\n",
+    plan,
+    flags,
+    refusal(
+      `types.csv:8:1: no label can match "kitchen & living": `
+        + `"&" joins two labels, so give each its own row`
+    ),
+  )
+
+  expect_run(
+    few_types.replace("kitchen,", "living/bed,both,private,80,30\nkitchen,"),
+    plan,
+    flags,
+    refusal(`types.csv:3:1: no label can match "living/bed": "/" can't be part of a label`),
+  )
+}
+
 test "a reader that goes away ends the tool with 141" with scenarios {
   with_plan(two_floors, () => {
     process = start_command("-t types p")
