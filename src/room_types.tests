@@ -1,3 +1,4 @@
+import ./drawings
 import ./samples
 
 const sample = """
@@ -106,6 +107,56 @@ test "a mistake in the table is refused with its line" {
   expect error_in("{header}bed,quiet,") == "types:2:1: use has to be private, common or shaft"
   expect error_in("{header}duct,quiet,shaft") == "types:2:1: a shaft has to be noisy or neutral"
   expect error_in("{header}bed,quiet").starts_with("types:2:1: ")
+}
+
+fn table_with(name: Str) -> Text {
+  "room,sound,use\n\"{name.replace(`"`, `""`)}\",quiet,private"
+}
+
+// Whether a room in which that's typed gets one label, which is in the table.
+fn RoomTypes.knows(self, typed: Str) -> Bool {
+  floors = drawings.parse("plan", "floor 1\n@{typed}|") catch _ { return false }
+  floors[0].phrases is [phrase]
+    and phrase.text == typed
+    and @labels_in(typed) is [Label { room_type: some(_), .. }]
+}
+
+fn expect_accepted_only_if_usable(name: Str) {
+  key = unicode.words(unicode.name_key(name)).join(" ")
+  if key.is_empty() { return }
+
+  // This is the table as it would be if nothing were refused.
+  unchecked = RoomTypes {
+    by_name: Map.of_pairs([(key, RoomType { sound: :quiet, use: :private })]),
+    most_words: key.words().count(),
+  }
+
+  spellings: List<Text> = [name, key, "{key}2"]
+  types = parse("types", table_with(name)) catch _ {
+    expect spellings.filter(typed => unchecked.knows(typed)) == []
+    return
+  }
+
+  // A name that ends in an apostrophe has to be typed with a number. NOTES.md asks about that.
+  number = if key.ends_with("'") or key.ends_with("’") { "2" } else { "" }
+  expect types.knows("{key}{number}")
+}
+
+test "a name is accepted exactly if a label can match it, whatever the order of its characters" {
+  pieces = ["", "a", "2", " ", "-", "_", "'", "’", "&", "\u{301}", "\u{a0}"]
+  pairs = pieces.flat_map(first => pieces.map(second => first + second))
+  for start in pairs {
+    for end in pairs { expect_accepted_only_if_usable(start + end) }
+  }
+}
+
+test "a name is accepted exactly if a label can match it, whatever character it has" {
+  set_time_limit(120s)
+  (before, after) = each(("", "a"), ("a", "a"), ("a", ""))
+  for code in 0..0x2_0000 {
+    char = Char.of(u32(code)) else continue
+    expect_accepted_only_if_usable("{before}{char}{after}")
+  }
 }
 
 const full_header = "room,sound,use,level,limit\n"
