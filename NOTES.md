@@ -1,6 +1,9 @@
 # Notes
 
 ## Open questions about the spec
+- Should a table be refused for a name that ends in an apostrophe, such as `kids'`? The label
+  `kids'2` matches it, and the owner asked that any name that a label can match be accepted, so for
+  now it is. But a drawing refuses `kids'` without a number, which falls short of rule 15.
 - Should an open-plan room with a private part and a common one, such as `entry & hallway`, join the
   rooms that its doors lead to? The ticket on open-plan rooms makes it private, but then two
   neighbors' doors to it would merge their apartments, against rule 5. So for now it's common where
@@ -30,6 +33,8 @@
 12. The order of an open-plan label's parts changes nothing but the room's name.
 13. Open-plan rooms change no answer for a plan with no `&`.
 14. Rooms that are one cell out of line share their unit of wall whether or not I draw their corners.
+15. If my table is accepted, I can use any of its rows by typing its name in a room. The open
+    question above has the one exception.
 
 ## Other rules that a user would notice
 - A wall is measured face to face: its length is the number of cells over which the two rooms face
@@ -64,7 +69,7 @@
 - An `&` joins just the two labels beside it, so `bed kitchen & living` is `bed` and an open-plan
   label. As in any phrase, one word that isn't in the table makes all of it one unknown label.
 - A number by itself isn't a label, so the `&` in `bed 1 & 2` is refused.
-- A name in the table that has an `&` in it matches no label, since each part is matched by itself.
+- Any spacing between the words of a name in the table is typed as one plain space in a label.
 - In counting the apartments that a partly common open-plan room has doors to, each other such room
   is an apartment of its own.
 - A room's name is cut to 60 characters, except in a warning, which gives all its labels.

@@ -93,7 +93,9 @@ no apartment, and one with no known label isn't checked.
 ## Room types
 The table is a CSV file, such as [examples/types.csv](examples/types.csv), with three columns:
 
-- `room` is the label.
+- `room` is the label. Its words are made of letters and digits, with any `-`, `_` or apostrophe
+  between two of those. A table is refused if no label could match one of its names, such as
+  `living/bed` or `kitchen & living`, whether or not the plan uses it.
 - `sound` is `noisy`, `quiet`, `both` (as for a studio) or `neutral`.
 - `use` is `private`, `common` or `shaft`. Doors join private rooms into apartments, so a hallway
   that neighbors share has to be `common`.

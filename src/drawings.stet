@@ -143,7 +143,7 @@ fn starts_phrase(char: Char) -> Bool {
 fn continues_phrase(chars: [Char], index: Size) -> Bool {
   char = chars[index]
   if joins_words(chars, if char == ' ' { index + 1 } else { index }) { return true }
-  if char is ' ' | '-' | '_' | '\'' | '’' {
+  if char == ' ' or is_word_joiner(char) {
     return chars.get(index + 1) is some(next)
       and (unicode.is_letter(next) or unicode.is_digit(next))
   }
@@ -153,9 +153,36 @@ fn continues_phrase(chars: [Char], index: Size) -> Bool {
     or unicode.category(char) is :nonspacing_mark | :spacing_mark
 }
 
+fn is_word_joiner(char: Char) -> Bool { char is '-' | '_' | '\'' | '’' }
+
 // Whether there's an & at `index`, with a word after it and at most one space between them.
 fn joins_words(chars: [Char], index: Size) -> Bool {
   chars[index..] is ['&', ' ', next, ..] | ['&', next, ..] and starts_phrase(next)
+}
+
+// Says why no label in a drawing could match a room type's name, whose words have single spaces
+// between them. Returns none if one could.
+pub fn name_flaw(name: Str) -> Text? {
+  if name.has('&') { return `"&" joins two labels, so give each its own row` }
+
+  // A label can't end in an apostrophe, but its number is dropped, so "kids'2" matches "kids'".
+  var chars = name.char_list()
+  if chars.last() is some('\'' | '’') { chars.push('2') }
+
+  for index, char in chars {
+    if index == 0 or chars[index - 1] == ' ' {
+      if not starts_word(chars, index) { return "{shown(char)} can't start a word of a label" }
+    } else if char != ' ' and not continues_phrase(chars, index) {
+      if is_word_joiner(char) { return "{shown(char)} needs a letter or a digit after it" }
+      return "{shown(char)} can't be part of a label"
+    }
+  }
+
+  none
+}
+
+fn starts_word(chars: [Char], index: Size) -> Bool {
+  if index == 0 { starts_phrase(chars[0]) } else { continues_phrase(chars, index - 1) }
 }
 
 fn symbol_for(char: Char) -> Symbol? {
@@ -171,13 +198,11 @@ fn symbol_for(char: Char) -> Symbol? {
 
 fn refusal(char: Char) -> Text {
   if char == '\t' { return "a tab has no fixed width, so use spaces" }
-  shown = if unicode.is_printable(char) {
-    "\"{char}\""
-  } else {
-    "U+{Int(char).hex(4).upper_ascii()}"
-  }
+  "{shown(char)} isn't a wall (+ - | # =), a door (/), the column (@) or part of a label"
+}
 
-  "{shown} isn't a wall (+ - | # =), a door (/), the column (@) or part of a label"
+fn shown(char: Char) -> Text {
+  if unicode.is_printable(char) { "\"{char}\"" } else { "U+{Int(char).hex(4).upper_ascii()}" }
 }
 
 fn marks_of(typed: Grid<Symbol>) -> Grid<Mark> {

@@ -1,4 +1,3 @@
-import ./drawings
 import ./samples
 
 const sample = """
@@ -111,6 +110,21 @@ test "a mistake in the table is refused with its line" {
 
 fn table_with(name: Str) -> Text {
   "room,sound,use\n\"{name.replace(`"`, `""`)}\",quiet,private"
+}
+
+test "a name that no label could match is refused, with what's wrong with it" {
+  (name, flaw) = each(
+    ("bed&den", `"&" joins two labels, so give each its own row`),
+    ("w.c.", `"." can't be part of a label`),
+    ("bed;1", `";" can't be part of a label`),
+    ("bed\u{200b}", "U+200B can't be part of a label"),
+    ("bed (small)", `"(" can't start a word of a label`),
+    ("-bed", `"-" can't start a word of a label`),
+    ("bed - 2", `"-" can't start a word of a label`),
+    ("bed-", `"-" needs a letter or a digit after it`),
+    ("kids' room", `"'" needs a letter or a digit after it`),
+  )
+  expect error_in(table_with(name)) == "types:2:1: no label can match \"{name}\": {flaw}"
 }
 
 // Whether a room in which that's typed gets one label, which is in the table.
