@@ -1125,6 +1125,36 @@ test "a table is refused if no label could match one of its names" with scenario
   )
 }
 
+test "a comment after a no-break or full-width space moves no rooms" with scenarios {
+  plan = """
+    floor 1
+    @-------+
+    |hallway|
+    +-------+
+    \u{a0}; The annex,
+     \u{3000}; which was built later.
+    +---+
+    |gym|
+    +---+
+    floor 2
+    @-------+
+    |hallway|
+    +-------+
+    +---+
+    |bed|
+    +---+
+    """
+  stdout = """
+    Floors with floating floor, rated 65 dB: area 3, cost 255
+      65 dB  3  floor 1 gym (a.plan:8:2)  below  2A bed (a.plan:15:2)
+
+    4 rooms, 1 apartment, 4 shared boundaries: 1 needing attention, 0 warnings
+    Total cost 255, leaving 0 boundaries untreated
+
+    """
+  expect_run(few_types, plan, "--schedule catalog.csv", CommandResult { exit_code: 1, stdout })
+}
+
 test "a reader that goes away ends the tool with 141" with scenarios {
   with_plan(two_floors, () => {
     process = start_command("-t types p")
