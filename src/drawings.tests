@@ -21,6 +21,37 @@ test "a comment's line leaves no gap in the walls" {
   expect floor.place(floor.column).text() == "plan:4:2"
 }
 
+// Each whitespace character that a drawing accepts inside a row.
+fn accepted_spaces() -> List<Char> {
+  List
+    .filled_by(0x1_0000, code => u32(code))
+    .filter_map(code => Char.of(code))
+    .filter(
+      char => char.is_space() and char != '\n' and error_in("floor 1\n@{char}|") == "no error"
+    )
+}
+
+// A plan with the same line above each of its own.
+fn parse_with_extra(line: Str) -> List<Drawing> {
+  lines = ["floor 1", "@---+", "|bed|", "+---+", "", "floor 2", "@"]
+  parse("plan", lines.map(own => "{line}\n{own}\n").join(""))
+}
+
+test "indenting a comment with any spaces that a drawing accepts changes nothing" {
+  spaces = accepted_spaces()
+  expect spaces.size >= 3
+  for first in spaces {
+    for indent in ["{first}"] + spaces.map(second => "{first}{second}") {
+      expect parse_with_extra("{indent}; a note") == parse_with_extra("; a note")
+    }
+  }
+}
+
+test "a line of dots is a row even with a comment, and so is a line of spaces without one" {
+  line = each(".; a note", " . ; a note", " ", "\u{a0}", "\u{3000}")
+  expect parse("plan", "floor 1\n{line}\n@")[0].column == Point { x: 0, y: 1 }
+}
+
 // The drawing as it's read, with # for a wall, D for a door and . for a space.
 fn read_as(lines: [Str]) -> List<Text> {
   rows = parse("plan", "floor 1\n{lines.join("\n")}")[0].marks.rows
