@@ -59,7 +59,9 @@
   onto a wall gets its own warning, even if its door also opens onto more than two rooms.
 - A diagonal wall is measured by its steps, across and down.
 - The marked column is a cell of wall, so inside a room it takes one cell from the room's area.
-- A line that only holds a comment isn't a row of the plan, but a blank line is.
+- A line that only holds a comment, after any plain, no-break or full-width spaces, isn't a row of
+  the plan, and may come before the first heading. A blank line is a row, and so is one with a `.`
+  before its comment.
 - A room's number starts with a digit and has at most one letter, as in `2b`. Any other word, such
   as `2nd`, is a label or part of one, and so is a number that the table has as a room's name.
 - A room that can't be read (no label, two labels, or one that's not in the table) joins no

@@ -46,7 +46,8 @@ fn sections(file: Str, text: Str) -> List<Section> {
     place = Place { file, line: index + 1 }
     (before_comment, comment) = whole_line.cut(';')
     line = before_comment.trim_end()
-    if line.is_empty() and (comment is not none or found.is_empty()) { continue }
+    is_only_comment = comment is not none and line.chars.all(char => is_drawing_space(char))
+    if is_only_comment or (line.is_empty() and found.is_empty()) { continue }
 
     if floor_number(line, place) is some(number) {
       found.push(Section { number, heading: place })
@@ -185,9 +186,13 @@ fn starts_word(chars: [Char], index: Size) -> Bool {
   if index == 0 { starts_phrase(chars[0]) } else { continues_phrase(chars, index - 1) }
 }
 
+// A plain, no-break or full-width space.
+fn is_drawing_space(char: Char) -> Bool { char is ' ' | '\u{a0}' | '\u{3000}' }
+
 fn symbol_for(char: Char) -> Symbol? {
+  if is_drawing_space(char) { return :space }
   match char {
-    ' ' | '.' | '\u{a0}' | '\u{3000}' => :space
+    '.' => :space
     '+' | '-' | '|' | '#' | '=' | '\u{2500}'..='\u{259f}' => :wall  // Box drawing and blocks.
     '/' => :slash
     '\\' => :backslash
