@@ -90,7 +90,7 @@ test "an & beside a number by itself is refused" {
   phrase = each("bed 1 & 2", "10001 & bed", "1 2 3 & 4", "a & b &2b", "寝室1 & 2")
   expect building_of(samples.floor(1, phrase)) fails InputError {
     place: Place { file: "plan", line: 3, column: 8 },
-    message: `"&" isn't a wall (+ - | # =), a door (/), the column (@) or part of a label`,
+    message: samples.ampersand_refusal,
   }
 }
 

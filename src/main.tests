@@ -1155,6 +1155,11 @@ test "a comment after a no-break or full-width space moves no rooms" with scenar
   expect_run(few_types, plan, "--schedule catalog.csv", CommandResult { exit_code: 1, stdout })
 }
 
+test "the refusal of an & before a number says where an & goes" with scenarios {
+  plan = "floor 1\n@-----------+\n| bed 1 & 2 |\n+-----------+\n"
+  expect_run(few_types, plan, "", refusal("a.plan:3:9: {samples.ampersand_refusal}"))
+}
+
 test "a reader that goes away ends the tool with 141" with scenarios {
   with_plan(two_floors, () => {
     process = start_command("-t types p")

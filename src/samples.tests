@@ -25,3 +25,6 @@ pub fn floor(number: Int, row: Str) -> Text {
   edge = "-".repeat(row.size)
   "floor {number}\n@{edge}+\n|{row}|\n+{edge}+\n"
 }
+
+pub const ampersand_refusal = `"&" goes between two labels, on one line and with at most one space `
+  + `on each side, as in "bed 1 & bed 2"`
