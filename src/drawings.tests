@@ -1,3 +1,5 @@
+import ./samples
+
 fn phrases_in(row: Str) -> List<(Text, Int)> {
   parse("plan", "floor 1\n@\n{row}")[0].phrases.map(phrase => (phrase.text, phrase.at.x))
 }
@@ -97,8 +99,7 @@ test "any other & is refused" {
     "|bed/& kit",
     "|    &",
   )
-  expect error_in("floor 1\n@\n{row}\n|kit")
-    == `plan:3:6: "&" isn't a wall (+ - | # =), a door (/), the column (@) or part of a label`
+  expect error_in("floor 1\n@\n{row}\n|kit") == "plan:3:6: {samples.ampersand_refusal}"
 }
 
 test "cells follow the width on screen" {

@@ -918,8 +918,7 @@ test "an open-plan label can't go on to the next line" with scenarios {
     | living            |
     +-------------------+
     """
-  message = `"&" isn't a wall (+ - | # =), a door (/), the column (@) or part of a label`
-  expect_open_plan(plan, "", refusal("a.plan:3:11: {message}"))
+  expect_open_plan(plan, "", refusal("a.plan:3:11: {samples.ampersand_refusal}"))
 }
 
 test "an open-plan hallway is only common if two apartments share it" with scenarios {
