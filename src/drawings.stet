@@ -203,6 +203,11 @@ fn symbol_for(char: Char) -> Symbol? {
 
 fn refusal(char: Char) -> Text {
   if char == '\t' { return "a tab has no fixed width, so use spaces" }
+  if char == '&' {
+    return `"&" goes between two labels, on one line and with at most one space on each side, `
+      + `as in "bed 1 & bed 2"`
+  }
+
   "{shown(char)} isn't a wall (+ - | # =), a door (/), the column (@) or part of a label"
 }
 
