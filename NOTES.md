@@ -4,11 +4,6 @@
 - Should a table be refused for a name that ends in an apostrophe, such as `kids'`? The label
   `kids'2` matches it, and the owner asked that any name that a label can match be accepted, so for
   now it is. But a drawing refuses `kids'` without a number, which falls short of rule 15.
-- Should an open-plan room with a private part and a common one, such as `entry & hallway`, join the
-  rooms that its doors lead to? The ticket on open-plan rooms makes it private, but then two
-  neighbors' doors to it would merge their apartments, against rule 5. So for now it's common where
-  that would happen, and private everywhere else. The price is that `living & stairs` can't hold an
-  apartment together, since its bedroom and its bath look just like two neighbors.
 
 ## Rules that must always hold
 1. Wherever a noisy room meets someone else's bedroom, at a wall, a floor or a shaft, I'm told, even
@@ -72,6 +67,8 @@
   label. As in any phrase, one word that isn't in the table makes all of it one unknown label.
 - A number by itself isn't a label, so the `&` in `bed 1 & 2` is refused.
 - Any spacing between the words of a name in the table is typed as one plain space in a label.
+- A partly common room such as `living & stairs` can't hold an apartment together, since its bedroom
+  and its bath look just like two neighbors.
 - In counting the apartments that a partly common open-plan room has doors to, each other such room
   is an apartment of its own.
 - A room's name is cut to 60 characters, except in a warning, which gives all its labels.

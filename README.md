@@ -77,6 +77,8 @@ Every other slash is a door. So two doors on the two sides of a corner stay door
 slanting wall is typed with the opposite slash. A lone slash can't be told from a door, even if it's
 all that's left of a slanting wall on one side of its door. Nor can one that ends a slanting wall
 inside a straight one. Type those with `#`, and a slanting wall that's more than one cell thick too.
+Also type a slanting wall with `#` if it's steeper or shallower than the diagonal. Otherwise some of
+its slashes are read as doors, which can merge two homes with no warning.
 
 Door slashes that touch, side by side or one above the other, are one door, however wide or deep. If
 it opens onto more than two rooms in all, it joins none, since one may be the hallway. It gets one
@@ -106,6 +108,9 @@ A wall or a floor is listed if it has a noisy room on one side and a quiet one o
 they aren't in the same apartment. A shaft is taken to carry noise along its whole height. Its sides
 are listed where noise gets in and where someone else would hear it, whether that noise is a room's
 or the shaft's own. A size is a wall's length after `beside`, or an area after `above` or `below`.
+
+Noise isn't followed through two shafts. So `|gym|duct|duct|bed|` is all clear, even with a door
+between the ducts, and you have to check such a route yourself.
 
 A floor's area is the cells that two rooms on consecutive floors have in common. If they have none,
 they share a strip of floor wherever a cell of one lies straight beside a cell of the other, and
@@ -273,6 +278,7 @@ src/schedule_rules.stet.
 - Reading the plans, the table and the catalog, matching labels to room types, and giving each room
   its labels. So what makes a slash a wall or a door, and a room noisy, quiet, private or a shaft,
   is tested, and what follows is proved.
+- Which names a table accepts, and that each can then be typed as a label. Which lines are comments.
 - Which `&` is accepted, finding an open-plan label's parts, and what an unknown part or a shaft
   does to it. So it's only tested that their order changes nothing else in what's printed.
 - The other warnings, and a room's area, place and name.
@@ -286,7 +292,8 @@ The tests compare the whole report, the whole schedule and the exit code with a 
 generated buildings with walls up to four cells thick. A second model checks the rooms, lengths,
 areas and doors of irregular plans, though it follows the same rules for reading a slash and
 crossing a wall as the code does. Other tests turn and mirror plans, retype slanting walls with `#`,
-shuffle an open-plan label's parts, damage the input, try the width of each character, schedule a
-shaft of 100,000 floors, and run a building of 90,000 rooms, which takes about a second.
+shuffle an open-plan label's parts, damage the input, try each character in a drawing and in a
+table's name, schedule a shaft of 100,000 floors, and run a building of 90,000 rooms, which takes
+about a second.
 
 That each door and boundary names rooms that exist is also checked at run time.
