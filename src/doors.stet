@@ -1,10 +1,10 @@
 // Finds the doors that open onto more than two rooms. Slashes that touch, side by side or one above
 // the other, are one door.
 import ./drawings { Mark }
-import ./enclosures { is_open, is_sealed }
-import ./geometry { is_ambiguous, is_same_door, is_slash, opens_onto, splits_no_door, touches }
+import ./enclosures { is_open }
+import ./geometry { is_ambiguous, is_same_door, is_slash, opens_onto, touches }
 import ./grid { Grid, Point }
-import ./layout { Layout, fits, has, is_finished }
+import ./layout { Cell, Layout, fits, has, is_finished }
 
 // `has_slash` marks all their slashes, and `firsts` has each door's first one in reading order.
 pub data AmbiguousDoors { has_slash: Grid<Bool>, firsts: List<Point> }
@@ -51,13 +51,11 @@ pub spec fn marks_ambiguous(grid: Grid<Bool>, floor: Layout) -> Bool {
 fn only_doors_open(floor: Layout) -> Grid<Mark> {
   claim has_only_doors_open(result, floor)
 
-  Grid {
-    rows: floor.cells.rows.map(row => row.map(cell => if cell is :door {
-      Mark.space
-    } else {
-      :wall
-    })),
-  }
+  Grid { rows: floor.cells.rows.map(row => row.map(cell => open_if_door(cell))) }
+}
+
+fn open_if_door(cell: Cell) -> Mark {
+  if cell is :door { :space } else { :wall }
 }
 
 spec fn has_only_doors_open(marks: Grid<Mark>, floor: Layout) -> Bool {
@@ -82,10 +80,6 @@ fn opens_onto_three_rooms(floor: Layout, door: [Point]) -> Bool {
 
   rooms = rooms_beside(floor, door).keys()
   prove every slash in door {
-    every room: Size { rooms.has(room) == opens_onto(floor, slash, room) }
-  }
-
-  prove every slash in door {
     if rooms.size > 2 {
       opens_onto(floor, slash, rooms[0])
         and opens_onto(floor, slash, rooms[1])
@@ -102,11 +96,7 @@ fn rooms_beside(floor: Layout, door: [Point]) -> Set<Size> {
   }
 
   var rooms = Set<Size>()
-  for at, slash in door {
-    invariant every room: Size {
-      rooms.has(room) == any done in door[..at] { touches(floor, done.x, done.y, room) }
-    }
-
+  for slash in door {
     for step in layout.neighbor_steps {
       if floor.at(slash.plus(step)) is :room(room) { rooms.add(room) }
     }
@@ -128,8 +118,4 @@ proof fn a_region_is_a_door(floor: Layout, marks: Grid<Mark>, first: Point, door
   }
 
   claim is_whole_door(floor, door)
-
-  prove every area: [Point] { splits_no_door(floor, area) == is_sealed(marks, area) }
-
-  prove splits_no_door(floor, door)
 }

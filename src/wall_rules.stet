@@ -6,7 +6,7 @@ import ./floor_rules { distant_rooms_share_no_floor }
 import ./geometry {
   ceiling_area, shared_units, units_below, are_rooms, are_staggered, cell_at, cell_from,
   facing_units, is_solid, is_stagger, is_unit, row_units, stagger_at, unit_at, wall_length, touches,
-  point_from, are_linked, is_ambiguous, is_same_door, opens_onto,
+  point_from, is_ambiguous, is_same_door, opens_onto,
 }
 import ./grid { Point }
 import ./layout { Layout }
@@ -55,7 +55,7 @@ pub proof fn a_corner_is_not_shared(floor: Layout, rooms: Pair, a: Rectangle, b:
 
   no_units(floor, rooms, floor.cells.rows.size)
 
-  // A staggered strip would have to run through the two corner cells, which aren't wall.
+  // A staggered strip would have to run through the two corner cells, which are the rooms' own.
   (row, other_row) = if a.top < b.top { (a.bottom - 1, b.top) } else { (a.top, b.bottom - 1) }
   prove are_rooms(cell_at(floor, a.right - 1, row), cell_at(floor, b.left, other_row), rooms)
   prove every x: Int, y: Int, side: Int, distance: Int {
@@ -224,7 +224,6 @@ pub proof fn a_door_to_the_hallway_leads_nowhere_else(
     a_line_is_one_door(floor, x, y, direction, distance - 1)
     prove opens_onto(floor, first, rooms.first) and opens_onto(floor, first, rooms.second)
     prove opens_onto(floor, first, hallway) or opens_onto(floor, last, hallway)
-    prove opens_onto(floor, first, hallway)
   }
 }
 
@@ -244,11 +243,7 @@ proof fn a_run_is_one_door(floor: Layout, run: [Point], last: Int) {
   require is_run_of_slashes(floor, run), 0 <= last < run.size
   claim is_same_door(floor, run[0], run[last])
 
-  if last > 0 {
-    a_run_is_one_door(floor, run, last - 1)
-    prove are_linked(floor, run[last - 1], run[last])
-      and are_linked(floor, run[last], run[last - 1])
-  }
+  if last > 0 { a_run_is_one_door(floor, run, last - 1) }
 }
 
 proof fn a_line_is_one_door(floor: Layout, x: Int, y: Int, direction: Direction, last: Int) {
@@ -256,11 +251,7 @@ proof fn a_line_is_one_door(floor: Layout, x: Int, y: Int, direction: Direction,
     every depth in 1..last + 1 { cell_from(floor, x, y, direction, depth, 0) is :door }
   claim is_same_door(floor, point_from(x, y, direction, 1), point_from(x, y, direction, last))
 
-  if last > 1 {
-    a_line_is_one_door(floor, x, y, direction, last - 1)
-    (a, b) = (point_from(x, y, direction, last - 1), point_from(x, y, direction, last))
-    prove are_linked(floor, a, b) and are_linked(floor, b, a)
-  }
+  if last > 1 { a_line_is_one_door(floor, x, y, direction, last - 1) }
 }
 
 // Nothing is counted twice. Two rooms share just a wall if they're on one floor, and otherwise just
