@@ -27,7 +27,8 @@
 11. I never pay for a treatment where a cheaper one meets the need.
 12. The order of an open-plan label's parts changes nothing but the room's name.
 13. Open-plan rooms change no answer for a plan with no `&`.
-14. Rooms that are one cell out of line share their unit of wall whether or not I draw their corners.
+14. Rooms that are one cell out of line share their unit of wall whether or not I draw their
+    corners.
 15. If my table is accepted, I can use any of its rows by typing its name in a room. The open
     question above has the one exception.
 

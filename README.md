@@ -97,7 +97,8 @@ The table is a CSV file, such as [examples/types.csv](examples/types.csv), with 
 
 - `room` is the label. Its words are made of letters and digits, with any `-`, `_` or apostrophe
   between two of those. A table is refused if no label could match one of its names, such as
-  `living/bed` or `kitchen & living`, whether or not the plan uses it.
+  `living/bed` or `kitchen & living`, whether or not the plan uses it. A name that ends in an
+  apostrophe is accepted, but has to be typed with a number, as in `kids'2`.
 - `sound` is `noisy`, `quiet`, `both` (as for a studio) or `neutral`.
 - `use` is `private`, `common` or `shaft`. Doors join private rooms into apartments, so a hallway
   that neighbors share has to be `common`.
@@ -221,8 +222,8 @@ Boundaries:
   their shapes. In a wall that's three cells thick or more, [NOTES.md](NOTES.md) says which count.
 - Two rectangular rooms that face each other through a solid wall share its full length, even if
   their corners aren't drawn.
-- Two rectangular rooms that just miss facing each other, by one cell, share 1 unit of wall. That holds
-  whether or not their corners are drawn.
+- Two rectangular rooms that just miss facing each other, by one cell, share 1 unit of wall. That
+  holds whether or not their corners are drawn.
 - For those last two rules, a wall that's three cells thick or more needs its middle to reach past
   the rooms.
 - Rooms that only touch at a corner share nothing. This is proved for rooms of any shape that have a

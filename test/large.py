@@ -82,7 +82,7 @@ rooms = 2 * pairs
 expect_summary([zigzag], summary(rooms, rooms, rooms - 1, rooms - 1, 0))
 
 # The same, with none of their corners drawn.
-zigzag = ["@", " ---      " * pairs, "|bed| --- " * pairs, " --- |kit|" * pairs, "      --- " * pairs]
+zigzag = ["@"] + [row * pairs for row in (" ---      ", "|bed| --- ", " --- |kit|", "      --- ")]
 expect_summary([zigzag], summary(rooms, rooms, rooms - 1, rooms - 1, 0))
 
 # Two rooms of a million cells each, one above the other, with a wall of a million cells behind.
