@@ -151,7 +151,7 @@ fn expect_accepted_only_if_usable(name: Str) {
     return
   }
 
-  // A name that ends in an apostrophe has to be typed with a number. NOTES.md asks about that.
+  // A name that ends in an apostrophe is accepted, but has to be typed with a number.
   number = if key.ends_with("'") or key.ends_with("’") { "2" } else { "" }
   expect types.knows("{key}{number}")
 }
