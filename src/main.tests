@@ -5,8 +5,61 @@ import ./model { Small }
 import ./model_report { Offer, Tower, typed_catalog }
 import ./samples
 
-fn with_plan(plan: Str, scene: fn()) {
-  scenarios.run(main, autostart: false, files: [("types", samples.types_csv), ("p", plan)], scene)
+// The short names of samples.tests, and the longer ones that a user would type.
+const types_csv = samples.types_csv + """
+
+  bedroom,quiet,private,,30
+  study,quiet,private,,35
+  kitchen,noisy,private,75,
+  living,noisy,private,80,
+  living room,noisy,private,80,
+  bath,noisy,private,70,
+  music,noisy,private,95,
+  pantry,noisy,private,28,
+  studio,both,private,80,30
+  entry,neutral,private,,
+  closet,neutral,private,,
+  hallway,neutral,common,,
+  stairs,noisy,common,72,
+  """
+
+const catalog_csv = """
+  name,for,rating,cost
+  single stud,wall,35,40
+  double board,wall,50,65
+  twin stud,wall,60,110
+  plain slab,floor,50,30
+  floating floor,floor,65,85
+  """
+
+// Plays the scene on a machine that has types.csv and catalog.csv.
+fn on_machine(scene: fn()) {
+  files: [(Str, [u8])] = [("types.csv", types_csv), ("catalog.csv", catalog_csv)]
+  scenarios.run(main, autostart: false, files: files, scene)
+}
+
+// Runs the command on one plan, which is saved as a.plan.
+fn run_on(
+  plan: Str,
+  flags: Str = "",
+  types: Str = types_csv,
+  catalog: Str = catalog_csv,
+) -> CommandResult {
+  var outcome = CommandResult {}
+  on_machine(() => {
+    write_file("a.plan", plan)
+    write_file("types.csv", types)
+    write_file("catalog.csv", catalog)
+    outcome = run_command("{flags} --types types.csv a.plan")
+  })
+
+  outcome
+}
+
+const scheduled = "--schedule catalog.csv"
+
+fn refusal(message: Str) -> CommandResult {
+  CommandResult { exit_code: 2, stderr: "noisy-neighbor: {message}\n" }
 }
 
 const two_floors = """
@@ -21,23 +74,21 @@ const two_floors = """
   """
 
 test "the report lists walls and floors, with the noisy room first" with scenarios {
-  expected = """
+  stdout = """
     Walls, by length in grid units
-      1  1A kit (p:3:6)        beside  1B bed (p:3:10)
-      1  floor 1 gym (p:3:14)  beside  1B bed (p:3:10)
-      1  2A den (p:7:2)        beside  2B den (p:7:6)   both ways
+      1  1A kit (a.plan:3:6)        beside  1B bed (a.plan:3:10)
+      1  floor 1 gym (a.plan:3:14)  beside  1B bed (a.plan:3:10)
+      1  2A den (a.plan:7:2)        beside  2B den (a.plan:7:6)   both ways
 
     Floors, by area in grid cells
-      3  2A den (p:7:2)   above  1A bed (p:3:2)
-      3  1A kit (p:3:6)   below  2B den (p:7:6)
-      3  2B kit (p:7:10)  above  1B bed (p:3:10)
+      3  2A den (a.plan:7:2)   above  1A bed (a.plan:3:2)
+      3  1A kit (a.plan:3:6)   below  2B den (a.plan:7:6)
+      3  2B kit (a.plan:7:10)  above  1B bed (a.plan:3:10)
 
     7 rooms, 4 apartments, 8 shared boundaries: 6 needing attention, 0 warnings
 
     """
-  with_plan(two_floors, () => {
-    expect run_command("--types types p") == CommandResult { exit_code: 1, stdout: expected }
-  })
+  expect run_on(two_floors) == CommandResult { exit_code: 1, stdout }
 }
 
 test "each shaft has a section of its own" with scenarios {
@@ -59,20 +110,18 @@ test "each shaft has a section of its own" with scenarios {
     |lift |bed|
     +-----+---+
     """
-  expected = """
+  stdout = """
     Shaft: duct on floors 1 to 2, which carries noise
-      1  1A kit (p:3:2)   beside  floor 1 duct (p:3:6)  noisy
-      1  2A den (p:7:11)  beside  floor 2 duct (p:7:6)  both
-      4  3A bed (p:11:6)  above   floor 2 duct (p:7:6)  quiet
+      1  1A kit (a.plan:3:2)   beside  floor 1 duct (a.plan:3:6)  noisy
+      1  2A den (a.plan:7:11)  beside  floor 2 duct (a.plan:7:6)  both
+      4  3A bed (a.plan:11:6)  above   floor 2 duct (a.plan:7:6)  quiet
 
     Shaft: lift on floor 4, which makes and carries noise
-      1  3A bed (p:11:6)  below   floor 4 lift (p:15:2)  quiet
-      1  4A bed (p:15:8)  beside  floor 4 lift (p:15:2)  quiet
+      1  3A bed (a.plan:11:6)  below   floor 4 lift (a.plan:15:2)  quiet
+      1  4A bed (a.plan:15:8)  beside  floor 4 lift (a.plan:15:2)  quiet
 
     """
-  with_plan(plan, () => {
-    expect run_command("-t types p").stdout.starts_with(expected)
-  })
+  expect run_on(plan).stdout.starts_with(stdout)
 }
 
 test "--all lists every room by apartment, and every boundary" with scenarios {
@@ -84,31 +133,30 @@ test "--all lists every room by apartment, and every boundary" with scenarios {
     |kit/hall|
     +---+----+
     """
-  expected = """
+  stdout = """
     All rooms, by area in grid cells
-      3  1A bed (p:3:2)       quiet  private
-      3  1A kit (p:5:2)       noisy  private
-      4  1A hall (p:5:6)             private
-      4  floor 1 way (p:3:6)         common
+      3  1A bed (a.plan:3:2)       quiet  private
+      3  1A kit (a.plan:5:2)       noisy  private
+      4  1A hall (a.plan:5:6)             private
+      4  floor 1 way (a.plan:3:6)         common
 
     All shared boundaries
-      1  1A bed (p:3:2)       beside  floor 1 way (p:3:6)
-      3  1A bed (p:3:2)       beside  1A kit (p:5:2)
-      4  floor 1 way (p:3:6)  beside  1A hall (p:5:6)
-      1  1A kit (p:5:2)       beside  1A hall (p:5:6)
+      1  1A bed (a.plan:3:2)       beside  floor 1 way (a.plan:3:6)
+      3  1A bed (a.plan:3:2)       beside  1A kit (a.plan:5:2)
+      4  floor 1 way (a.plan:3:6)  beside  1A hall (a.plan:5:6)
+      1  1A kit (a.plan:5:2)       beside  1A hall (a.plan:5:6)
 
     4 rooms, 1 apartment, 4 shared boundaries: 0 needing attention, 0 warnings
 
     """
-  with_plan(plan, () => {
-    expect run_command("-t types --all p") == CommandResult { stdout: expected }
-  })
+  expect run_on(plan, "--all") == CommandResult { exit_code: 0, stdout }
 }
 
 test "floors may be in several files, in any order" with scenarios {
-  with_plan("floor 2\n@---+\n|bed|\n+---+", () => {
+  on_machine(() => {
+    write_file("p", "floor 2\n@---+\n|bed|\n+---+")
     write_file("q", "floor 1\n@---+\n|bed|\n+---+")
-    expect run_command("-t types p q") == CommandResult {
+    expect run_command("-t types.csv p q") == CommandResult {
       stdout: "2 rooms, 2 apartments, 1 shared boundary: 0 needing attention, 0 warnings\n",
     }
   })
@@ -116,21 +164,19 @@ test "floors may be in several files, in any order" with scenarios {
 
 test "warnings alone keep a plan from being all clear" with scenarios {
   plan = "floor 1\n@--------+-+---+\n|bed  kit| |bde| bed\n+--------+-+---+\nfloor 3\n@"
-  expected = """
+  stdout = """
     Warnings
-      p:3:2: possible missing wall: one enclosure has the labels bed + kit
-      p:3:11: this room has no label, so it wasn't checked
-      p:3:13: "bde" isn't in the table of room types, so this room wasn't checked
-      p:3:18: "bed" isn't in an enclosed room: is there a gap in a wall?
-      p:5:1: floor 2 is missing, so nothing was checked between 1 and 3
-      p:5:1: floor 3 has no enclosed rooms
+      a.plan:3:2: possible missing wall: one enclosure has the labels bed + kit
+      a.plan:3:11: this room has no label, so it wasn't checked
+      a.plan:3:13: "bde" isn't in the table of room types, so this room wasn't checked
+      a.plan:3:18: "bed" isn't in an enclosed room: is there a gap in a wall?
+      a.plan:5:1: floor 2 is missing, so nothing was checked between 1 and 3
+      a.plan:5:1: floor 3 has no enclosed rooms
 
     3 rooms, 0 apartments, 2 shared boundaries: 0 needing attention, 6 warnings
 
     """
-  with_plan(plan, () => {
-    expect run_command("-t types p") == CommandResult { exit_code: 1, stdout: expected }
-  })
+  expect run_on(plan) == CommandResult { exit_code: 1, stdout }
 }
 
 test "a door that opens onto three rooms is reported, and its wall is listed" with scenarios {
@@ -142,38 +188,17 @@ test "a door that opens onto three rooms is reported, and its wall is listed" wi
     |bed/kit|
     +---+---+
     """
-  expected = """
+  stdout = """
     Walls, by length in grid units
-      1  1B kit (p:5:6)  beside  1A bed (p:5:2)
+      1  1B kit (a.plan:5:6)  beside  1A bed (a.plan:5:2)
 
     Warnings
-      p:5:5: this door opens onto more than two rooms, so it joins none
+      a.plan:5:5: this door opens onto more than two rooms, so it joins none
 
     3 rooms, 2 apartments, 3 shared boundaries: 1 needing attention, 1 warning
 
     """
-  with_plan(plan, () => {
-    expect run_command("-t types p") == CommandResult { exit_code: 1, stdout: expected }
-  })
-}
-
-const long_named_types = """
-  room,sound,use
-  bed,quiet,private
-  kitchen,noisy,private
-  bath,noisy,private
-  closet,neutral,private
-  hallway,neutral,common
-  gym,noisy,common
-  duct,neutral,shaft
-  """
-
-fn expect_report(plan: Str, exit_code: Int, stdout: Str) {
-  with_plan("", () => {
-    write_file("types.csv", long_named_types)
-    write_file("a.plan", plan)
-    expect run_command("--types types.csv a.plan") == CommandResult { exit_code, stdout }
-  })
+  expect run_on(plan) == CommandResult { exit_code: 1, stdout }
 }
 
 test "a slanting wall that's typed with slashes parts two apartments" with scenarios {
@@ -188,14 +213,14 @@ test "a slanting wall that's typed with slashes parts two apartments" with scena
     | hallway         |
     +-----------------+
     """
-  expected = """
+  stdout = """
     Walls, by length in grid units
       6  1A kitchen (a.plan:3:3)  beside  1B bed (a.plan:6:15)
 
     3 rooms, 2 apartments, 3 shared boundaries: 1 needing attention, 0 warnings
 
     """
-  expect_report(plan, 1, expected)
+  expect run_on(plan) == CommandResult { exit_code: 1, stdout }
 }
 
 test "a door in a slanting wall is typed with the opposite slash" with scenarios {
@@ -209,14 +234,14 @@ test "a door in a slanting wall is typed with the opposite slash" with scenarios
     |          \\         \\    |
     +-------------------------+
     """
-  expected = """
+  stdout = """
     Walls, by length in grid units
       8  1B kitchen (a.plan:3:20)  beside  1A bed (a.plan:3:13)
 
     3 rooms, 2 apartments, 2 shared boundaries: 1 needing attention, 0 warnings
 
     """
-  expect_report(plan, 1, expected)
+  expect run_on(plan) == CommandResult { exit_code: 1, stdout }
 }
 
 test "two doors on the two sides of a corner stay doors" with scenarios {
@@ -229,11 +254,11 @@ test "two doors on the two sides of a corner stay doors" with scenarios {
     | bath          |
     +---------------+
     """
-  expected = """
+  stdout = """
     3 rooms, 1 apartment, 3 shared boundaries: 0 needing attention, 0 warnings
 
     """
-  expect_report(plan, 0, expected)
+  expect run_on(plan) == CommandResult { exit_code: 0, stdout }
 }
 
 // A straight run of a wall that zigzags down the page. Any door is in its third row.
@@ -260,17 +285,13 @@ fn zigzag_floor(slants: [Slant], left: Str, right: Str, uses_slashes: Bool) -> T
 test "a slanting wall gives the same report in slashes as in #" (lower: [Slant; 3], upper: Slant)
     with scenarios {
   (left, right) = each(("kit", "bed"), ("bed", "gym"), ("寝室", "den"))
-  with_plan("", () => {
-    outcomes = [true, false].map(uses_slashes => {
-      floors =
-        [lower[..], [upper][..]].map(slants => zigzag_floor(slants, left, right, uses_slashes))
-      write_file("p", "floor 1\n{floors[0]}floor 2\n{floors[1]}")
-      run_command("-t types --all p")
-    })
-
-    expect outcomes[0] == outcomes[1]
-    expect outcomes[0].stdout.contains("\n4 rooms, ")
+  outcomes = [true, false].map(uses_slashes => {
+    floors = [lower[..], [upper][..]].map(slants => zigzag_floor(slants, left, right, uses_slashes))
+    run_on("floor 1\n{floors[0]}floor 2\n{floors[1]}", "--all")
   })
+
+  expect outcomes[0] == outcomes[1]
+  expect outcomes[0].stdout.contains("\n4 rooms, ")
 }
 
 test "a bedroom that overlaps the gym below by a strip is listed" with scenarios {
@@ -292,14 +313,14 @@ test "a bedroom that overlaps the gym below by a strip is listed" with scenarios
     |             |
     +-------------+
     """
-  expected = """
+  stdout = """
     Floors, by area in grid cells
       13  floor 1 gym (a.plan:3:3)  below  2A bed (a.plan:14:3)
 
     4 rooms, 1 apartment, 5 shared boundaries: 1 needing attention, 0 warnings
 
     """
-  expect_report(plan, 1, expected)
+  expect run_on(plan) == CommandResult { exit_code: 1, stdout }
 }
 
 test "rooms on two floors that only overlap at a corner share nothing" with scenarios {
@@ -316,11 +337,11 @@ test "rooms on two floors that only overlap at a corner share nothing" with scen
          | bed |
          +-----+
     """
-  expected = """
+  stdout = """
     2 rooms, 1 apartment, 0 shared boundaries: 0 needing attention, 0 warnings
 
     """
-  expect_report(plan, 0, expected)
+  expect run_on(plan) == CommandResult { exit_code: 0, stdout }
 }
 
 test "rooms that have cells in common get no strip as well" with scenarios {
@@ -338,14 +359,14 @@ test "rooms that have cells in common get no strip as well" with scenarios {
     |       |
     +-------+
     """
-  expected = """
+  stdout = """
     Floors, by area in grid cells
       13  floor 1 gym (a.plan:3:3)  below  2A bed (a.plan:9:3)
 
     2 rooms, 1 apartment, 1 shared boundary: 1 needing attention, 0 warnings
 
     """
-  expect_report(plan, 1, expected)
+  expect run_on(plan) == CommandResult { exit_code: 1, stdout }
 }
 
 test "ducts that only share a strip of floor are one shaft" with scenarios {
@@ -361,7 +382,7 @@ test "ducts that only share a strip of floor are one shaft" with scenarios {
                     |      |     |
                     +------+-----+
     """
-  expected = """
+  stdout = """
     Shaft: duct on floors 1 to 2, which carries noise
       2  1A kitchen (a.plan:3:3)  beside  floor 1 duct (a.plan:3:13)  noisy
       2  2A bed (a.plan:8:26)     beside  floor 2 duct (a.plan:8:19)  quiet
@@ -369,7 +390,7 @@ test "ducts that only share a strip of floor are one shaft" with scenarios {
     4 rooms, 2 apartments, 3 shared boundaries: 2 needing attention, 0 warnings
 
     """
-  expect_report(plan, 1, expected)
+  expect run_on(plan) == CommandResult { exit_code: 1, stdout }
 }
 
 test "only a warning's line grows with what's written in a room" with scenarios {
@@ -377,11 +398,9 @@ test "only a warning's line grows with what's written in a room" with scenarios 
   edge = "-".repeat(writing.size)
   rooms = "@---+----+{edge}+\n|bed|duct|{writing}|\n+---+----+{edge}+\n"
   above = "@{edge}---------+\n|{"den".pad_end(writing.size + 9)}|\n+{edge}---------+\n"
-  with_plan("floor 1\n{rooms}floor 2\n{above}", () => {
-    report = run_command("-t types --all p").stdout
-    expect report.contains("(p:3:11)  below   2A den")
-    expect report.lines().all(line => line.starts_with("  p:") or line.char_count() < 200)
-  })
+  report = run_on("floor 1\n{rooms}floor 2\n{above}", "--all").stdout
+  expect report.contains("(a.plan:3:11)  below   2A den")
+  expect report.lines().all(line => line.starts_with("  a.plan:") or line.char_count() < 200)
 }
 
 test "the whole report and the exit code agree with the model" (generated: Tower, lists_all: Bool)
@@ -402,12 +421,12 @@ fn expect_model_output(take tower: Tower, lists_all: Bool, offers: List<Offer>?)
   if each(false, true) { tower.mend() }
   expected = tower.expected(lists_all, offers)
   files = tower.files()
-  with_plan("", () => {
+  on_machine(() => {
     for (name, plan) in files { write_file(name, plan) }
-    var options: Text = if lists_all { "-t types --all" } else { "-t types" }
+    var options: Text = if lists_all { "-t types.csv --all" } else { "-t types.csv" }
     if offers is some(rows) {
-      write_file("catalog", typed_catalog(rows))
-      options.add(" --schedule catalog")
+      write_file("catalog.csv", typed_catalog(rows))
+      options.add(" {scheduled}")
     }
 
     outcome = run_command("{options} {files.map(file => file.0).join(" ")}")
@@ -416,56 +435,16 @@ fn expect_model_output(take tower: Tower, lists_all: Bool, offers: List<Offer>?)
   })
 }
 
-fn refusal(message: Str) -> CommandResult {
-  CommandResult { exit_code: 2, stderr: "noisy-neighbor: {message}\n" }
-}
-
 test "bad input exits with 2, and prints no report" with scenarios {
-  with_plan(two_floors, () => {
-    expect run_command("-t types x") == refusal("x: no such file or folder")
-    expect run_command("-t types p p") == refusal("p:1:1: floor 1 is already drawn at p:1:1")
+  on_machine(() => {
+    write_file("p", two_floors)
+    expect run_command("-t types.csv x") == refusal("x: no such file or folder")
+    expect run_command("-t types.csv p p") == refusal("p:1:1: floor 1 is already drawn at p:1:1")
     expect run_command("-t p p")
       == refusal("p:1:1: the first line has to name the columns room, sound and use")
     expect run_command("p").exit_code == 2
-    expect run_command("-t types").exit_code == 2
-  })
-}
-
-const rated_types = """
-  room,sound,use,level,limit
-  bedroom,quiet,private,,30
-  study,quiet,private,,35
-  kitchen,noisy,private,75,
-  living,noisy,private,80,
-  bath,noisy,private,70,
-  music,noisy,private,95,
-  pantry,noisy,private,28,
-  studio,both,private,80,30
-  den,both,private,85,40
-  entry,neutral,private,,
-  hallway,neutral,common,,
-  stairs,noisy,common,72,
-  gym,noisy,common,95,
-  lift,noisy,shaft,78,
-  duct,neutral,shaft,,
-  """
-
-const usual_catalog = """
-  name,for,rating,cost
-  single stud,wall,35,40
-  double board,wall,50,65
-  twin stud,wall,60,110
-  plain slab,floor,50,30
-  floating floor,floor,65,85
-  """
-
-fn expect_schedule(plan: Str, treatments: Str, stdout: Str, exit_code: Int = 1, flags: Str = "") {
-  with_plan("", () => {
-    write_file("types.csv", rated_types)
-    write_file("catalog.csv", treatments)
-    write_file("a.plan", plan)
-    expect run_command("{flags} --types types.csv --schedule catalog.csv a.plan")
-      == CommandResult { exit_code, stdout }
+    expect run_command("-t types.csv").exit_code == 2
+    expect run_command("-t types.csv --schedule x p") == refusal("x: no such file or folder")
   })
 }
 
@@ -513,7 +492,7 @@ test "a schedule gives each boundary's need, its treatment and the cost" with sc
     |           /                                       |
     +-----------+---------------------------------------+
     """
-  expected = """
+  stdout = """
     Walls with single stud, rated 35 dB: length 36, cost 1,440
       33 dB  2  floor 1 gym (a.plan:3:3)      beside  floor 1 duct (a.plan:3:25)
       33 dB  6  floor 1 gym (a.plan:3:3)      beside  floor 1 lift (a.plan:9:15)
@@ -542,7 +521,7 @@ test "a schedule gives each boundary's need, its treatment and the cost" with sc
     Total cost 5,510, leaving 0 boundaries untreated
 
     """
-  expect_schedule(plan, usual_catalog, expected)
+  expect run_on(plan, scheduled) == CommandResult { exit_code: 1, stdout }
 }
 
 test "ties go to the higher rating and the earlier row, and a need may be 0" with scenarios {
@@ -562,7 +541,7 @@ test "ties go to the higher rating and the earlier row, and a need may be 0" wit
     Board,wall,50,70
     Paint,wall,0,0
     """
-  expected = """
+  stdout = """
     Walls with Lining B, rated 55 dB: length 4, cost 280
       55 dB  2  1A studio (a.plan:3:3)  beside  1B den (a.plan:3:12)
       50 dB  2  1B den (a.plan:3:12)    beside  1C study (a.plan:3:18)
@@ -575,7 +554,7 @@ test "ties go to the higher rating and the earlier row, and a need may be 0" wit
     Total cost 280, leaving 0 boundaries untreated
 
     """
-  expect_schedule(plan, treatments, expected)
+  expect run_on(plan, scheduled, catalog: treatments) == CommandResult { exit_code: 1, stdout }
 }
 
 test "a shaft's sides need nothing for rooms of one apartment" with scenarios {
@@ -593,7 +572,7 @@ test "a shaft's sides need nothing for rooms of one apartment" with scenarios {
     |         |entry /       |
     +---------+------+-------+
     """
-  expected = """
+  stdout = """
     Walls with single stud, rated 35 dB: length 4, cost 160
       30 dB  1  1A music (a.plan:3:20)   beside  floor 1 duct (a.plan:3:13)
       30 dB  1  2A study (a.plan:9:3)    beside  floor 2 duct (a.plan:9:13)
@@ -604,7 +583,7 @@ test "a shaft's sides need nothing for rooms of one apartment" with scenarios {
     Total cost 160, leaving 0 boundaries untreated
 
     """
-  expect_schedule(plan, usual_catalog, expected)
+  expect run_on(plan, scheduled) == CommandResult { exit_code: 1, stdout }
 }
 
 test "a lift is heard along its own shaft, and across the one beside it" with scenarios {
@@ -623,7 +602,7 @@ test "a lift is heard along its own shaft, and across the one beside it" with sc
     | study|
     +------+
     """
-  expected = """
+  stdout = """
     Walls with single stud, rated 35 dB: length 4, cost 160
       24 dB  2  floor 1 lift (a.plan:3:3)  beside  floor 1 duct (a.plan:3:10)
       24 dB  2  1A bedroom (a.plan:3:17)   beside  floor 1 duct (a.plan:3:10)
@@ -635,7 +614,7 @@ test "a lift is heard along its own shaft, and across the one beside it" with sc
     Total cost 340, leaving 0 boundaries untreated
 
     """
-  expect_schedule(plan, usual_catalog, expected)
+  expect run_on(plan, scheduled) == CommandResult { exit_code: 1, stdout }
 }
 
 test "untreated boundaries come first, and several labels count at their worst" with scenarios {
@@ -655,7 +634,7 @@ test "untreated boundaries come first, and several labels count at their worst" 
     twin stud,wall,60,110
     plain slab,floor,50,30
     """
-  expected = """
+  stdout = """
     Walls that no treatment is good enough for: length 2
       65 dB  2  floor 1 kitchen + gym (a.plan:3:3)  beside  floor 1 study + bedroom (a.plan:3:19)
 
@@ -676,7 +655,7 @@ test "untreated boundaries come first, and several labels count at their worst" 
     Total cost 590, leaving 2 boundaries untreated
 
     """
-  expect_schedule(plan, treatments, expected)
+  expect run_on(plan, scheduled, catalog: treatments) == CommandResult { exit_code: 1, stdout }
 }
 
 test "an empty schedule is all clear, and comes after the lists of --all" with scenarios {
@@ -686,7 +665,7 @@ test "an empty schedule is all clear, and comes after the lists of --all" with s
     | kitchen / bedroom |
     +---------+---------+
     """
-  expected = """
+  stdout = """
     All rooms, by area in grid cells
       9  1A kitchen (a.plan:3:3)   noisy  private
       9  1A bedroom (a.plan:3:13)  quiet  private
@@ -698,63 +677,31 @@ test "an empty schedule is all clear, and comes after the lists of --all" with s
     Total cost 0, leaving 0 boundaries untreated
 
     """
-  expect_schedule(plan, "name,for,rating,cost\n", expected, exit_code: 0, flags: "--all")
+  expect run_on(plan, "--all {scheduled}", catalog: "name,for,rating,cost\n")
+    == CommandResult { exit_code: 0, stdout }
 }
 
 test "a bad limit or rating is refused, even in a row that isn't used" with scenarios {
-  with_plan("floor 1\n@---------+---------+\n| kitchen / bedroom |\n+---------+---------+", () => {
-    command = "--types types.csv --schedule catalog.csv p"
-    write_file("types.csv", rated_types)
-    expect run_command(command) == refusal("catalog.csv: no such file or folder")
+  plan = samples.floor(1, "kitchen / bedroom")
+  expect run_on(plan, scheduled, catalog: catalog_csv.replace("wall,60", "wall,52.5"))
+    == refusal("catalog.csv:4:1: rating has to be a whole number from 0 to 200")
 
-    write_file("catalog.csv", usual_catalog.replace("wall,60", "wall,52.5"))
-    expect run_command(command)
-      == refusal("catalog.csv:4:1: rating has to be a whole number from 0 to 200")
+  types = types_csv.replace(",,35", ",35,")
+  expect run_on(plan, scheduled, types)
+    == refusal("types.csv:11:1: limit has to be a whole number from 0 to 200")
+  expect run_on(plan, types: types).exit_code == 0
+}
 
-    write_file("catalog.csv", usual_catalog)
-    write_file("types.csv", rated_types.replace(",,35", ",35,"))
-    expect run_command(command)
-      == refusal("types.csv:3:1: limit has to be a whole number from 0 to 200")
-    expect run_command("--types types.csv p").exit_code == 0
-  })
+test "only a schedule needs the columns level and limit" with scenarios {
+  types = types_csv.lines().map(row => row.split(',').list()[..3].join(",")).join("\n")
+  expect run_on(two_floors, types: types) == run_on(two_floors)
 }
 
 test "a treatment's name can't break its heading" with scenarios {
-  with_plan(two_floors, () => {
-    write_file("c", "name,for,rating,cost\n\"a\nb\u{1b}\",wall,200,1000000")
-    expect run_command("-t types --schedule c p").stdout
-      .lines()
-      .has("Walls with a\u{fffd}b\u{fffd}, rated 200 dB: length 3, cost 3,000,000")
-  })
-}
-
-const open_plan_types = """
-  room,sound,use,level,limit
-  bedroom,quiet,private,,30
-  bed,quiet,private,,30
-  study,quiet,private,,35
-  kitchen,noisy,private,75,
-  living,noisy,private,80,
-  living room,noisy,private,80,
-  bath,noisy,private,70,
-  entry,neutral,private,,
-  hallway,neutral,common,,
-  stairs,noisy,common,72,
-  gym,noisy,common,95,
-  duct,neutral,shaft,,
-  """
-
-fn expect_open_plan(plan: Str, flags: Str, expected: CommandResult) {
-  expect_run(open_plan_types, plan, flags, expected)
-}
-
-fn expect_run(types: Str, plan: Str, flags: Str, expected: CommandResult) {
-  with_plan("", () => {
-    write_file("types.csv", types)
-    write_file("catalog.csv", usual_catalog)
-    write_file("a.plan", plan)
-    expect run_command("{flags} --types types.csv a.plan") == expected
-  })
+  treatments = "name,for,rating,cost\n\"a\nb\u{1b}\",wall,200,1000000"
+  outcome = run_on(two_floors, scheduled, catalog: treatments)
+  heading = "Walls with a\u{fffd}b\u{fffd}, rated 200 dB: length 3, cost 3,000,000"
+  expect outcome.stdout.lines().has(heading)
 }
 
 test "doors join an open-plan room to its apartment, whose inner walls aren't priced"
@@ -770,7 +717,7 @@ test "doors join an open-plan room to its apartment, whose inner walls aren't pr
     | hallway                                                   |
     +-----------------------------------------------------------+
     """
-  expected = """
+  stdout = """
     Walls with double board, rated 50 dB: length 2, cost 130
       50 dB  2  1A kitchen & living (a.plan:3:13)  beside  1B bedroom (a.plan:3:33)
 
@@ -778,7 +725,7 @@ test "doors join an open-plan room to its apartment, whose inner walls aren't pr
     Total cost 130, leaving 0 boundaries untreated
 
     """
-  expect_open_plan(plan, "--schedule catalog.csv", CommandResult { exit_code: 1, stdout: expected })
+  expect run_on(plan, scheduled) == CommandResult { exit_code: 1, stdout }
 }
 
 test "--all names an open-plan room as it was typed" with scenarios {
@@ -790,7 +737,7 @@ test "--all names an open-plan room as it was typed" with scenarios {
     | hallway                                     |
     +---------------------------------------------+
     """
-  expected = """
+  stdout = """
     All rooms, by area in grid cells
       13  1A Bed 2&study (a.plan:3:3)                     quiet  private
       31  1A entry & kitchen & living room (a.plan:3:17)  noisy  private
@@ -804,7 +751,7 @@ test "--all names an open-plan room as it was typed" with scenarios {
     3 rooms, 1 apartment, 3 shared boundaries: 0 needing attention, 0 warnings
 
     """
-  expect_open_plan(plan, "--all", CommandResult { exit_code: 0, stdout: expected })
+  expect run_on(plan, "--all") == CommandResult { exit_code: 0, stdout }
 }
 
 test "an open-plan room is noisy if any part is, and quiet if any is" with scenarios {
@@ -823,7 +770,7 @@ test "an open-plan room is noisy if any part is, and quiet if any is" with scena
     | hallway                                |
     +----------------------------------------+
     """
-  expected = """
+  stdout = """
     Walls, by length in grid units
       1  1A study & kitchen (a.plan:3:3)  beside  1B living & study & bed (a.plan:3:21)  both ways
 
@@ -834,7 +781,7 @@ test "an open-plan room is noisy if any part is, and quiet if any is" with scena
     6 rooms, 3 apartments, 9 shared boundaries: 3 needing attention, 0 warnings
 
     """
-  expect_open_plan(plan, "", CommandResult { exit_code: 1, stdout: expected })
+  expect run_on(plan) == CommandResult { exit_code: 1, stdout }
 }
 
 test "an open-plan room is scheduled at its highest level and lowest limit" with scenarios {
@@ -849,7 +796,7 @@ test "an open-plan room is scheduled at its highest level and lowest limit" with
     | study &bedroom | duct | stairs & gym    |
     +----------------+------+-----------------+
     """
-  expected = """
+  stdout = """
     Walls with single stud, rated 35 dB: length 4, cost 160
       33 dB  1  2A study &bedroom (a.plan:8:3)      beside  floor 2 duct (a.plan:8:20)
       33 dB  1  floor 2 stairs & gym (a.plan:8:27)  beside  floor 2 duct (a.plan:8:20)
@@ -866,7 +813,7 @@ test "an open-plan room is scheduled at its highest level and lowest limit" with
     Total cost 2,085, leaving 0 boundaries untreated
 
     """
-  expect_open_plan(plan, "--schedule catalog.csv", CommandResult { exit_code: 1, stdout: expected })
+  expect run_on(plan, scheduled) == CommandResult { exit_code: 1, stdout }
 }
 
 test "an open-plan label with another label is a possible missing wall" with scenarios {
@@ -876,7 +823,7 @@ test "an open-plan label with another label is a possible missing wall" with sce
     | bedroom / kitchen & living    bedroom |
     +---------+-----------------------------+
     """
-  expected = """
+  stdout = """
     Walls, by length in grid units
       1  floor 1 kitchen & living + bedroom (a.plan:3:13)  beside  1A bedroom (a.plan:3:3)
 
@@ -886,7 +833,7 @@ test "an open-plan label with another label is a possible missing wall" with sce
     2 rooms, 1 apartment, 1 shared boundary: 1 needing attention, 1 warning
 
     """
-  expect_open_plan(plan, "", CommandResult { exit_code: 1, stdout: expected })
+  expect run_on(plan) == CommandResult { exit_code: 1, stdout }
 }
 
 test "an unknown part makes an unknown label, and a shaft makes separate ones" with scenarios {
@@ -896,7 +843,7 @@ test "an unknown part makes an unknown label, and a shaft makes separate ones" w
     | kitchen & dining / bedroom / bath & duct |
     +------------------+---------+-------------+
     """
-  expected = """
+  stdout = """
     Walls, by length in grid units
       1  floor 1 bath + duct (a.plan:3:32)  beside  1A bedroom (a.plan:3:22)
 
@@ -907,7 +854,7 @@ test "an unknown part makes an unknown label, and a shaft makes separate ones" w
     3 rooms, 1 apartment, 2 shared boundaries: 1 needing attention, 2 warnings
 
     """
-  expect_open_plan(plan, "", CommandResult { exit_code: 1, stdout: expected })
+  expect run_on(plan) == CommandResult { exit_code: 1, stdout }
 }
 
 test "an open-plan label can't go on to the next line" with scenarios {
@@ -918,7 +865,7 @@ test "an open-plan label can't go on to the next line" with scenarios {
     | living            |
     +-------------------+
     """
-  expect_open_plan(plan, "", refusal("a.plan:3:11: {samples.ampersand_refusal}"))
+  expect run_on(plan) == refusal("a.plan:3:11: {samples.ampersand_refusal}")
 }
 
 test "an open-plan hallway is only common if two apartments share it" with scenarios {
@@ -930,7 +877,7 @@ test "an open-plan hallway is only common if two apartments share it" with scena
     | entry & hallway   |
     +-------------------+
     """
-  expected = """
+  stdout = """
     All rooms, by area in grid cells
        9  1A bedroom (a.plan:3:3)               quiet  private
        9  1B kitchen (a.plan:3:13)              noisy  private
@@ -949,7 +896,7 @@ test "an open-plan hallway is only common if two apartments share it" with scena
     4 rooms, 2 apartments, 4 shared boundaries: 1 needing attention, 0 warnings
 
     """
-  expect_open_plan(plan, "--all", CommandResult { exit_code: 1, stdout: expected })
+  expect run_on(plan, "--all") == CommandResult { exit_code: 1, stdout }
 }
 
 // Each type in the sample table, and one that's not in it.
@@ -961,9 +908,7 @@ fn outcome_with(parts: [Part], has_two_doors: Bool, flags: Str) -> CommandResult
   room = names.join(" & ").pad_end(25)
   door = if has_two_doors { "/" } else { "|" }
   lower = samples.floor(1, "duct|bed/{room}{door}den")
-  write_file("p", lower + samples.floor(2, "duct|kit|den |duct|bed"))
-
-  var outcome = run_command("-t types --all {flags} p")
+  var outcome = run_on(lower + samples.floor(2, "duct|kit|den |duct|bed"), "--all {flags}")
   outcome.stdout = outcome.stdout.replace(names.join(" & "), "").replace(names.join(" + "), "")
   outcome
 }
@@ -975,24 +920,11 @@ test "the order of an open-plan label's parts changes nothing but the room's nam
   chosen = placed[..each(2..=4)]
   parts = chosen.map(pair => pair.0)
   shuffled = chosen.reversed().sorted_by(pair => pair.1).map(pair => pair.0)
-  with_plan("", () => {
-    write_file("catalog", usual_catalog)
-    for flags in ["", "--schedule catalog"] {
-      outcome = outcome_with(parts, has_two_doors, flags)
-      expect outcome.exit_code == 1 and outcome == outcome_with(shuffled, has_two_doors, flags)
-    }
-  })
+  for flags in ["", scheduled] {
+    outcome = outcome_with(parts, has_two_doors, flags)
+    expect outcome.exit_code == 1 and outcome == outcome_with(shuffled, has_two_doors, flags)
+  }
 }
-
-const few_types = """
-  room,sound,use,level,limit
-  bed,quiet,private,,30
-  kitchen,noisy,private,75,
-  living,noisy,private,80,
-  bath,noisy,private,70,
-  hallway,neutral,common,,
-  gym,noisy,common,95,
-  """
 
 test "a door that's two cells deep onto the hallway merges no homes" with scenarios {
   plan = """
@@ -1013,7 +945,7 @@ test "a door that's two cells deep onto the hallway merges no homes" with scenar
     3 rooms, 2 apartments, 3 shared boundaries: 1 needing attention, 1 warning
 
     """
-  expect_run(few_types, plan, "", CommandResult { exit_code: 1, stdout })
+  expect run_on(plan) == CommandResult { exit_code: 1, stdout }
 }
 
 test "a wide, deep door onto three rooms gets one warning, at its first slash" with scenarios {
@@ -1037,7 +969,7 @@ test "a wide, deep door onto three rooms gets one warning, at its first slash" w
     Total cost 130, leaving 0 boundaries untreated
 
     """
-  expect_run(few_types, plan, "--schedule catalog.csv", CommandResult { exit_code: 1, stdout })
+  expect run_on(plan, scheduled) == CommandResult { exit_code: 1, stdout }
 }
 
 test "rooms that are one cell out of line share a wall if a corner isn't drawn" with scenarios {
@@ -1055,7 +987,7 @@ test "rooms that are one cell out of line share a wall if a corner isn't drawn" 
     2 rooms, 1 apartment, 1 shared boundary: 1 needing attention, 0 warnings
 
     """
-  expect_run(few_types, plan, "", CommandResult { exit_code: 1, stdout })
+  expect run_on(plan) == CommandResult { exit_code: 1, stdout }
 }
 
 test "without corners, rooms share a wall if they're one cell out of line, but not two"
@@ -1093,7 +1025,7 @@ test "without corners, rooms share a wall if they're one cell out of line, but n
     Total cost 65, leaving 1 boundary untreated
 
     """
-  expect_run(few_types, plan, "--schedule catalog.csv", CommandResult { exit_code: 1, stdout })
+  expect run_on(plan, scheduled) == CommandResult { exit_code: 1, stdout }
 }
 
 test "a table is refused if no label could match one of its names" with scenarios {
@@ -1104,24 +1036,15 @@ test "a table is refused if no label could match one of its names" with scenario
     +-----+------------------+
     """
   plan = each(open_plan, "floor 1\n@---+----------+\n|gym|living/bed|\n+---+----------+\n")
-  flags = each("", "--schedule catalog.csv")
+  flags = each("", scheduled)
 
-  expect_run(
-    "{few_types}\nkitchen & living,noisy,private,95,\n",
-    plan,
-    flags,
-    refusal(
-      `types.csv:8:1: no label can match "kitchen & living": `
-        + `"&" joins two labels, so give each its own row`
-    ),
+  expect run_on(plan, flags, "{types_csv}\nkitchen & living,noisy,private,95,\n") == refusal(
+    `types.csv:23:1: no label can match "kitchen & living": `
+      + `"&" joins two labels, so give each its own row`
   )
 
-  expect_run(
-    few_types.replace("kitchen,", "living/bed,both,private,80,30\nkitchen,"),
-    plan,
-    flags,
-    refusal(`types.csv:3:1: no label can match "living/bed": "/" can't be part of a label`),
-  )
+  expect run_on(plan, flags, types_csv.replace("kit,", "living/bed,both,private,80,30\nkit,"))
+    == refusal(`types.csv:3:1: no label can match "living/bed": "/" can't be part of a label`)
 }
 
 test "a comment after a no-break or full-width space moves no rooms" with scenarios {
@@ -1151,17 +1074,18 @@ test "a comment after a no-break or full-width space moves no rooms" with scenar
     Total cost 255, leaving 0 boundaries untreated
 
     """
-  expect_run(few_types, plan, "--schedule catalog.csv", CommandResult { exit_code: 1, stdout })
+  expect run_on(plan, scheduled) == CommandResult { exit_code: 1, stdout }
 }
 
 test "the refusal of an & before a number says where an & goes" with scenarios {
   plan = "floor 1\n@-----------+\n| bed 1 & 2 |\n+-----------+\n"
-  expect_run(few_types, plan, "", refusal("a.plan:3:9: {samples.ampersand_refusal}"))
+  expect run_on(plan) == refusal("a.plan:3:9: {samples.ampersand_refusal}")
 }
 
 test "a reader that goes away ends the tool with 141" with scenarios {
-  with_plan(two_floors, () => {
-    process = start_command("-t types p")
+  on_machine(() => {
+    write_file("p", two_floors)
+    process = start_command("-t types.csv p")
     process.close_output()
     expect process.wait_for_exit(1m) == 141
   })
@@ -1180,33 +1104,34 @@ test "a damaged plan or table gets a report or a refusal" (
   typed: Char?,
   is_in_table: Bool,
 ) with scenarios {
-  text = if is_in_table { samples.types_csv } else { two_floors }
-  with_plan(two_floors, () => {
-    write_file(if is_in_table { "types" } else { "p" }, damaged(text, position, typed))
-    outcome = run_command("-t types --all p")
-    if outcome.exit_code == 2 {
-      expect outcome.stdout == "" and outcome.stderr.starts_with("noisy-neighbor: ")
-    } else {
-      is_clear = outcome.stdout.ends_with(": 0 needing attention, 0 warnings\n")
-      expect outcome.stderr == "" and outcome.exit_code == if is_clear { 0 } else { 1 }
-    }
-  })
+  outcome = if is_in_table {
+    run_on(two_floors, "--all", damaged(samples.types_csv, position, typed))
+  } else {
+    run_on(damaged(two_floors, position, typed), "--all")
+  }
+
+  if outcome.exit_code == 2 {
+    expect outcome.stdout == "" and outcome.stderr.starts_with("noisy-neighbor: ")
+  } else {
+    is_clear = outcome.stdout.ends_with(": 0 needing attention, 0 warnings\n")
+    expect outcome.stderr == "" and outcome.exit_code == if is_clear { 0 } else { 1 }
+  }
 }
 
 test "a damaged catalog or table gets a schedule or a refusal" (position: u16, typed: Char?)
     with scenarios {
-  (file, text) = each(("types", samples.types_csv), ("catalog", usual_catalog))
-  with_plan(two_floors, () => {
-    write_file("catalog", usual_catalog)
-    write_file(file, damaged(text, position, typed))
-    outcome = run_command("-t types --schedule catalog p")
-    if outcome.exit_code == 2 {
-      expect outcome.stdout == "" and outcome.stderr.starts_with("noisy-neighbor: {file}:")
-    } else {
-      expect outcome.stderr == "" and outcome.exit_code == 1
-      expect outcome.stdout.ends_with(" untreated\n")
-    }
-  })
+  (file, outcome) = if each(true, false) {
+    ("types.csv", run_on(two_floors, scheduled, damaged(samples.types_csv, position, typed)))
+  } else {
+    ("catalog.csv", run_on(two_floors, scheduled, catalog: damaged(catalog_csv, position, typed)))
+  }
+
+  if outcome.exit_code == 2 {
+    expect outcome.stdout == "" and outcome.stderr.starts_with("noisy-neighbor: {file}:")
+  } else {
+    expect outcome.stderr == "" and outcome.exit_code == 1
+    expect outcome.stdout.ends_with(" untreated\n")
+  }
 }
 
 const example_types: [u8] = embed "../examples/types.csv"
@@ -1216,7 +1141,7 @@ const example_catalog: [u8] = embed "../examples/catalog.csv"
 const example_schedule: [u8] = embed "../examples/tower.schedule"
 
 test "the example gives the report and the schedule that are kept beside it" with scenarios {
-  with_plan("", () => {
+  on_machine(() => {
     write_file("types.csv", example_types)
     write_file("tower.plan", example_plan)
     expect run_command("--types types.csv tower.plan")
