@@ -1,12 +1,11 @@
 // These tests run the real main on a simulated machine.
-import unicode
 import server/scenarios { CommandResult, run_command, start_command, write_file }
 import ./model { Small }
 import ./model_report { Offer, Tower, typed_catalog }
 import ./samples
 
 // The short names of samples.tests, and the longer ones that a user would type.
-const types_csv = samples.types_csv + """
+pub const types_csv = samples.types_csv + """
 
   bedroom,quiet,private,,30
   study,quiet,private,,35
@@ -23,7 +22,7 @@ const types_csv = samples.types_csv + """
   stairs,noisy,common,72,
   """
 
-const catalog_csv = """
+pub const catalog_csv = """
   name,for,rating,cost
   single stud,wall,35,40
   double board,wall,50,65
@@ -33,13 +32,13 @@ const catalog_csv = """
   """
 
 // Plays the scene on a machine that has types.csv and catalog.csv.
-fn on_machine(scene: fn()) {
+pub fn on_machine(scene: fn()) {
   files: [(Str, [u8])] = [("types.csv", types_csv), ("catalog.csv", catalog_csv)]
   scenarios.run(main, autostart: false, files: files, scene)
 }
 
 // Runs the command on one plan, which is saved as a.plan.
-fn run_on(
+pub fn run_on(
   plan: Str,
   flags: Str = "",
   types: Str = types_csv,
@@ -56,13 +55,13 @@ fn run_on(
   outcome
 }
 
-const scheduled = "--schedule catalog.csv"
+pub const scheduled = "--schedule catalog.csv"
 
-fn refusal(message: Str) -> CommandResult {
+pub fn refusal(message: Str) -> CommandResult {
   CommandResult { exit_code: 2, stderr: "noisy-neighbor: {message}\n" }
 }
 
-const two_floors = """
+pub const two_floors = """
   floor 1
   @---+---+---+---+
   |bed/kit|bed|gym|
@@ -152,16 +151,6 @@ test "--all lists every room by apartment, and every boundary" with scenarios {
   expect run_on(plan, "--all") == CommandResult { exit_code: 0, stdout }
 }
 
-test "floors may be in several files, in any order" with scenarios {
-  on_machine(() => {
-    write_file("p", "floor 2\n@---+\n|bed|\n+---+")
-    write_file("q", "floor 1\n@---+\n|bed|\n+---+")
-    expect run_command("-t types.csv p q") == CommandResult {
-      stdout: "2 rooms, 2 apartments, 1 shared boundary: 0 needing attention, 0 warnings\n",
-    }
-  })
-}
-
 test "warnings alone keep a plan from being all clear" with scenarios {
   plan = "floor 1\n@--------+-+---+\n|bed  kit| |bde| bed\n+--------+-+---+\nfloor 3\n@"
   stdout = """
@@ -174,220 +163,6 @@ test "warnings alone keep a plan from being all clear" with scenarios {
       a.plan:5:1: floor 3 has no enclosed rooms
 
     3 rooms, 0 apartments, 2 shared boundaries: 0 needing attention, 6 warnings
-
-    """
-  expect run_on(plan) == CommandResult { exit_code: 1, stdout }
-}
-
-test "a door that opens onto three rooms is reported, and its wall is listed" with scenarios {
-  plan = """
-    floor 1
-    @-------+
-    |  way  |
-    +--+ +--+
-    |bed/kit|
-    +---+---+
-    """
-  stdout = """
-    Walls, by length in grid units
-      1  1B kit (a.plan:5:6)  beside  1A bed (a.plan:5:2)
-
-    Warnings
-      a.plan:5:5: this door opens onto more than two rooms, so it joins none
-
-    3 rooms, 2 apartments, 3 shared boundaries: 1 needing attention, 1 warning
-
-    """
-  expect run_on(plan) == CommandResult { exit_code: 1, stdout }
-}
-
-test "a slanting wall that's typed with slashes parts two apartments" with scenarios {
-  plan = """
-    floor 1
-    @-----------------+
-    | kitchen    /    |
-    |           /     |
-    |          /      |
-    |         /   bed |
-    +--/-----+----/---+
-    | hallway         |
-    +-----------------+
-    """
-  stdout = """
-    Walls, by length in grid units
-      6  1A kitchen (a.plan:3:3)  beside  1B bed (a.plan:6:15)
-
-    3 rooms, 2 apartments, 3 shared boundaries: 1 needing attention, 0 warnings
-
-    """
-  expect run_on(plan) == CommandResult { exit_code: 1, stdout }
-}
-
-test "a door in a slanting wall is typed with the opposite slash" with scenarios {
-  plan = """
-    floor 1
-    @-------------------------+
-    | bath \\    bed  \\ kitchen|
-    |       \\         \\       |
-    |        /         \\      |
-    |         \\         \\     |
-    |          \\         \\    |
-    +-------------------------+
-    """
-  stdout = """
-    Walls, by length in grid units
-      8  1B kitchen (a.plan:3:20)  beside  1A bed (a.plan:3:13)
-
-    3 rooms, 2 apartments, 2 shared boundaries: 1 needing attention, 0 warnings
-
-    """
-  expect run_on(plan) == CommandResult { exit_code: 1, stdout }
-}
-
-test "two doors on the two sides of a corner stay doors" with scenarios {
-  plan = """
-    floor 1
-    @-----+---------+
-    | bed | kitchen |
-    |     /         |
-    +----/+---------+
-    | bath          |
-    +---------------+
-    """
-  stdout = """
-    3 rooms, 1 apartment, 3 shared boundaries: 0 needing attention, 0 warnings
-
-    """
-  expect run_on(plan) == CommandResult { exit_code: 0, stdout }
-}
-
-// A straight run of a wall that zigzags down the page. Any door is in its third row.
-data Slant { leans_right: Bool, extra_rows: Small, has_door: Bool }
-
-// Two rooms with that wall between them.
-fn zigzag_floor(slants: [Slant], left: Str, right: Str, uses_slashes: Bool) -> Text {
-  var lines = List<Text>(), x = 30
-  for index, slant in slants {
-    (slash, door, step) = if slant.leans_right { ("/", "\\", -1) } else { ("\\", "/", 1) }
-    if index > 0 and slants[index - 1].leans_right == slant.leans_right { x += step }
-    for row in 0..2 + slant.extra_rows + 3 * Int(slant.has_door) {
-      if row > 0 { x += step }
-      mark = if slant.has_door and row == 2 { door } else if uses_slashes { slash } else { "#" }
-      (before, after) = if lines.is_empty() { (left, right) } else { ("", "") }
-      gap = " ".repeat(x - unicode.display_width(before))
-      lines.push("|{before}{gap}{mark}{after.pad_end(60 - x)}|\n; This line isn't a row.\n")
-    }
-  }
-
-  "@{"-".repeat(61)}+\n{lines.join("")}+{"-".repeat(61)}+\n"
-}
-
-test "a slanting wall gives the same report in slashes as in #" (lower: [Slant; 3], upper: Slant)
-    with scenarios {
-  (left, right) = each(("kit", "bed"), ("bed", "gym"), ("寝室", "den"))
-  outcomes = [true, false].map(uses_slashes => {
-    floors = [lower[..], [upper][..]].map(slants => zigzag_floor(slants, left, right, uses_slashes))
-    run_on("floor 1\n{floors[0]}floor 2\n{floors[1]}", "--all")
-  })
-
-  expect outcomes[0] == outcomes[1]
-  expect outcomes[0].stdout.contains("\n4 rooms, ")
-}
-
-test "a bedroom that overlaps the gym below by a strip is listed" with scenarios {
-  plan = """
-    floor 1
-    @-------------+
-    | gym         |
-    |             |
-    |             |
-    +-------------+
-    | hallway     |
-    +-------------+
-    floor 2
-    @-------------+
-    | closet      |
-    |             |
-    +------/------+
-    | bed         |
-    |             |
-    +-------------+
-    """
-  stdout = """
-    Floors, by area in grid cells
-      13  floor 1 gym (a.plan:3:3)  below  2A bed (a.plan:14:3)
-
-    4 rooms, 1 apartment, 5 shared boundaries: 1 needing attention, 0 warnings
-
-    """
-  expect run_on(plan) == CommandResult { exit_code: 1, stdout }
-}
-
-test "rooms on two floors that only overlap at a corner share nothing" with scenarios {
-  plan = """
-    floor 1
-    @-----+
-    | gym |
-    |     |
-    +-----+
-    floor 2
-    @
-
-         +-----+
-         | bed |
-         +-----+
-    """
-  stdout = """
-    2 rooms, 1 apartment, 0 shared boundaries: 0 needing attention, 0 warnings
-
-    """
-  expect run_on(plan) == CommandResult { exit_code: 0, stdout }
-}
-
-test "rooms that have cells in common get no strip as well" with scenarios {
-  plan = """
-    floor 1
-    @-------+
-    | gym   |
-    |   +---+
-    |   |
-    +---+
-    floor 2
-    @-------+
-    | bed   |
-    |       |
-    |       |
-    +-------+
-    """
-  stdout = """
-    Floors, by area in grid cells
-      13  floor 1 gym (a.plan:3:3)  below  2A bed (a.plan:9:3)
-
-    2 rooms, 1 apartment, 1 shared boundary: 1 needing attention, 0 warnings
-
-    """
-  expect run_on(plan) == CommandResult { exit_code: 1, stdout }
-}
-
-test "ducts that only share a strip of floor are one shaft" with scenarios {
-  plan = """
-    floor 1
-    @---------+------+
-    | kitchen | duct |
-    |         |      |
-    +---------+------+
-    floor 2
-    @               +------+-----+
-                    | duct | bed |
-                    |      |     |
-                    +------+-----+
-    """
-  stdout = """
-    Shaft: duct on floors 1 to 2, which carries noise
-      2  1A kitchen (a.plan:3:3)  beside  floor 1 duct (a.plan:3:13)  noisy
-      2  2A bed (a.plan:8:26)     beside  floor 2 duct (a.plan:8:19)  quiet
-
-    4 rooms, 2 apartments, 3 shared boundaries: 2 needing attention, 0 warnings
 
     """
   expect run_on(plan) == CommandResult { exit_code: 1, stdout }
@@ -926,108 +701,6 @@ test "the order of an open-plan label's parts changes nothing but the room's nam
   }
 }
 
-test "a door that's two cells deep onto the hallway merges no homes" with scenarios {
-  plan = """
-    floor 1
-    @-----+---------+
-    | bed / kitchen |
-    +----+/+--------+
-    | hallway       |
-    +---------------+
-    """
-  stdout = """
-    Walls, by length in grid units
-      1  1B kitchen (a.plan:3:9)  beside  1A bed (a.plan:3:3)
-
-    Warnings
-      a.plan:3:7: this door opens onto more than two rooms, so it joins none
-
-    3 rooms, 2 apartments, 3 shared boundaries: 1 needing attention, 1 warning
-
-    """
-  expect run_on(plan) == CommandResult { exit_code: 1, stdout }
-}
-
-test "a wide, deep door onto three rooms gets one warning, at its first slash" with scenarios {
-  plan = """
-    floor 1
-    @------++-----++---------+
-    | bath // bed || kitchen |
-    |      //     //         |
-    +--//--++----+//+--------+
-    | hallway                |
-    +------------------------+
-    """
-  stdout = """
-    Walls with double board, rated 50 dB: length 2, cost 130
-      45 dB  2  1B kitchen (a.plan:3:18)  beside  1A bed (a.plan:3:11)
-
-    Warnings
-      a.plan:4:15: this door opens onto more than two rooms, so it joins none
-
-    4 rooms, 2 apartments, 5 shared boundaries: 1 needing attention, 1 warning
-    Total cost 130, leaving 0 boundaries untreated
-
-    """
-  expect run_on(plan, scheduled) == CommandResult { exit_code: 1, stdout }
-}
-
-test "rooms that are one cell out of line share a wall if a corner isn't drawn" with scenarios {
-  plan = """
-    floor 1
-    @---+
-    |bed|+---+
-    +--- |gym|
-         +---+
-    """
-  stdout = """
-    Walls, by length in grid units
-      1  floor 1 gym (a.plan:4:7)  beside  1A bed (a.plan:3:2)
-
-    2 rooms, 1 apartment, 1 shared boundary: 1 needing attention, 0 warnings
-
-    """
-  expect run_on(plan) == CommandResult { exit_code: 1, stdout }
-}
-
-test "without corners, rooms share a wall if they're one cell out of line, but not two"
-    with scenarios {
-  plan = """
-    floor 1
-    @---.
-    |bed|
-    .---.
-       .---.
-       |gym|
-       .---.
-
-         #
-    +---+#
-    |bed|# ----+
-    +--- #|bath|
-         #+----+
-         #
-
-    +---+
-    |bed|
-    +---  -------+
-         |kitchen|
-         +-------+
-    """
-  stdout = """
-    Walls that no treatment is good enough for: length 1
-      65 dB  1  floor 1 gym (a.plan:6:5)  beside  1A bed (a.plan:3:2)
-
-    Walls with double board, rated 50 dB: length 1, cost 65
-      40 dB  1  1C bath (a.plan:12:8)  beside  1B bed (a.plan:11:2)
-
-    6 rooms, 5 apartments, 2 shared boundaries: 2 needing attention, 0 warnings
-    Total cost 65, leaving 1 boundary untreated
-
-    """
-  expect run_on(plan, scheduled) == CommandResult { exit_code: 1, stdout }
-}
-
 test "a table is refused if no label could match one of its names" with scenarios {
   open_plan = """
     floor 1
@@ -1045,36 +718,6 @@ test "a table is refused if no label could match one of its names" with scenario
 
   expect run_on(plan, flags, types_csv.replace("kit,", "living/bed,both,private,80,30\nkit,"))
     == refusal(`types.csv:3:1: no label can match "living/bed": "/" can't be part of a label`)
-}
-
-test "a comment after a no-break or full-width space moves no rooms" with scenarios {
-  plan = """
-    floor 1
-    @-------+
-    |hallway|
-    +-------+
-    \u{a0}; The annex,
-     \u{3000}; which was built later.
-    +---+
-    |gym|
-    +---+
-    floor 2
-    @-------+
-    |hallway|
-    +-------+
-    +---+
-    |bed|
-    +---+
-    """
-  stdout = """
-    Floors with floating floor, rated 65 dB: area 3, cost 255
-      65 dB  3  floor 1 gym (a.plan:8:2)  below  2A bed (a.plan:15:2)
-
-    4 rooms, 1 apartment, 4 shared boundaries: 1 needing attention, 0 warnings
-    Total cost 255, leaving 0 boundaries untreated
-
-    """
-  expect run_on(plan, scheduled) == CommandResult { exit_code: 1, stdout }
 }
 
 test "the refusal of an & before a number says where an & goes" with scenarios {
