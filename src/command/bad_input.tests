@@ -16,6 +16,14 @@ test "bad input exits with 2, and prints no report" with scenarios {
   })
 }
 
+test "a floor can't be drawn in two files" with scenarios {
+  on_machine(() => {
+    for name in ["a.plan", "b.plan"] { write_file(name, samples.floor(1, " bed ")) }
+    expect run_command("--types types.csv a.plan b.plan")
+      == refusal("b.plan:1:1: floor 1 is already drawn at a.plan:1:1")
+  })
+}
+
 test "a bad limit or rating is refused, even in a row that isn't used" with scenarios {
   plan = samples.floor(1, "kitchen / bedroom")
   expect run_on(plan, scheduled, catalog: catalog_csv.replace("wall,60", "wall,52.5"))

@@ -107,3 +107,27 @@ test "a wide, deep door onto three rooms gets one warning, at its first slash" w
     """
   expect run_on(plan, scheduled) == CommandResult { exit_code: 1, stdout }
 }
+
+test "one slash can open both onto a wall and onto three rooms" with scenarios {
+  plan = """
+    floor 1
+    @-----+---------+
+    |    +/+        |
+    | bed / kitchen |
+    +----+/+--------+
+    | hallway       |
+    +---------------+
+    """
+  stdout = """
+    Walls, by length in grid units
+      2  1B kitchen (a.plan:4:9)  beside  1A bed (a.plan:4:3)
+
+    Warnings
+      a.plan:3:7: this door opens onto a wall, so it joins no rooms
+      a.plan:3:7: this door opens onto more than two rooms, so it joins none
+
+    3 rooms, 2 apartments, 3 shared boundaries: 1 needing attention, 2 warnings
+
+    """
+  expect run_on(plan) == CommandResult { exit_code: 1, stdout }
+}

@@ -12,6 +12,37 @@ test "floors may be in several files, in any order" with scenarios {
   })
 }
 
+test "floors line up on their columns across files, and a missing one is reported" with scenarios {
+  upper = """
+    floor 2
+    @-----+
+    | gym |
+    +-----+
+    floor 0
+
+       +-----+-----+
+       | bed | bed |
+       +-----@-----+
+    """
+  stdout = """
+    Floors, by area in grid cells
+      3  floor -1 gym (lower.plan:3:3)  below  0A bed (upper.plan:8:6)
+      3  floor -1 gym (lower.plan:3:3)  below  0B bed (upper.plan:8:12)
+
+    Warnings
+      upper.plan:1:1: floor 1 is missing, so nothing was checked between 0 and 2
+
+    4 rooms, 2 apartments, 3 shared boundaries: 2 needing attention, 1 warning
+
+    """
+  on_machine(() => {
+    write_file("upper.plan", upper)
+    write_file("lower.plan", "floor -1\n+-------+\n| gym   |\n+---@---+\n")
+    expect run_command("--types types.csv upper.plan lower.plan")
+      == CommandResult { exit_code: 1, stdout }
+  })
+}
+
 test "a comment after a no-break or full-width space moves no rooms" with scenarios {
   plan = """
     floor 1
@@ -136,6 +167,34 @@ test "ducts that only share a strip of floor are one shaft" with scenarios {
       2  2A bed (a.plan:8:26)     beside  floor 2 duct (a.plan:8:19)  quiet
 
     4 rooms, 2 apartments, 3 shared boundaries: 2 needing attention, 0 warnings
+
+    """
+  expect run_on(plan) == CommandResult { exit_code: 1, stdout }
+}
+
+test "a lift is listed, but not a shaft along one home, or noise through two shafts"
+    with scenarios {
+  plan = """
+    floor 1
+    @------+-----+
+    | lift | bed |
+    +------+-----+
+
+    +---------+-----+
+    | kitchen / bed |
+    +---------+-----+
+    | duct          |
+    +---------------+
+
+    +-----+------+------+-----+
+    | gym | duct / duct | bed |
+    +-----+------+------+-----+
+    """
+  stdout = """
+    Shaft: lift on floor 1, which makes and carries noise
+      1  1A bed (a.plan:3:10)  beside  floor 1 lift (a.plan:3:3)  quiet
+
+    9 rooms, 3 apartments, 7 shared boundaries: 1 needing attention, 0 warnings
 
     """
   expect run_on(plan) == CommandResult { exit_code: 1, stdout }

@@ -1,6 +1,6 @@
 // Rooms whose labels are joined by &.
 import server/scenarios { CommandResult }
-import ../main { refusal, run_on, scheduled }
+import ../main { refusal, run_on, scheduled, types_csv }
 import ../model { Small }
 import ../samples
 
@@ -147,6 +147,26 @@ test "an open-plan hallway is only common if two apartments share it" with scena
   expect run_on(plan, "--all") == CommandResult { exit_code: 1, stdout }
 }
 
+test "one open-plan room may be a hallway while another is part of a home" with scenarios {
+  plan = """
+    floor 1
+    @-----+-----------+-----+-----------------+
+    | bed | kitchen   | bed / living & stairs |
+    +--/--+----/------+-----+-----------------+
+    | entry & hallway |
+    +-----------------+
+    """
+  stdout = """
+    Walls, by length in grid units
+      1  1B kitchen (a.plan:3:9)  beside  1A bed (a.plan:3:3)
+      1  1B kitchen (a.plan:3:9)  beside  1C bed (a.plan:3:21)
+
+    5 rooms, 3 apartments, 5 shared boundaries: 2 needing attention, 0 warnings
+
+    """
+  expect run_on(plan) == CommandResult { exit_code: 1, stdout }
+}
+
 test "an open-plan label with another label is a possible missing wall" with scenarios {
   plan = """
     floor 1
@@ -165,6 +185,29 @@ test "an open-plan label with another label is a possible missing wall" with sce
 
     """
   expect run_on(plan) == CommandResult { exit_code: 1, stdout }
+}
+
+test "a name that looks like a number can be a part, and an & joins only two labels"
+    with scenarios {
+  plan = """
+    floor 1
+    @---------+--------------+----------------------+
+    | kids'2  | kitchen & 2b | bed kitchen & living |
+    +---------+--------------+----------------------+
+    """
+  stdout = """
+    Walls, by length in grid units
+      1  1B kitchen & 2b (a.plan:3:13)  beside  1A kids'2 (a.plan:3:3)
+      1  1B kitchen & 2b (a.plan:3:13)  beside  floor 1 bed + kitchen & living (a.plan:3:28)  both ways
+
+    Warnings
+      a.plan:3:28: possible missing wall: one enclosure has the labels bed + kitchen & living
+
+    3 rooms, 2 apartments, 2 shared boundaries: 2 needing attention, 1 warning
+
+    """
+  types = "{types_csv}\nkids',quiet,private,,30\n2b,quiet,private,,30"
+  expect run_on(plan, types: types) == CommandResult { exit_code: 1, stdout }
 }
 
 test "an unknown part makes an unknown label, and a shaft makes separate ones" with scenarios {

@@ -98,6 +98,28 @@ test "warnings alone keep a plan from being all clear" with scenarios {
   expect run_on(plan) == CommandResult { exit_code: 1, stdout }
 }
 
+test "rooms that can't be read, or aren't closed, make no apartments" with scenarios {
+  plan = """
+    floor 1
+    @---+-----+-----+
+    |   | bde | bed |
+    +---+-----+-- --+
+    floor 2
+    @
+    """
+  stdout = """
+    Warnings
+      a.plan:3:2: this room has no label, so it wasn't checked
+      a.plan:3:7: "bde" isn't in the table of room types, so this room wasn't checked
+      a.plan:3:13: "bed" isn't in an enclosed room: is there a gap in a wall?
+      a.plan:5:1: floor 2 has no enclosed rooms
+
+    2 rooms, 0 apartments, 1 shared boundary: 0 needing attention, 4 warnings
+
+    """
+  expect run_on(plan) == CommandResult { exit_code: 1, stdout }
+}
+
 test "only a warning's line grows with what's written in a room" with scenarios {
   writing = each("kit", "gym", "den", "lift", "x") + each(" kit", "  bed", " 2", "x").repeat(300)
   edge = "-".repeat(writing.size)

@@ -1,7 +1,7 @@
 // Slanting walls, and walls between rooms that are out of line.
 import unicode
 import server/scenarios { CommandResult }
-import ../main { run_on, scheduled }
+import ../main { run_on, scheduled, types_csv }
 import ../model { Small }
 
 test "a slanting wall that's typed with slashes parts two apartments" with scenarios {
@@ -113,4 +113,17 @@ test "without corners, rooms share a wall if they're one cell out of line, but n
 
     """
   expect run_on(plan, scheduled) == CommandResult { exit_code: 1, stdout }
+}
+
+test "walls may be box-drawing characters, around a label of wide ones" with scenarios {
+  plan = "\u{feff}floor 1\r\n@──────┬─────────┐\r\n│ 寝室 │ kitchen │\r\n└──────┴─────────┘\r\n"
+  stdout = """
+    Walls, by length in grid units
+      1  1B kitchen (a.plan:3:10)  beside  1A 寝室 (a.plan:3:3)
+
+    2 rooms, 2 apartments, 1 shared boundary: 1 needing attention, 0 warnings
+
+    """
+  types = "{types_csv}\n寝室,quiet,private,,30"
+  expect run_on(plan, types: types) == CommandResult { exit_code: 1, stdout }
 }
