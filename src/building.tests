@@ -31,28 +31,24 @@ test "an enclosure with two labels may be missing a wall, and sounds like both" 
 
 test "an enclosure with several labels has their highest level and lowest limit" {
   row = each("kit  gym  den  bed  xyz", "xyz  bed  den  gym  kit")
-  edge = "-".repeat(row.size)
-  room = building_of("floor 1\n@{edge}+\n|{row}|\n+{edge}+").rooms[0]
+  room = building_of(samples.floor(1, row)).rooms[0]
   expect room.level == 95 and room.limit == 30
 }
 
 test "two labels count even if they're alike, adjacent or unknown" {
   (row, name) =
     each(("bed  bed", "bed + bed"), ("bed kit ", "bed + kit"), ("bed  xyz", "bed + xyz"))
-  expect problems("floor 1\n@--------+\n|{row}|\n+--------+")
-    == [("plan:3:2", :flawed_room(:missing_wall, name))]
+  expect problems(samples.floor(1, row)) == [("plan:3:2", :flawed_room(:missing_wall, name))]
 }
 
 test "a second label counts even if it starts with a digit" {
-  expect problems("floor 1\n@----------------+\n|kit  2nd-bedroom|\n+----------------+")
+  expect problems(samples.floor(1, "kit  2nd-bedroom"))
     == [("plan:3:2", :flawed_room(:missing_wall, "kit + 2nd-bedroom"))]
 }
 
 // The flaw of an enclosure that holds the two phrases. `more_types` is added to the sample table.
 fn flaw_with(phrases: [Str], gap: Str, more_types: Str) -> Flaw? {
-  row = phrases.join(gap)
-  edge = "-".repeat(row.size)
-  floors = drawings.parse("plan", "floor 1\n@{edge}+\n|{row}|\n+{edge}+")
+  floors = drawings.parse("plan", samples.floor(1, phrases.join(gap)))
   assemble(floors, room_types.parse("types", "{samples.types_csv}\n{more_types}")).rooms[0].flaw()
 }
 
