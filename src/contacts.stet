@@ -5,8 +5,9 @@ import ./geometry {
   row_overlap, row_units, unit_at, facing_units, is_unit, floor_area, strip, row_strip, strip_at,
   are_rooms, cell_at, cell_over,
 }
-import ./grid { Grid, Point }
+import ./grid { Point, neighbor_steps }
 import ./layout { Cell, Layout }
+import ./regions { CellSet }
 
 // Two different rooms, always in the same order, so that a boundary has only one name.
 pub data Pair { first: Size, second: Size } where first < second
@@ -68,7 +69,7 @@ pub spec fn lists_door(contacts: [WallContact], pair: Pair) -> Bool {
 // is never diagonal, so rooms that only touch at a corner don't meet.
 fn cross_wall(
   floor: Layout,
-  ambiguous: Grid<Bool>,
+  ambiguous: CellSet,
   start: Point,
   direction: Direction,
 ) -> WallContact? {
@@ -128,9 +129,7 @@ fn cross_wall(
     // A door that opens onto a third room may be that room's, and that may be the hallway. A thick
     // one with the outdoors beside it may be two front doors.
     here = direction.ahead(start, depth)
-    if floor.at(here) is :wall
-        or ambiguous.get(here) == true
-        or (distance > 2 and not is_between_rooms) {
+    if floor.at(here) is :wall or ambiguous.has(here) or (distance > 2 and not is_between_rooms) {
       is_door = false
     }
   }
@@ -330,7 +329,7 @@ fn add_strips_at(
         + if stacked.has(pair) { 0 } else { strip_at(lower, upper, pair, start.x, start.y) }
   }
 
-  for step in layout.neighbor_steps {
+  for step in neighbor_steps {
     rooms = cross_ceiling(lower, upper, start, start.plus(step)) else continue
     if not stacked.has(rooms) { contacts.push(rooms) }
   }

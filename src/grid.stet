@@ -6,6 +6,14 @@ pub fn Point.plus(self, step: Point) -> Point { Point { x: @x + step.x, y: @y + 
 
 pub fn Point.minus(self, step: Point) -> Point { Point { x: @x - step.x, y: @y - step.y } }
 
+// Cells that only meet at a corner aren't neighbors, so a diagonal wall doesn't leak.
+pub const neighbor_steps = [
+  Point { x: 1, y: 0 },
+  Point { x: -1, y: 0 },
+  Point { x: 0, y: 1 },
+  Point { x: 0, y: -1 },
+]
+
 // Each row is only as long as its line of text, so one long line doesn't widen all the others.
 pub data Grid<T> { rows: List<List<T>> = [] }
 
