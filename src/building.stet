@@ -1,13 +1,20 @@
 // Puts the floors in order, and gives each room its labels.
+import ./doors { DoorFlaw, FlawedDoors }
 import ./drawings { Drawing }
 import ./enclosures { is_layout_of }
 import ./geometry { cell_at }
-import ./layout { DoorFlaw, Layout }
+import ./layout { Layout }
+import ./regions { CellSet }
 import ./room_types { RoomTypes }
 import ./rooms { Flaw, Room }
 import ./source { InputError, Place }
 
-pub data Floor { number: i32, layout: Layout }
+pub type Floor {
+  pub readonly number: i32,
+  pub readonly layout: Layout,
+  pub readonly ambiguous_slashes: CellSet,
+}
+  claim doors.marks_ambiguous(@ambiguous_slashes, @layout)
 
 // Something in the plans that may make the report wrong.
 pub data Warning { place: Place, problem: Problem }
@@ -146,8 +153,9 @@ fn Building.add_floor(edit self, drawing: Drawing, types: RoomTypes) {
     }
   }
 
-  for (door, flaw) in floor_layout.flawed_doors() { @warn(drawing.place(door), :flawed_door(flaw)) }
-  @floors.push(Floor { number: drawing.number, layout: floor_layout })
+  FlawedDoors { flaws, ambiguous_slashes } = doors.find_flawed(floor_layout)
+  for (slash, flaw) in flaws { @warn(drawing.place(slash), :flawed_door(flaw)) }
+  @floors.push(Floor { number: drawing.number, layout: floor_layout, ambiguous_slashes })
 }
 
 fn Building.warn(edit self, place: Place, problem: Problem) {

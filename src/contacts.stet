@@ -22,7 +22,9 @@ pub data WallContact { rooms: Pair, is_door: Bool }
 // Walls are only crossed rightward and downward, so each unit is found from one side and not both.
 pub type Direction = right | down
 
-pub fn through_walls(floor: Layout) -> List<WallContact> {
+pub fn through_walls(floor: Layout, ambiguous: CellSet) -> List<WallContact> {
+  proved require doors.marks_ambiguous(ambiguous, floor)
+
   // Each unit of each wall is found exactly once.
   claim every pair: Pair {
     result.count(contact => contact.rooms == pair)
@@ -32,7 +34,6 @@ pub fn through_walls(floor: Layout) -> List<WallContact> {
   // The doors are exactly those that were drawn.
   claim every pair: Pair { lists_door(result, pair) == has_door(floor, pair) }
 
-  ambiguous = doors.find_ambiguous(floor).has_slash
   var contacts = List<WallContact>()
   for y, row in floor.cells.rows {
     for x in 0..row.size {

@@ -1,23 +1,30 @@
-// Finds the doors that open onto more than two rooms. Slashes that touch, side by side or one above
-// the other, are one door.
+// Finds the doors of one floor that join no rooms because of how they're drawn. Slashes that touch,
+// side by side or one above the other, are one door. The rooms that the other doors join are found
+// in contacts.stet, as it crosses their walls.
 import ./geometry { is_ambiguous, is_same_door, is_slash, opens_onto, touches }
 import ./grid { Point, neighbor_steps }
 import ./layout { Layout }
 import ./regions { CellSet }
 
-// `has_slash` marks all their slashes, and `firsts` has each door's first one in reading order.
-pub data AmbiguousDoors { has_slash: CellSet, firsts: List<Point> }
+// A slash is blocked if it opens onto a wall, and a door is ambiguous if it opens onto more than
+// two rooms.
+pub type DoorFlaw = blocked | ambiguous
 
-pub fn find_ambiguous(floor: Layout) -> AmbiguousDoors {
-  claim marks_ambiguous(result.has_slash, floor)
+pub data FlawedDoors {
+  flaws: List<(Point, DoorFlaw)>,  // Each blocked slash, and the first of each ambiguous door.
+  ambiguous_slashes: CellSet,
+}
+
+pub fn find_flawed(floor: Layout) -> FlawedDoors {
+  claim marks_ambiguous(result.ambiguous_slashes, floor)
 
   var unseen = CellSet.of(floor.cells, cell => cell is :door)
-  var has_slash = CellSet.of(floor.cells, _ => false), firsts = List<Point>()
+  var ambiguous_slashes = CellSet.of(floor.cells, _ => false), flaws = List<(Point, DoorFlaw)>()
   for y, row in floor.cells.rows {
     for x, cell in row {
       invariant has_whole_doors(unseen, floor)
       invariant every point: Point {
-        has_slash.has(point)
+        ambiguous_slashes.has(point)
           == (is_slash(floor, point) and not unseen.has(point) and is_ambiguous(floor, point))
       }
 
@@ -25,19 +32,22 @@ pub fn find_ambiguous(floor: Layout) -> AmbiguousDoors {
         if point.y < y or (point.y == y and point.x < x) { not unseen.has(point) }
       }
 
-      first = Point { x, y }
-      if cell is not :door or not unseen.has(first) { continue }
+      if cell is not :door { continue }
+      slash = Point { x, y }
+      if is_blocked(floor, slash) { flaws.push((slash, :blocked)) }
+      if not unseen.has(slash) { continue }
+
       spec before = unseen
-      door = unseen.remove_region(first).points
-      proof a_region_is_a_door(floor, before, first, door)
-      if opens_onto_three_rooms(floor, door) {
-        has_slash.add_all(door)
-        firsts.push(first)
+      door = unseen.remove_region(slash).points
+      proof a_region_is_a_door(floor, before, slash, door)
+      if opens_onto_more_than_two_rooms(floor, door) {
+        ambiguous_slashes.add_all(door)
+        flaws.push((slash, :ambiguous))
       }
     }
   }
 
-  AmbiguousDoors { has_slash, firsts }
+  FlawedDoors { flaws, ambiguous_slashes }
 }
 
 pub spec fn marks_ambiguous(slashes: CellSet, floor: Layout) -> Bool {
@@ -46,17 +56,15 @@ pub spec fn marks_ambiguous(slashes: CellSet, floor: Layout) -> Bool {
   }
 }
 
-// The set has only slashes, and has all of a door's or none of them.
-spec fn has_whole_doors(slashes: CellSet, floor: Layout) -> Bool {
-  (every point: Point {
-    if slashes.has(point) { is_slash(floor, point) }
-  })
-    and every a: Point, b: Point {
-      if geometry.are_linked(floor, a, b) { slashes.has(a) == slashes.has(b) }
-    }
+// Nobody could walk through it, as at the corner of a room, or halfway through a thick wall.
+fn is_blocked(floor: Layout, slash: Point) -> Bool {
+  Point { x, y } = slash
+  across = [x - 1, x + 1].map(beside => floor.at(Point { x: beside, y }))
+  down = [y - 1, y + 1].map(beside => floor.at(Point { x, y: beside }))
+  across.has(:wall) and down.has(:wall)
 }
 
-fn opens_onto_three_rooms(floor: Layout, door: [Point]) -> Bool {
+fn opens_onto_more_than_two_rooms(floor: Layout, door: [Point]) -> Bool {
   proved require is_whole_door(floor, door)
   claim every slash in door { result == is_ambiguous(floor, slash) }
 
@@ -91,6 +99,16 @@ spec fn is_whole_door(floor: Layout, door: [Point]) -> Bool {
   every slash in door {
     every other: Point { is_same_door(floor, slash, other) == door.has(other) }
   }
+}
+
+// The set has only slashes, and has all of a door's or none of them.
+spec fn has_whole_doors(slashes: CellSet, floor: Layout) -> Bool {
+  (every point: Point {
+    if slashes.has(point) { is_slash(floor, point) }
+  })
+    and every a: Point, b: Point {
+      if geometry.are_linked(floor, a, b) { slashes.has(a) == slashes.has(b) }
+    }
 }
 
 proof fn a_region_is_a_door(floor: Layout, slashes: CellSet, first: Point, door: [Point]) {

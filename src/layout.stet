@@ -1,5 +1,4 @@
 // Finds the enclosed rooms of one floor.
-import ./doors
 import ./drawings { Drawing, Mark }
 import ./enclosures as rules {
   cell_of, is_layout_of, has_rooms, is_at_edge, is_open, is_sealed, is_step,
@@ -16,31 +15,6 @@ pub data Enclosure { corner: Point, area: Int }
 pub data Layout { cells: Grid<Cell>, column: Point }
 
 pub fn Layout.at(self, point: Point) -> Cell { @cells.get(point) else :outdoors }
-
-pub type DoorFlaw = blocked | ambiguous
-
-// Returns the doors that join no rooms because of how they're drawn.
-pub fn Layout.flawed_doors(self) -> List<(Point, DoorFlaw)> {
-  var flawed = List<(Point, DoorFlaw)>()
-  for y, row in @cells.rows {
-    for x, cell in row {
-      door = Point { x, y }
-      if cell is :door and @is_blocked(door) { flawed.push((door, :blocked)) }
-    }
-  }
-
-  for first in doors.find_ambiguous(self).firsts { flawed.push((first, :ambiguous)) }
-  flawed
-}
-
-// A slash is blocked if nobody could walk through it, as at the corner of a room, or halfway
-// through a thick wall.
-fn Layout.is_blocked(self, door: Point) -> Bool {
-  Point { x, y } = door
-  across = [x - 1, x + 1].map(beside => @at(Point { x: beside, y }))
-  down = [y - 1, y + 1].map(beside => @at(Point { x, y: beside }))
-  across.has(:wall) and down.has(:wall)
-}
 
 // Returns the enclosures in reading order, and numbers their cells from `first_room` on.
 pub fn find_rooms(drawing: Drawing, first_room: Size) -> (Layout, List<Enclosure>) {

@@ -2,7 +2,7 @@
 // on the typed characters, and looks at every two cells.
 import graph
 import random
-import ./layout { DoorFlaw }
+import ./doors { DoorFlaw }
 import ./samples { building_of }
 import ./survey
 

@@ -18,7 +18,7 @@ pub fn measure(building: Building) -> Survey {
       units.count(unit => unit == pair) == units_below(building.floors, pair, index)
     }
 
-    facing = contacts.through_walls(floor.layout)
+    facing = contacts.through_walls(floor.layout, floor.ambiguous_slashes)
     units.append(wall_units(facing, contacts.staggered(floor.layout)))
     doors.append(doors_among(facing))
     if building.floors.get(index + 1) is some(above) and is_next_floor(floor.number, above.number) {
