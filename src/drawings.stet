@@ -1,7 +1,8 @@
 // Reads the text of a plan file as one drawing for each floor.
 import unicode
 import ./grid { Grid, Point }
-import ./source { InputError, Place }
+import ./labels
+import ./source { InputError, Place, shown }
 
 pub type Mark = space | wall | door | column
 
@@ -114,10 +115,10 @@ fn read_row(line: Line, y: Int, edit phrases: List<Phrase>) -> List<Symbol> {
   var row = List<Symbol>(), is_in_phrase = false
   for index, char in chars {
     x = row.size
-    if is_in_phrase and continues_phrase(chars, index) {
+    if is_in_phrase and labels.continues_phrase(chars, index) {
       phrases[phrases.size - 1].text.push_char(char)
     } else {
-      is_in_phrase = starts_phrase(char)
+      is_in_phrase = labels.starts_phrase(char)
       if is_in_phrase { phrases.push(Phrase { text: "{char}", at: Point { x, y } }) }
     }
 
@@ -134,56 +135,6 @@ fn read_row(line: Line, y: Int, edit phrases: List<Phrase>) -> List<Symbol> {
   }
 
   row
-}
-
-// A few letters have no width, since they add to the one before. A phrase needs a cell to start in.
-fn starts_phrase(char: Char) -> Bool {
-  (unicode.is_letter(char) or unicode.is_digit(char)) and unicode.char_width(char) > 0
-}
-
-fn continues_phrase(chars: [Char], index: Size) -> Bool {
-  char = chars[index]
-  if joins_words(chars, if char == ' ' { index + 1 } else { index }) { return true }
-  if char == ' ' or is_word_joiner(char) {
-    return chars.get(index + 1) is some(next)
-      and (unicode.is_letter(next) or unicode.is_digit(next))
-  }
-
-  unicode.is_letter(char)
-    or unicode.is_digit(char)
-    or unicode.category(char) is :nonspacing_mark | :spacing_mark
-}
-
-fn is_word_joiner(char: Char) -> Bool { char is '-' | '_' | '\'' | '’' }
-
-// Whether there's an & at `index`, with a word after it and at most one space between them.
-fn joins_words(chars: [Char], index: Size) -> Bool {
-  chars[index..] is ['&', ' ', next, ..] | ['&', next, ..] and starts_phrase(next)
-}
-
-// Says why no label in a drawing could match a room type's name, whose words have single spaces
-// between them. Returns none if one could.
-pub fn name_flaw(name: Str) -> Text? {
-  if name.has('&') { return `"&" joins two labels, so give each its own row` }
-
-  // A label can't end in an apostrophe, but its number is dropped, so "kids'2" matches "kids'".
-  var chars = name.char_list()
-  if chars.last() is some('\'' | '’') { chars.push('2') }
-
-  for index, char in chars {
-    if index == 0 or chars[index - 1] == ' ' {
-      if not starts_word(chars, index) { return "{shown(char)} can't start a word of a label" }
-    } else if char != ' ' and not continues_phrase(chars, index) {
-      if is_word_joiner(char) { return "{shown(char)} needs a letter or a digit after it" }
-      return "{shown(char)} can't be part of a label"
-    }
-  }
-
-  none
-}
-
-fn starts_word(chars: [Char], index: Size) -> Bool {
-  if index == 0 { starts_phrase(chars[0]) } else { continues_phrase(chars, index - 1) }
 }
 
 // A plain, no-break or full-width space.
@@ -203,16 +154,8 @@ fn symbol_for(char: Char) -> Symbol? {
 
 fn refusal(char: Char) -> Text {
   if char == '\t' { return "a tab has no fixed width, so use spaces" }
-  if char == '&' {
-    return `"&" goes between two labels, on one line and with at most one space on each side, `
-      + `as in "bed 1 & bed 2"`
-  }
-
+  if char == '&' { return labels.misplaced_ampersand }
   "{shown(char)} isn't a wall (+ - | # =), a door (/), the column (@) or part of a label"
-}
-
-fn shown(char: Char) -> Text {
-  if unicode.is_printable(char) { "\"{char}\"" } else { "U+{Int(char).hex(4).upper_ascii()}" }
 }
 
 fn marks_of(typed: Grid<Symbol>) -> Grid<Mark> {

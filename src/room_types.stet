@@ -1,6 +1,6 @@
 // The engineers' table of room types, and the labels that name them.
 import unicode
-import ./drawings
+import ./labels { name_flaw }
 import ./tables { Row }
 
 pub table Sound | is_noisy: Bool | is_quiet: Bool {
@@ -94,9 +94,7 @@ pub fn parse(file: Str, text: Str, reads_decibels: Bool = false) -> RoomTypes {
 fn RoomTypes.add_row(edit self, row: Row, reads_decibels: Bool) {
   name = row.key("room")
   if name.is_empty() { fail row.error("the room has no name") }
-  if drawings.name_flaw(name) is some(flaw) {
-    fail row.error("no label can match \"{name}\": {flaw}")
-  }
+  if name_flaw(name) is some(flaw) { fail row.error("no label can match \"{name}\": {flaw}") }
 
   if @by_name.has(name) { fail row.error("\"{name}\" is listed twice") }
 

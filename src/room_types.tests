@@ -1,3 +1,4 @@
+import ./drawings
 import ./samples
 
 const sample = """
