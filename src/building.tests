@@ -1,4 +1,5 @@
 import ./samples { building_of }
+import ./type_table
 
 fn problems(plan: Str) -> List<(Text, Problem)> {
   building_of(plan).warnings.map(warning => (warning.place.text(), warning.problem))
@@ -49,7 +50,7 @@ test "a second label counts even if it starts with a digit" {
 // The flaw of an enclosure that holds the two phrases. `more_types` is added to the sample table.
 fn flaw_with(phrases: [Str], gap: Str, more_types: Str) -> Flaw? {
   floors = drawings.parse("plan", samples.floor(1, phrases.join(gap)))
-  assemble(floors, room_types.parse("types", "{samples.types_csv}\n{more_types}")).rooms[0].flaw()
+  assemble(floors, type_table.parse("types", "{samples.types_csv}\n{more_types}")).rooms[0].flaw()
 }
 
 test "any name in the table counts as a second label, however it's spelled" {

@@ -9,9 +9,9 @@ import ./catalog { Treatment }
 import ./drawings { Drawing }
 import ./findings { Stack }
 import ./report { Report }
-import ./room_types
 import ./schedule
 import ./source { InputError }
+import ./type_table
 
 // Lists every wall, floor and shaft where a noisy room meets someone else's bedroom.
 data Options {
@@ -38,7 +38,7 @@ data Outcome { text: Text, exit: Exit }
 
 fn check(options: Options) -> Outcome {
   reads_decibels = options.schedule is not none
-  types = room_types.parse(options.types.text(), io.read_text(options.types.path()), reads_decibels)
+  types = type_table.parse(options.types.text(), io.read_text(options.types.path()), reads_decibels)
   treatments = options.schedule.map(file => catalog.parse(file.text(), io.read_text(file.path())))
   var floors = List<Drawing>()
   for plan in options.plans {

@@ -1,7 +1,5 @@
-// The engineers' table of room types, and the labels that name them.
+// What the engineers say of each type of room: how it sounds, and who uses it.
 import unicode
-import ./labels { name_flaw }
-import ./tables { Row }
 
 pub table Sound | is_noisy: Bool | is_quiet: Bool {
   noisy         | true           | false
@@ -79,34 +77,14 @@ table sound_of(is_noisy: Bool, is_quiet: Bool) -> Sound {
 // `room_type` is none if the table doesn't have the label.
 pub data Label { text: Text, room_type: RoomType? }
 
-pub type RoomTypes { by_name: Map<Text, RoomType> = Map(), most_words: Size = 0 }
+// A name is kept in the form that unicode.name_key gives it, with one space between its words.
+pub type RoomTypes { by_name: Map<Text, RoomType> = Map(), pub readonly most_words: Size = 0 }
 
-// Without `reads_decibels`, the columns level and limit are ignored.
-pub fn parse(file: Str, text: Str, reads_decibels: Bool = false) -> RoomTypes {
-  var columns: List<Str> = ["room", "sound", "use"]
-  if reads_decibels { columns.extend(["level", "limit"]) }
+pub fn RoomTypes.new() -> RoomTypes { RoomTypes {} }
 
-  var types = RoomTypes {}
-  tables.each_row(file, text, columns, row => types.add_row(row, reads_decibels))
-  types
-}
+pub fn RoomTypes.get(self, name: Str) -> RoomType? { @by_name.get(name) }
 
-fn RoomTypes.add_row(edit self, row: Row, reads_decibels: Bool) {
-  name = row.key("room")
-  if name.is_empty() { fail row.error("the room has no name") }
-  if name_flaw(name) is some(flaw) { fail row.error("no label can match \"{name}\": {flaw}") }
-
-  if @by_name.has(name) { fail row.error("\"{name}\" is listed twice") }
-
-  sound = Sound.from_name(row.key("sound"))
-    else fail row.error("sound has to be noisy, quiet, both or neutral")
-  use = Use.from_name(row.key("use")) else fail row.error("use has to be private, common or shaft")
-  if use is :shaft and sound.is_quiet { fail row.error("a shaft has to be noisy or neutral") }
-
-  var room_type = RoomType { sound, use }
-  if reads_decibels and sound.is_noisy { room_type.level = row.number("level", max_decibels) }
-  if reads_decibels and sound.is_quiet { room_type.limit = row.number("limit", max_decibels) }
-
+pub fn RoomTypes.add(edit self, name: Str, room_type: RoomType) {
   @by_name[name] = room_type
   @most_words = max(@most_words, name.words().count())
 }

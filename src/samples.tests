@@ -1,7 +1,7 @@
 // Helpers that several modules' tests share.
 import ./building { Building }
 import ./drawings
-import ./room_types
+import ./type_table
 
 pub const types_csv = """
   room,sound,use,level,limit
@@ -16,7 +16,7 @@ pub const types_csv = """
   """
 
 pub fn building_of(plan: Str) -> Building {
-  types = room_types.parse("types", types_csv, reads_decibels: true)
+  types = type_table.parse("types", types_csv, reads_decibels: true)
   building.assemble(drawings.parse("plan", plan), types)
 }
 
