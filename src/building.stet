@@ -3,6 +3,7 @@ import ./doors { DoorFlaw, FlawedDoors }
 import ./drawings { Drawing }
 import ./enclosures { is_layout_of }
 import ./geometry { cell_at }
+import ./labels
 import ./layout { Layout }
 import ./regions { CellSet }
 import ./room_types { RoomTypes }
@@ -115,7 +116,7 @@ fn Building.check_order(edit self, below: Drawing, above: Drawing) {
 // This can't be done as a drawing is read, since the table may have a number as a room's name.
 fn check_ampersands(drawing: Drawing, types: RoomTypes) {
   for phrase in drawing.phrases {
-    if types.stray_ampersand(phrase.text) is some(position) {
+    if labels.stray_ampersand(types, phrase.text) is some(position) {
       fail drawing.ampersand_error(phrase, position)
     }
   }
@@ -123,7 +124,7 @@ fn check_ampersands(drawing: Drawing, types: RoomTypes) {
 
 spec fn has_stray_ampersand(drawing: Drawing, types: RoomTypes) -> Bool {
   any phrase in drawing.phrases {
-    phrase.text.has('&') and types.stray_ampersand(phrase.text) is not none
+    phrase.text.has('&') and labels.stray_ampersand(types, phrase.text) is not none
   }
 }
 
@@ -143,11 +144,11 @@ fn Building.add_floor(edit self, drawing: Drawing, types: RoomTypes) {
   }
 
   for phrase in drawing.phrases {
-    labels = types.labels_in(phrase.text)
-    if labels.is_empty() { continue }
+    written = labels.in_phrase(types, phrase.text)
+    if written.is_empty() { continue }
     place = drawing.place(phrase.at)
     if floor_layout.at(phrase.at) is :room(index) {
-      for label in labels { @rooms[index].add_label(label, place) }
+      for label in written { @rooms[index].add_label(label, place) }
     } else {
       @warn(place, :label_outdoors(phrase.text))
     }

@@ -1,6 +1,13 @@
-// How a label is spelled.
+// What a label is: how it's spelled in a drawing, and how it's matched to the table of room types.
+//
+// A phrase is a run of words, with a single space or an & between each two. It may hold one label,
+// several or none.
 import unicode
+import ./room_types { RoomType, RoomTypes, open_plan_type }
 import ./source { shown }
+
+// `room_type` is none if the table doesn't have the label.
+pub data Label { text: Text, room_type: RoomType? }
 
 // A few letters have no width, since they add to the one before. A phrase needs a cell to start in.
 pub fn starts_phrase(char: Char) -> Bool {
@@ -54,4 +61,101 @@ pub fn name_flaw(name: Str) -> Text? {
 
 fn starts_word(chars: [Char], index: Size) -> Bool {
   if index == 0 { starts_phrase(chars[0]) } else { continues_phrase(chars, index - 1) }
+}
+
+const between_labels = ascii_set(" &")
+
+// Labels that are joined by & are one open-plan label. `phrase` has no two spaces in a row, and has
+// a word at each end and between any two &s.
+pub fn in_phrase(types: RoomTypes, phrase: Str) -> List<Label> {
+  if not phrase.has('&') { return plain_labels(types, phrase) }
+
+  parts = phrase.split('&').list().flat_map(piece => plain_labels(types, piece.trim()))
+  if parts.any(part => part.room_type is none) { return [Label { text: phrase, room_type: none }] }
+
+  // The label that's being read begins with `parts[first]`, which is at `start` in the phrase.
+  var labels = List<Label>(), first = 0, start = 0, next = 0
+  for index, part in parts {
+    end = next + part.text.size
+    next = phrase.skip(end, between_labels)
+    if phrase[end..next].has('&') { continue }
+
+    labels.append(joined_labels(phrase[start..end], parts[first..=index]))
+    first = index + 1
+    start = next
+  }
+
+  labels
+}
+
+// A shaft is always walled off, so if one is among the parts, they stay separate labels.
+fn joined_labels(text: Str, parts: [Label]) -> List<Label> {
+  types = parts.filter_map(part => part.room_type)
+  if types.any(known => known.use is :shaft) { return parts }
+  [Label { text, room_type: open_plan_type(types) }]
+}
+
+// The position of the first & that has a number by itself on one side, and so doesn't join labels.
+pub fn stray_ampersand(types: RoomTypes, phrase: Str) -> Size? {
+  var ampersand = try phrase.find('&'), start = 0
+  for piece in phrase.split('&') {
+    if start > 0 { ampersand = start - 1 }
+    if plain_labels(types, piece.trim()).is_empty() { return ampersand }
+    start += piece.size + 1
+  }
+
+  none
+}
+
+// A phrase with no & is usually one label, but "bed kitchen" is two if the table has each and not
+// the pair. A phrase with any word left over is one unknown label, so "dining hall" is never taken
+// for "hall".
+fn plain_labels(types: RoomTypes, phrase: Str) -> List<Label> {
+  words = phrase.words().list()
+  var labels = List<Label>(), start = 0
+  while start < words.size {
+    (word_count, room_type) = longest_name(types, words[start..]) else {
+      // A number by itself, such as an apartment's, isn't a label.
+      if words.all(word => is_room_number(word)) { return [] }
+      return [Label { text: phrase, room_type: none }]
+    }
+
+    var end = start + word_count
+    while end < words.size
+        and is_room_number(words[end])
+        and longest_name(types, words[end..]) is none {
+      end += 1
+    }
+
+    labels.push(Label { text: words[start..end].join(" "), room_type })
+    start = end
+  }
+
+  labels
+}
+
+// Finds the longest name in the table that `words` begins with, and says how many words it has.
+fn longest_name(types: RoomTypes, words: [Str]) -> (Int, RoomType)? {
+  for word_count in reverse 1..=min(words.size, types.most_words) {
+    name = unicode.name_key(words[..word_count].join(" "))
+    if (types.get(name) else types.get(without_number(name))) is some(room_type) {
+      return (word_count, room_type)
+    }
+  }
+
+  none
+}
+
+// Such as "2" or "2b". With more letters, as in "2nd-bedroom", it may be naming a room.
+fn is_room_number(word: Str) -> Bool {
+  chars = word.char_list()
+  chars.first() is some(first)
+    and unicode.is_digit(first)
+    and chars.count(char => unicode.is_letter(char)) <= 1
+}
+
+// Turns "bed2" or "bed-2" into "bed".
+fn without_number(name: Str) -> Str {
+  (stem, _) = unicode.split_suffix_where(name, char => unicode.is_digit(char) or char is '-' | '_')
+  stem
 }

@@ -1,5 +1,6 @@
 // What a room's labels say about it.
-import ./room_types { Decibels, Label, Use, max_decibels }
+import ./labels { Label }
+import ./room_types { Decibels, Use, max_decibels }
 import ./source { Place }
 
 // `place` is where its first label is, or its first cell if it has none.

@@ -1,6 +1,6 @@
 import unicode
 import ./drawings
-import ./room_types { Label }
+import ./labels { Label }
 
 fn error_in(text: Str, reads_decibels: Bool = false) -> Text {
   _ = parse("types", text, reads_decibels) catch e { return e.text() }
@@ -10,7 +10,7 @@ fn error_in(text: Str, reads_decibels: Bool = false) -> Text {
 test "a table may come from a spreadsheet" {
   types =
     parse("types", "\u{feff}Use, Note, Room, Sound\r\nShaft,\"a, b\", Lift , NOISY\r\n,,,\r\n")
-  expect types.labels_in("lift")[0].room_type == RoomType { sound: :noisy, use: :shaft }
+  expect labels.in_phrase(types, "lift")[0].room_type == RoomType { sound: :noisy, use: :shaft }
 }
 
 test "a mistake in the table is refused with its line" {
@@ -51,7 +51,7 @@ fn knows(types: RoomTypes, typed: Str) -> Bool {
   floors = drawings.parse("plan", "floor 1\n@{typed}|") catch _ { return false }
   floors[0].phrases is [phrase]
     and phrase.text == typed
-    and types.labels_in(typed) is [Label { room_type: some(_), .. }]
+    and labels.in_phrase(types, typed) is [Label { room_type: some(_), .. }]
 }
 
 fn expect_accepted_only_if_usable(name: Str) {
@@ -93,8 +93,8 @@ test "a name is accepted exactly if a label can match it, whatever character it 
 const full_header = "room,sound,use,level,limit\n"
 
 fn decibels(row: Str, reads_decibels: Bool = true) -> (Int, Int) {
-  known = parse("types", "{full_header}{row}", reads_decibels).labels_in("x")[0].room_type
-    else panic("the row names x")
+  types = parse("types", "{full_header}{row}", reads_decibels)
+  known = labels.in_phrase(types, "x")[0].room_type else panic("the row names x")
   (known.level, known.limit)
 }
 

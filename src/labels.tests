@@ -1,3 +1,4 @@
+import ./room_types { Sound, Use }
 import ./samples
 import ./type_table
 
@@ -13,9 +14,8 @@ const sample = """
 
 // Gives each label with its sound.
 fn labels(phrase: Str) -> List<Text> {
-  type_table.parse("types", sample)
-    .labels_in(phrase)
-    .map(label => { "{label.text}: {label.room_type?.sound.name else "unknown"}" })
+  in_phrase(type_table.parse("types", sample), phrase)
+    .map(label => "{label.text}: {label.room_type?.sound.name else "unknown"}")
 }
 
 test "a label matches whatever its case, and may have a number" {
@@ -72,7 +72,8 @@ test "a shaft leaves all the parts of an open-plan label separate" {
 
 fn type_of(phrase: Str) -> (Sound, Use, Int, Int) {
   types = type_table.parse("types", samples.types_csv, reads_decibels: true)
-  [Label { room_type: some(known), .. }] = types.labels_in(phrase) else panic("not one known label")
+  [Label { room_type: some(known), .. }] =
+    in_phrase(types, phrase) else panic("not one known label")
   (known.sound, known.use, known.level, known.limit)
 }
 
