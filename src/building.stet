@@ -1,9 +1,10 @@
 // Puts the floors in order, and gives each room its labels.
 import ./doors { DoorFlaw, FlawedDoors }
-import ./drawings { Drawing }
+import ./drawings { Drawing, Phrase }
 import ./enclosures { is_layout_of }
 import ./geometry { cell_at }
-import ./labels
+import ./grid { Point }
+import ./labels { Label, StrayAmpersand }
 import ./layout { Layout }
 import ./regions { CellSet }
 import ./room_types { RoomTypes }
@@ -66,7 +67,6 @@ pub fn assemble(take drawings: List<Drawing>, types: RoomTypes) -> Building {
     invariant every done in 0..index { building.floors[done].is_drawn_by(drawings[done]) }
 
     if index > 0 { building.check_order(drawings[index - 1], drawing) }
-    check_ampersands(drawing, types)
     building.add_floor(drawing, types)
   }
 
@@ -113,42 +113,48 @@ fn Building.check_order(edit self, below: Drawing, above: Drawing) {
   }
 }
 
-// This can't be done as a drawing is read, since the table may have a number as a room's name.
-fn check_ampersands(drawing: Drawing, types: RoomTypes) {
-  for phrase in drawing.phrases {
-    if labels.stray_ampersand(types, phrase.text) is some(position) {
-      fail drawing.ampersand_error(phrase, position)
+fn labels_in(drawing: Drawing, phrase: Phrase, types: RoomTypes) -> List<Label> {
+  labels.in_phrase(types, phrase.text) catch stray {
+    fail InputError {
+      place: drawing.place(phrase.at.plus(Point { x: stray.cells_before, y: 0 })),
+      message: labels.misplaced_ampersand,
     }
   }
 }
 
 spec fn has_stray_ampersand(drawing: Drawing, types: RoomTypes) -> Bool {
   any phrase in drawing.phrases {
-    phrase.text.has('&') and labels.stray_ampersand(types, phrase.text) is not none
+    phrase.text.has('&') and labels.in_phrase(types, phrase.text) fails StrayAmpersand
   }
 }
 
 pub fn is_next_floor(below: i32, above: i32) -> Bool { Int(below) + 1 == above }
 
 fn Building.add_floor(edit self, drawing: Drawing, types: RoomTypes) {
-  claim @floors.size == (old @floors).size + 1 and (old @floors).is_prefix_of(@floors)
-  claim @floors[@floors.size - 1].is_drawn_by(drawing)
-    and @floors[@floors.size - 1].holds_its_own(@rooms)
+  claim if fails { has_stray_ampersand(drawing, types) }
+  claim if succeeds {
+    @floors.size == (old @floors).size + 1
+      and (old @floors).is_prefix_of(@floors)
+      and @floors[@floors.size - 1].is_drawn_by(drawing)
+      and @floors[@floors.size - 1].holds_its_own(@rooms)
+  }
+
   claim @rooms.size >= (old @rooms).size
     and every at, room in old @rooms { @rooms[at].floor == room.floor }
 
+  labels_by_phrase = drawing.phrases.map(phrase => labels_in(drawing, phrase, types))
   (floor_layout, found) = layout.find_rooms(drawing, @rooms.size)
   if found.is_empty() { @warn(drawing.heading, :no_rooms(drawing.number)) }
   for enclosure in found {
     @rooms.push(Room(drawing.number, drawing.place(enclosure.corner), enclosure.area))
   }
 
-  for phrase in drawing.phrases {
-    written = labels.in_phrase(types, phrase.text)
+  for at, written in take labels_by_phrase {
     if written.is_empty() { continue }
+    phrase = drawing.phrases[at]
     place = drawing.place(phrase.at)
     if floor_layout.at(phrase.at) is :room(index) {
-      for label in written { @rooms[index].add_label(label, place) }
+      for label in take written { @rooms[index].add_label(label, place) }
     } else {
       @warn(place, :label_outdoors(phrase.text))
     }

@@ -91,6 +91,13 @@ test "an & beside a number by itself is refused" {
   }
 }
 
+test "the first stray & is the one refused, even in a phrase with an unknown word" {
+  expect building_of(samples.floor(1, each("x & b & 2 & 3", "x & b & 2|1 & b"))) fails InputError {
+    place: Place { file: "plan", line: 3, column: 8 },
+    message: samples.ampersand_refusal,
+  }
+}
+
 test "a number that the table has as a name can be a part" {
   expect flaw_with(["kit", "2b"], " & ", "2b,quiet,private,,") is none
 }

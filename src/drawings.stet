@@ -9,8 +9,7 @@ pub type Mark = space | wall | door | column
 // What was typed in a cell. Whether a slash is a wall or a door depends on the cells around it.
 type Symbol = space | wall | column | slash | backslash
 
-// Words with single spaces or an & between them, such as "living room 2" or "kitchen & living".
-// `at` is its first cell.
+// Words such as "living room 2" or "kitchen & living". `at` is their first cell.
 pub data Phrase { text: Text, at: Point }
 
 pub data Drawing {
@@ -24,15 +23,6 @@ pub data Drawing {
 
 pub fn Drawing.place(self, point: Point) -> Place {
   Place { file: @heading.file, line: @line_numbers[point.y], column: point.x + 1 }
-}
-
-// Refuses the & at a position in a phrase's text, in the same words as one that's in no phrase.
-pub fn Drawing.ampersand_error(self, phrase: Phrase, position: Size) -> InputError {
-  cells_before = phrase.text[..position].char_list().sum(char => unicode.char_width(char))
-  InputError {
-    place: @place(phrase.at.plus(Point { x: cells_before, y: 0 })),
-    message: refusal('&'),
-  }
 }
 
 // A floor's heading and the lines below it, with their comments removed.

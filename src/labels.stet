@@ -63,48 +63,62 @@ fn starts_word(chars: [Char], index: Size) -> Bool {
   if index == 0 { starts_phrase(chars[0]) } else { continues_phrase(chars, index - 1) }
 }
 
-const between_labels = ascii_set(" &")
+// An & that has a number by itself on one side, and so doesn't join two labels. Only the table can
+// tell, since it may have a number as a room's name.
+pub data StrayAmpersand { cells_before: Int }
+
+// Labels that are joined by &, and the text that they were typed as.
+data Chain { text: Text, parts: List<Label> }
 
 // Labels that are joined by & are one open-plan label. `phrase` has no two spaces in a row, and has
 // a word at each end and between any two &s.
 pub fn in_phrase(types: RoomTypes, phrase: Str) -> List<Label> {
   if not phrase.has('&') { return plain_labels(types, phrase) }
 
-  parts = phrase.split('&').list().flat_map(piece => plain_labels(types, piece.trim()))
-  if parts.any(part => part.room_type is none) { return [Label { text: phrase, room_type: none }] }
-
-  // The label that's being read begins with `parts[first]`, which is at `start` in the phrase.
-  var labels = List<Label>(), first = 0, start = 0, next = 0
-  for index, part in parts {
-    end = next + part.text.size
-    next = phrase.skip(end, between_labels)
-    if phrase[end..next].has('&') { continue }
-
-    labels.append(joined_labels(phrase[start..end], parts[first..=index]))
-    first = index + 1
-    start = next
+  pieces = phrase.split('&').list()
+  var chains = List<Chain>()
+  for index, piece in pieces {
+    found = plain_labels(types, piece.trim())
+    if found.is_empty() { fail stray_ampersand_beside(pieces, index) }
+    for at, label in take found {
+      // An & joins the first label after it to the last one before it.
+      if at == 0 and edit chains.last() is some(chain) {
+        chain.text.add("{ampersand_between(pieces[index - 1], piece)}{label.text}")
+        chain.parts.push(label)
+      } else {
+        chains.push(Chain { text: label.text, parts: [label] })
+      }
+    }
   }
 
-  labels
+  if chains.any(chain => chain.parts.any(part => part.room_type is none)) {
+    return [Label { text: phrase, room_type: none }]
+  }
+
+  chains.flat_map(chain => chain.labels())
+}
+
+// The & before that piece of a phrase, or after it if it's the first.
+fn stray_ampersand_beside(pieces: [Str], index: Size) -> StrayAmpersand {
+  before = pieces[..max(index, 1)].join("&")
+  StrayAmpersand { cells_before: before.char_list().sum(char => unicode.char_width(char)) }
+}
+
+// The & between two pieces of a phrase, with the spaces that were typed beside it.
+fn ampersand_between(left: Str, right: Str) -> Str {
+  match (left.ends_with(" "), right.starts_with(" ")) {
+    (false, false) => "&"
+    (false, true) => "& "
+    (true, false) => " &"
+    (true, true) => " & "
+  }
 }
 
 // A shaft is always walled off, so if one is among the parts, they stay separate labels.
-fn joined_labels(text: Str, parts: [Label]) -> List<Label> {
-  types = parts.filter_map(part => part.room_type)
-  if types.any(known => known.use is :shaft) { return parts }
-  [Label { text, room_type: open_plan_type(types) }]
-}
-
-// The position of the first & that has a number by itself on one side, and so doesn't join labels.
-pub fn stray_ampersand(types: RoomTypes, phrase: Str) -> Size? {
-  var ampersand = try phrase.find('&'), start = 0
-  for piece in phrase.split('&') {
-    if start > 0 { ampersand = start - 1 }
-    if plain_labels(types, piece.trim()).is_empty() { return ampersand }
-    start += piece.size + 1
-  }
-
-  none
+fn Chain.labels(self) -> List<Label> {
+  types = @parts.filter_map(part => part.room_type)
+  if types.any(known => known.use is :shaft) { return @parts }
+  [Label { text: @text, room_type: open_plan_type(types) }]
 }
 
 // A phrase with no & is usually one label, but "bed kitchen" is two if the table has each and not

@@ -49,9 +49,10 @@ test "a name that no label could match is refused, with what's wrong with it" {
 // Whether a room in which that's typed gets one label, which is in the table.
 fn knows(types: RoomTypes, typed: Str) -> Bool {
   floors = drawings.parse("plan", "floor 1\n@{typed}|") catch _ { return false }
-  floors[0].phrases is [phrase]
-    and phrase.text == typed
-    and labels.in_phrase(types, typed) is [Label { room_type: some(_), .. }]
+  [phrase] = floors[0].phrases else return false
+  if phrase.text != typed { return false }
+  found = labels.in_phrase(types, typed) catch _ { return false }
+  found is [Label { room_type: some(_), .. }]
 }
 
 fn expect_accepted_only_if_usable(name: Str) {
