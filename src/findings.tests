@@ -2,7 +2,7 @@ import ./samples { building_of, floor }
 
 fn found(plan: Str) -> List<Text> {
   stack = Stack.of(building_of(plan))
-  stack.findings().map(finding => {
+  list(stack).map(finding => {
     pair = finding.boundary.rooms
     names = [pair.first, pair.second].map(room => "{stack.rooms[room].name()}")
     "{finding.route} {names.join("-")} {finding.boundary.units}"

@@ -7,10 +7,11 @@ import system
 import ./building { Warning }
 import ./catalog { Treatment }
 import ./drawings { Drawing }
-import ./findings { Stack }
+import ./findings
 import ./report { Report }
 import ./schedule
 import ./source { InputError }
+import ./stacks { Stack }
 import ./type_table
 
 // Lists every wall, floor and shaft where a noisy room meets someone else's bedroom.
@@ -59,13 +60,15 @@ fn conclude(
   // It's all clear exactly when there's no warning, and no boundary needs attention.
   claim result.exit.code
     == if warnings.size > 0
-        or (old stack).boundaries.any(boundary => (old stack).needs_attention(boundary.rooms)) {
+        or (old stack).boundaries.any(
+          boundary => findings.needs_attention(old stack, boundary.rooms)
+        ) {
           1
         } else {
           0
         }
 
-  found = stack.findings()
+  found = findings.list(stack)
   planned = treatments.map(choices => schedule.plan(stack, found, choices))
   wording = Report(stack)
   inventory = if lists_all { wording.inventory() } else { "" }

@@ -1,8 +1,9 @@
 // Compares the program with a plain model, on generated buildings. The model knows each room as a
 // rectangle and works from its coordinates, while the program only sees the typed plan.
-import ./findings { Stack }
+import ./findings
 import ./needs
 import ./samples { building_of }
+import ./stacks { Stack }
 
 pub table Kind | text: Str  | is_noisy: Bool | is_quiet: Bool | is_private: Bool | is_shaft: Bool {
   bed          | "bed"      | false          | true           | true             | false
@@ -350,12 +351,12 @@ fn expect_agreement(floors: [FloorChoice], walls: Walls) {
   expect stack.apartments.map(first => Int(first)) == model.apartments
   expect stack.shafts.map(lowest => Int(lowest)) == model.shafts
   expect stack.boundaries.map(b => (Int(b.rooms.first), Int(b.rooms.second), b.units)) == boundaries
-  expect stack.findings().map(finding => {
+  expect findings.list(stack).map(finding => {
     pair = finding.boundary.rooms
     "{pair.first} {pair.second} {finding.boundary.units} {finding.route}"
   }) == found
 
-  expect needs.assess(stack, stack.findings()).map(need => Int(need.decibels))
+  expect needs.assess(stack, findings.list(stack)).map(need => Int(need.decibels))
     == model.needs(shared).filter_map(need => need)
 
   expect tower.warnings.count(warning => warning.problem is :flawed_room(:missing_wall, _))

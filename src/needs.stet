@@ -1,10 +1,11 @@
 // Works out how many decibels a boundary has to stop.
 import ./catalog { Surface }
 import ./contacts { Pair }
-import ./findings { Finding, Stack, Touch }
+import ./findings { Finding }
 import ./peaks { Peaks, Reading }
 import ./room_types { Decibels }
 import ./rooms { Room }
+import ./stacks { Stack, Touch }
 
 pub data Need { finding: Finding, surface: Surface, decibels: Decibels }
 

@@ -2,7 +2,7 @@ import ./samples { building_of, floor }
 
 fn needs_in(plan: Str) -> List<Text> {
   stack = Stack.of(building_of(plan))
-  assess(stack, stack.findings()).map(needed => {
+  assess(stack, findings.list(stack)).map(needed => {
     pair = needed.finding.boundary.rooms
     "{stack.rooms[pair.first].name()}-{stack.rooms[pair.second].name()} {needed.decibels}"
   })

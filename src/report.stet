@@ -3,9 +3,10 @@ import printf
 import unicode
 import ./building { Warning }
 import ./contacts { Pair }
-import ./findings { Finding, Stack }
+import ./findings { Finding }
 import ./rooms { Room }
 import ./schedule { Schedule, Section }
+import ./stacks { Stack }
 
 // The rooms, with the name of each one and of each apartment, which is keyed by its first room.
 pub type Report { stack: Stack, room_names: List<Text>, apartment_names: Map<Size, Text> }

@@ -1,9 +1,10 @@
 // Gives each need its treatment, and adds up the quantities.
 import ./catalog { Surface, Treatment }
 import ./contacts { Pair }
-import ./findings { Finding, Stack }
+import ./findings { Finding }
 import ./needs { Need }
 import ./room_types { Decibels }
+import ./stacks { Stack }
 
 // `treatment` is none for the boundaries that nothing in the catalog is good enough for.
 pub data Section { surface: Surface, treatment: Treatment?, rows: List<Need> = [] }
@@ -27,7 +28,7 @@ pub type Schedule { pub readonly sections: List<Section> }
 // `found` is the stack's findings.
 pub fn plan(stack: Stack, found: [Finding], treatments: [Treatment]) -> Schedule {
   proved require found.map(finding => finding.boundary)
-    == stack.boundaries.filter(boundary => stack.needs_attention(boundary.rooms))
+    == stack.boundaries.filter(boundary => findings.needs_attention(stack, boundary.rooms))
   claim result.is_for(stack)
   claim every pair: Pair { times_listed(result.sections, pair) <= 1 }
   claim every section in result.sections { section.suits_its_rows(treatments) }
@@ -36,7 +37,7 @@ pub fn plan(stack: Stack, found: [Finding], treatments: [Treatment]) -> Schedule
   spec listed = found.map(finding => finding.boundary)
   prove every at, boundary in listed { needed[at].finding.boundary == boundary }
   prove every boundary in stack.boundaries {
-    if stack.needs_attention(boundary.rooms) {
+    if findings.needs_attention(stack, boundary.rooms) {
       any need in needed { need.finding.boundary == boundary }
     }
   }
@@ -63,7 +64,7 @@ proof fn counted_once(needed: [Need], pair: Pair) {
 // treatment meets that need.
 pub spec fn Schedule.is_for(self, stack: Stack) -> Bool {
   (every boundary in stack.boundaries {
-    if stack.needs_attention(boundary.rooms) {
+    if findings.needs_attention(stack, boundary.rooms) {
       any section in @sections {
         any row in section.rows { row.finding.boundary == boundary }
       }
@@ -72,7 +73,7 @@ pub spec fn Schedule.is_for(self, stack: Stack) -> Bool {
     and every section in @sections {
       every row in section.rows {
         stack.boundaries.has(row.finding.boundary)
-          and stack.needs_attention(row.finding.boundary.rooms)
+          and findings.needs_attention(stack, row.finding.boundary.rooms)
           and row.is_right_for(stack)
           and if section.treatment is some(chosen) { chosen.rating >= row.decibels }
       }

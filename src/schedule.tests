@@ -1,10 +1,11 @@
-import ./findings { Stack }
+import ./findings
 import ./samples { building_of, floor }
+import ./stacks { Stack }
 
 fn schedule_of(drawn: Str, catalog_rows: Str) -> Schedule {
   stack = Stack.of(building_of(drawn))
   treatments = catalog.parse("catalog", "name,for,rating,cost\n{catalog_rows}")
-  plan(stack, stack.findings(), treatments)
+  plan(stack, findings.list(stack), treatments)
 }
 
 fn Schedule.outline(self) -> List<Text> {

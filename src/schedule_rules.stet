@@ -1,9 +1,10 @@
 // What a schedule promises, in terms of the noise that gets through and not of how a need is worked
 // out. They would catch a mistake that the code and the definitions in needs.stet had in common.
 import ./contacts { Pair }
-import ./findings { Stack }
+import ./findings
 import ./needs { asked, excess_between }
 import ./schedule { Schedule, Section }
+import ./stacks { Stack }
 import ./survey { Boundary }
 
 // A noisy room, and a quiet room of someone else's.
