@@ -1,6 +1,7 @@
 // Decides which boundaries need attention.
 import ./contacts { Pair }
-import ./stacks { Stack, Touch }
+import ./shaft_reach { Reach }
+import ./stacks { Stack }
 import ./survey { Boundary }
 
 // A shaft is named by its lowest room.
@@ -22,10 +23,10 @@ pub fn list(stack: Stack) -> List<Finding> {
   // Each is filed under what it is: a wall, a floor, or a side of the shaft that it's named for.
   claim every finding in result { is_filed_right(stack, finding.boundary.rooms, finding.route) }
 
-  exposure = exposure_of(stack)
+  reach = Reach.of(stack)
   stack.boundaries.filter_map(boundary => Finding {
     boundary,
-    route: try route_of(stack, boundary.rooms, exposure),
+    route: try route_of(stack, boundary.rooms, reach),
   })
 }
 
@@ -72,15 +73,14 @@ spec fn clashes_through(stack: Stack, inside: Int, outside: Int) -> Bool {
 }
 
 // Returns none if the boundary needs no attention.
-fn route_of(stack: Stack, pair: Pair, exposure: Exposure) -> Route? {
-  proved require pair.second < stack.rooms.size, is_described_by(stack, exposure)
+fn route_of(stack: Stack, pair: Pair, reach: Reach) -> Route? {
+  proved require pair.second < stack.rooms.size, reach.describes(stack)
   claim (result is not none) == needs_attention(stack, pair)
   claim if result is some(route) { is_filed_right(stack, pair, route) }
 
   Pair { first, second } = pair
   if stack.rooms[first].is_shaft() or stack.rooms[second].is_shaft() {
-    return shaft_route(stack, first, second, exposure)
-      else shaft_route(stack, second, first, exposure)
+    return shaft_route(stack, first, second, reach) else shaft_route(stack, second, first, reach)
   }
 
   if not stack.disturbs(first, second) and not stack.disturbs(second, first) { return none }
@@ -88,80 +88,14 @@ fn route_of(stack: Stack, pair: Pair, exposure: Exposure) -> Route? {
 }
 
 // A shaft's side matters if noise gets in there and reaches someone else, or the other way around.
-fn shaft_route(stack: Stack, inside: Size, outside: Size, exposure: Exposure) -> Route? {
-  proved require inside < stack.rooms.size,
-    outside < stack.rooms.size,
-    is_described_by(stack, exposure)
+fn shaft_route(stack: Stack, inside: Size, outside: Size, reach: Reach) -> Route? {
+  proved require inside < stack.rooms.size, outside < stack.rooms.size, reach.describes(stack)
   claim (result is not none) == clashes_through(stack, inside, outside)
   claim if result is some(route) { route == :shaft(stack.shafts[inside]) }
 
-  shaft = stack.shafts[inside]
-  if not stack.rooms[inside].is_shaft() or stack.shafts[outside] == shaft { return none }
-
+  side = try reach.side(stack, inside, outside)
   room = stack.rooms[outside]
-  apartment = stack.apartments[outside]
-  is_heard = room.is_noisy() and has_other(exposure.listeners, shaft, apartment)
-  hears = room.is_quiet() and has_other(exposure.sources, shaft, apartment)
-  if is_heard or hears { :shaft(shaft) } else { none }
-}
-
-// For each shaft, the apartments that have a noisy room on it, and those that have a quiet one.
-// Keeping these saves comparing every two rooms along a tall shaft.
-data Exposure { sources: Map<Size, Set<Size>>, listeners: Map<Size, Set<Size>> }
-
-fn exposure_of(stack: Stack) -> Exposure {
-  claim is_described_by(stack, result)
-
-  touches = stack.touches()
-  sources = apartments_by_shaft(stack, touches.filter(touch => stack.rooms[touch.room].is_noisy()))
-  listeners =
-    apartments_by_shaft(stack, touches.filter(touch => stack.rooms[touch.room].is_quiet()))
-  Exposure { sources, listeners }
-}
-
-spec fn is_described_by(stack: Stack, exposure: Exposure) -> Bool {
-  every shaft: Size, apartment: Size {
-    holds(exposure.sources, shaft, apartment) == (any room in 0..stack.rooms.size {
-      stack.reaches(shaft, room)
-        and stack.apartments[room] == apartment
-        and stack.rooms[room].is_noisy()
-    })
-      and holds(exposure.listeners, shaft, apartment) == (any room in 0..stack.rooms.size {
-        stack.reaches(shaft, room)
-          and stack.apartments[room] == apartment
-          and stack.rooms[room].is_quiet()
-      })
-  }
-}
-
-fn apartments_by_shaft(stack: Stack, touches: [Touch]) -> Map<Size, Set<Size>> {
-  proved require every touch in touches { touch.room < stack.rooms.size }
-  claim every shaft: Size, apartment: Size {
-    holds(result, shaft, apartment) == any touch in touches {
-      touch.shaft == shaft and stack.apartments[touch.room] == apartment
-    }
-  }
-
-  var by_shaft = Map<Size, Set<Size>>()
-  for at, touch in touches {
-    invariant every shaft: Size, apartment: Size {
-      holds(by_shaft, shaft, apartment) == any done in touches[..at] {
-        done.shaft == shaft and stack.apartments[done.room] == apartment
-      }
-    }
-
-    by_shaft.get_or_insert(touch.shaft, Set()).add(stack.apartments[touch.room])
-  }
-
-  by_shaft
-}
-
-spec fn holds(by_shaft: Map<Size, Set<Size>>, shaft: Size, apartment: Size) -> Bool {
-  by_shaft.get(shaft) is some(apartments) and apartments.has(apartment)
-}
-
-fn has_other(by_shaft: Map<Size, Set<Size>>, shaft: Size, apartment: Size) -> Bool {
-  claim result == any other: Size { other != apartment and holds(by_shaft, shaft, other) }
-
-  by_shaft.get(shaft) is some(apartments) and apartments.any(other => other != apartment)
+  is_heard = room.is_noisy() and side.lowest_limit is not none
+  hears = room.is_quiet() and side.highest_level is not none
+  if is_heard or hears { :shaft(side.shaft) } else { none }
 }

@@ -2,10 +2,9 @@
 import ./catalog { Surface }
 import ./contacts { Pair }
 import ./findings { Finding }
-import ./peaks { Peaks, Reading }
 import ./room_types { Decibels }
-import ./rooms { Room }
-import ./stacks { Stack, Touch }
+import ./shaft_reach { Reach }
+import ./stacks { Stack }
 
 pub data Need { finding: Finding, surface: Surface, decibels: Decibels }
 
@@ -14,11 +13,11 @@ pub fn assess(stack: Stack, found: [Finding]) -> List<Need> {
   claim result.map(need => need.finding) == found
   claim every need in result { need.is_right_for(stack) }
 
-  shafts = Shafts.of(stack)
+  reach = Reach.of(stack)
   found.map(finding => Need {
     finding,
     surface: if stack.is_wall(finding.boundary.rooms) { :wall } else { :floor },
-    decibels: boundary_need(stack, shafts, finding.boundary.rooms),
+    decibels: boundary_need(stack, reach, finding.boundary.rooms),
   })
 }
 
@@ -82,92 +81,13 @@ pub spec fn would_bother(stack: Stack, source: Size, listener: Size) -> Bool {
     and stack.apartments[source] != stack.apartments[listener]
 }
 
-// For each shaft, the levels of its own rooms, and the levels and limits of all that it touches.
-// Limits are negated, so that the highest is the strictest.
-data Shafts { own_levels: Peaks, levels: Peaks, negated_limits: Peaks }
-
-spec fn Shafts.describe(self, stack: Stack) -> Bool {
-  ranks(@own_levels, stack, touch => is_own_source(stack, touch), room => room.level)
-    and ranks(@levels, stack, touch => is_source(stack, touch), room => room.level)
-    and ranks(@negated_limits, stack, touch => is_listener(stack, touch), room => -room.limit)
-}
-
-spec fn is_own_source(stack: Stack, touch: Touch) -> Bool {
-  stack.is_part(touch.shaft, touch.room) and stack.rooms[touch.room].is_noisy()
-}
-
-spec fn is_source(stack: Stack, touch: Touch) -> Bool {
-  stack.reaches(touch.shaft, touch.room) and stack.rooms[touch.room].is_noisy()
-}
-
-spec fn is_listener(stack: Stack, touch: Touch) -> Bool {
-  stack.reaches(touch.shaft, touch.room) and stack.rooms[touch.room].is_quiet()
-}
-
-// `found` has the highest value of the rooms that count along each shaft, outside any apartment.
-spec fn ranks(
-  found: Peaks,
-  stack: Stack,
-  counts: fn(Touch) -> Bool,
-  value: fn(Room) -> Int,
-) -> Bool {
-  (every touch: Touch, apartment: Size {
-    if counts(touch) and is_outside(stack, touch.room, apartment) {
-      found.highest_outside(touch.shaft, apartment) is some(highest)
-        and highest >= value(stack.rooms[touch.room])
-    }
-  })
-    and every shaft: Size, apartment: Size {
-      if found.highest_outside(shaft, apartment) is some(highest) {
-        any touch: Touch {
-          counts(touch)
-            and touch.shaft == shaft
-            and is_outside(stack, touch.room, apartment)
-            and highest == value(stack.rooms[touch.room])
-        }
-      }
-    }
-}
-
-spec fn is_outside(stack: Stack, room: Size, apartment: Size) -> Bool {
-  room < stack.rooms.size and stack.apartments[room] != apartment
-}
-
-fn Shafts.of(stack: Stack) -> Shafts {
-  claim result.describe(stack)
-
-  touches = stack.touches()
-  noisy = touches.filter(touch => stack.rooms[touch.room].is_noisy())
-  quiet = touches.filter(touch => stack.rooms[touch.room].is_quiet())
-  own = noisy.filter(touch => stack.shafts[touch.room] == touch.shaft)
-  prove every touch: Touch { noisy.has(touch) == is_source(stack, touch) }
-  prove every touch: Touch { quiet.has(touch) == is_listener(stack, touch) }
-  prove every touch: Touch { own.has(touch) == is_own_source(stack, touch) }
-  Shafts {
-    own_levels: peaks_of(stack, own, room => room.level),
-    levels: peaks_of(stack, noisy, room => room.level),
-    negated_limits: peaks_of(stack, quiet, room => -room.limit),
-  }
-}
-
-fn peaks_of(stack: Stack, touches: [Touch], value: fn(Room) -> Int) -> Peaks {
-  proved require every touch in touches { touch.room < stack.rooms.size }
-  claim ranks(result, stack, touch => touches.has(touch), value)
-
-  Peaks.of(touches.map(touch => Reading {
-    shaft: touch.shaft,
-    apartment: stack.apartments[touch.room],
-    value: value(stack.rooms[touch.room]),
-  }))
-}
-
-fn boundary_need(stack: Stack, shafts: Shafts, pair: Pair) -> Decibels {
-  proved require shafts.describe(stack)
+fn boundary_need(stack: Stack, reach: Reach, pair: Pair) -> Decibels {
+  proved require reach.describes(stack)
   claim is_most_asked(stack, pair, result)
 
   Pair { first, second } = pair
   direct = max(direct_need(stack, first, second), direct_need(stack, second, first))
-  as_side = max(side_need(stack, shafts, first, second), side_need(stack, shafts, second, first))
+  as_side = max(side_need(stack, reach, first, second), side_need(stack, reach, second, first))
   max(direct, as_side)
 }
 
@@ -177,8 +97,8 @@ fn direct_need(stack: Stack, source: Size, listener: Size) -> Int {
 }
 
 // What the boundary between two rooms needs as a side of the shaft of `inside`, if it is one.
-fn side_need(stack: Stack, shafts: Shafts, inside: Size, outside: Size) -> Int {
-  proved require shafts.describe(stack)
+fn side_need(stack: Stack, reach: Reach, inside: Size, outside: Size) -> Int {
+  proved require reach.describes(stack)
   claim every source: Size, listener: Size {
     asked_of_side(stack, source, listener, inside, outside) <= result
   }
@@ -187,22 +107,17 @@ fn side_need(stack: Stack, shafts: Shafts, inside: Size, outside: Size) -> Int {
     asked_of_side(stack, source, listener, inside, outside) >= result
   }
 
-  shaft = stack.shafts[inside]
-  if not stack.rooms[inside].is_shaft() or stack.shafts[outside] == shaft { return 0 }
-
+  side = reach.side(stack, inside, outside) else return 0
   room = stack.rooms[outside]
-  apartment = stack.apartments[outside]
   var most = 0
-  if room.is_quiet() and shafts.own_levels.highest_outside(shaft, apartment) is some(level) {
-    most = excess(level, room.limit)
-  }
+  if room.is_quiet() and side.highest_own_level is some(level) { most = excess(level, room.limit) }
 
-  if room.is_quiet() and shafts.levels.highest_outside(shaft, apartment) is some(level) {
+  if room.is_quiet() and side.highest_level is some(level) {
     most = max(most, excess(level, room.limit).ceil_div(2))
   }
 
-  if room.is_noisy() and shafts.negated_limits.highest_outside(shaft, apartment) is some(negated) {
-    most = max(most, excess(room.level, -negated).ceil_div(2))
+  if room.is_noisy() and side.lowest_limit is some(limit) {
+    most = max(most, excess(room.level, limit).ceil_div(2))
   }
 
   most

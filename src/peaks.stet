@@ -1,5 +1,4 @@
-// The highest value along each shaft, leaving out any one apartment. Keeping these saves comparing
-// every two rooms along a tall shaft.
+// The highest value along each shaft, leaving out any one apartment.
 
 pub data Reading { shaft: Size, apartment: Size, value: Int }
 

@@ -135,38 +135,7 @@ pub fn Stack.disturbs(self, source: Size, listener: Size) -> Bool {
     and @apartments[source] != @apartments[listener]
 }
 
-// A room that's part of a shaft, or shares a boundary with it.
-pub data Touch { shaft: Size, room: Size }
-
-pub fn Stack.touches(self) -> List<Touch> {
-  claim every touch: Touch { result.has(touch) == @reaches(touch.shaft, touch.room) }
-
-  var touches = List<Touch>()
-  for index, room in @rooms {
-    // The list has the shafts' own rooms so far.
-    invariant every touch: Touch {
-      touches.has(touch) == (touch.room < index and @is_part(touch.shaft, touch.room))
-    }
-
-    if room.is_shaft() { touches.push(Touch { shaft: @shafts[index], room: index }) }
-  }
-
-  for at, boundary in @boundaries {
-    // The list has the shafts' own rooms, and their neighbors across the boundaries so far.
-    invariant every touch: Touch {
-      touches.has(touch)
-        == (@is_part(touch.shaft, touch.room)
-          or any done in @boundaries[..at] { @borders(touch.shaft, touch.room, done.rooms) })
-    }
-
-    Pair { first, second } = boundary.rooms
-    if @rooms[first].is_shaft() { touches.push(Touch { shaft: @shafts[first], room: second }) }
-    if @rooms[second].is_shaft() { touches.push(Touch { shaft: @shafts[second], room: first }) }
-  }
-
-  touches
-}
-
+// The room is part of the shaft, or shares a boundary with it.
 pub spec fn Stack.reaches(self, shaft: Int, room: Int) -> Bool {
   @is_part(shaft, room) or any boundary in @boundaries { @borders(shaft, room, boundary.rooms) }
 }
