@@ -4,12 +4,12 @@ import ./contacts { Pair }
 import ./rooms { Room }
 import ./survey { Boundary }
 
-// For each room, gives the first room of its core, which is the apartment that wholly private rooms
-// make by themselves. Any other room is alone.
-pub fn cores(rooms: [Room], doors: [Pair]) -> List<Size> {
+// For each room, gives the first room of its suite, which is the apartment that wholly private
+// rooms make by themselves. Any other room is alone.
+pub fn suites(rooms: [Room], doors: [Pair]) -> List<Size> {
   require every door in doors { door.second < rooms.size }
   claim result.size == rooms.size
-  claim follows(result, pair => doors.has(pair) and is_core_door(rooms, pair))
+  claim follows(result, pair => doors.has(pair) and is_suite_door(rooms, pair))
   claim are_others_alone(rooms, result)
 
   join(rooms.size, doors.filter(door => {
@@ -17,15 +17,15 @@ pub fn cores(rooms: [Room], doors: [Pair]) -> List<Size> {
   }))
 }
 
-spec fn are_others_alone(rooms: [Room], homes: [Size]) -> Bool {
-  homes.size == rooms.size and every room in 0..rooms.size {
+spec fn are_others_alone(rooms: [Room], suite_of: [Size]) -> Bool {
+  suite_of.size == rooms.size and every room in 0..rooms.size {
     every other in 0..rooms.size {
-      if not rooms[room].is_wholly_private() and other != room { homes[other] != homes[room] }
+      if not rooms[room].is_wholly_private() and other != room { suite_of[other] != suite_of[room] }
     }
   }
 }
 
-pub spec fn is_core_door(rooms: [Room], pair: Pair) -> Bool {
+pub spec fn is_suite_door(rooms: [Room], pair: Pair) -> Bool {
   pair.second < rooms.size
     and rooms[pair.first].is_wholly_private()
     and rooms[pair.second].is_wholly_private()
@@ -35,39 +35,39 @@ pub spec fn is_core_door(rooms: [Room], pair: Pair) -> Bool {
 data Way { from: Size, to: Size }
 
 // The partly common rooms that have doors to two apartments, and would merge them if they were
-// private. `homes` are the cores, so each partly common room counts as an apartment of its own.
-pub fn shared_hallways(rooms: [Room], doors: [Pair], homes: [Size]) -> Set<Size> {
-  require homes.size == rooms.size, every door in doors { door.second < rooms.size }
-  claim are_shared(result, rooms, doors, homes)
+// private. It goes by suites, so each partly common room counts as an apartment of its own.
+pub fn shared_hallways(rooms: [Room], doors: [Pair], suite_of: [Size]) -> Set<Size> {
+  require suite_of.size == rooms.size, every door in doors { door.second < rooms.size }
+  claim are_shared(result, rooms, doors, suite_of)
 
   ways = doors.filter_map(door => way(rooms, door.first, door.second))
     + doors.filter_map(door => way(rooms, door.second, door.first))
-  prove every from: Size, to: Size {
-    ways.has(Way { from, to }) == leads_to(rooms, doors, from, to)
-  }
+  prove every from: Size, to: Size { ways.has(Way { from, to }) == is_way(rooms, doors, from, to) }
 
-  one_home = Map.of(ways, found => (found.from, homes[found.to]))
+  one_suite = Map.of(ways, found => (found.from, suite_of[found.to]))
   prove every found in ways {
     any other in ways {
-      other.from == found.from and one_home.get(found.from) == homes[other.to]
+      other.from == found.from and one_suite.get(found.from) == suite_of[other.to]
     }
   }
 
-  prove every found in ways { leads_to(rooms, doors, found.from, found.to) }
+  prove every found in ways { is_way(rooms, doors, found.from, found.to) }
   hallways = Set.of(
-    ways.filter(found => one_home.get(found.from) != homes[found.to]).map(found => found.from)
+    ways.filter(found => one_suite.get(found.from) != suite_of[found.to]).map(found => found.from)
   )
   prove every room: Size, other: Size {
-    if leads_to(rooms, doors, room, other) {
-      hallways.has(room) or one_home.get(room) == homes[other]
+    if is_way(rooms, doors, room, other) {
+      hallways.has(room) or one_suite.get(room) == suite_of[other]
     }
   } by {
-    prove ways.has(Way { from: room, to: other }) == leads_to(rooms, doors, room, other)
+    prove ways.has(Way { from: room, to: other }) == is_way(rooms, doors, room, other)
   }
 
   prove every room: Size {
     if hallways.has(room) {
-      any found in ways { found.from == room and one_home.get(room) != homes[found.to] }
+      any found in ways {
+        found.from == room and one_suite.get(room) != suite_of[found.to]
+      }
     }
   }
 
@@ -78,20 +78,25 @@ fn way(rooms: [Room], from: Size, to: Size) -> Way? {
   if rooms[from].is_partly_common() and rooms[to].is_private() { Way { from, to } } else { none }
 }
 
-pub spec fn are_shared(hallways: Set<Size>, rooms: [Room], doors: [Pair], homes: [Size]) -> Bool {
+pub spec fn are_shared(
+  hallways: Set<Size>,
+  rooms: [Room],
+  doors: [Pair],
+  suite_of: [Size],
+) -> Bool {
   every room: Size {
     hallways.has(room) == any a: Size, b: Size {
-      a < homes.size
-        and b < homes.size
-        and leads_to(rooms, doors, room, a)
-        and leads_to(rooms, doors, room, b)
-        and homes[a] != homes[b]
+      a < suite_of.size
+        and b < suite_of.size
+        and is_way(rooms, doors, room, a)
+        and is_way(rooms, doors, room, b)
+        and suite_of[a] != suite_of[b]
     }
   }
 }
 
 // `room` is partly common, and has a door to `other`, which is private at least in part.
-spec fn leads_to(rooms: [Room], doors: [Pair], room: Int, other: Int) -> Bool {
+spec fn is_way(rooms: [Room], doors: [Pair], room: Int, other: Int) -> Bool {
   0 <= room < rooms.size
     and 0 <= other < rooms.size
     and rooms[room].is_partly_common()
@@ -101,50 +106,51 @@ spec fn leads_to(rooms: [Room], doors: [Pair], room: Int, other: Int) -> Bool {
     }
 }
 
-// The core of `a` isn't joined to any other.
-pub proof fn cores_stay_apart(
+// The suite of `a` isn't joined to any other.
+pub proof fn suites_stay_apart(
   rooms: [Room],
   doors: [Pair],
-  homes: [Size],
+  suite_of: [Size],
   hallways: Set<Size>,
   joined: [Size],
   a: Size,
 ) {
-  require homes.size == rooms.size, joined.size == rooms.size
+  require suite_of.size == rooms.size, joined.size == rooms.size
   require a < rooms.size, rooms[a].is_wholly_private()
   require every door in doors { door.second < rooms.size }
   require every door in doors {
-    if is_core_door(rooms, door) { homes[door.first] == homes[door.second] }
+    if is_suite_door(rooms, door) { suite_of[door.first] == suite_of[door.second] }
   }
 
-  require are_others_alone(rooms, homes)
-  require are_shared(hallways, rooms, doors, homes)
+  require are_others_alone(rooms, suite_of)
+  require are_shared(hallways, rooms, doors, suite_of)
   require follows(
     joined,
     pair => doors.has(pair)
-      and is_home(rooms, hallways, pair.first)
-      and is_home(rooms, hallways, pair.second),
+      and is_apartment_room(rooms, hallways, pair.first)
+      and is_apartment_room(rooms, hallways, pair.second),
   )
 
   claim every b in 0..rooms.size {
-    if rooms[b].is_wholly_private() and joined[a] == joined[b] { homes[a] == homes[b] }
+    if rooms[b].is_wholly_private() and joined[a] == joined[b] { suite_of[a] == suite_of[b] }
   }
 
-  // No door that counts leads out of that core and the partly common rooms that open onto it.
-  spec side = range_list(0, rooms.size).filter(room => is_near(rooms, doors, homes, a, room))
-  prove every room: Int { side.has(room) == is_near(rooms, doors, homes, a, room) }
+  // No door that counts leads out of that suite and the partly common rooms that open onto it.
+  spec side = range_list(0, rooms.size).filter(room => is_near(rooms, doors, suite_of, a, room))
+  prove every room: Int { side.has(room) == is_near(rooms, doors, suite_of, a, room) }
   prove every door in doors {
-    if is_home(rooms, hallways, door.first) and is_home(rooms, hallways, door.second) {
+    if is_apartment_room(rooms, hallways, door.first)
+        and is_apartment_room(rooms, hallways, door.second) {
       side.has(door.first) == side.has(door.second)
     }
   }
 }
 
-spec fn is_near(rooms: [Room], doors: [Pair], homes: [Size], a: Size, room: Int) -> Bool {
-  0 <= room < homes.size
-    and a < homes.size
-    and (homes[room] == homes[a] or any other in 0..homes.size {
-      leads_to(rooms, doors, room, other) and homes[other] == homes[a]
+spec fn is_near(rooms: [Room], doors: [Pair], suite_of: [Size], a: Size, room: Int) -> Bool {
+  0 <= room < suite_of.size
+    and a < suite_of.size
+    and (suite_of[room] == suite_of[a] or any other in 0..suite_of.size {
+      is_way(rooms, doors, room, other) and suite_of[other] == suite_of[a]
     })
 }
 
@@ -156,7 +162,8 @@ pub fn apartments(rooms: [Room], doors: [Pair], hallways: Set<Size>) -> List<Siz
 
   // A door between two private rooms puts them in one apartment.
   claim every door in doors {
-    if is_home(rooms, hallways, door.first) and is_home(rooms, hallways, door.second) {
+    if is_apartment_room(rooms, hallways, door.first)
+        and is_apartment_room(rooms, hallways, door.second) {
       result[door.first] == result[door.second]
     }
   }
@@ -165,7 +172,8 @@ pub fn apartments(rooms: [Room], doors: [Pair], hallways: Set<Size>) -> List<Siz
   // private, on one side. No apartment is partly in that set and partly out of it.
   claim every side: [Int] {
     if (every door in doors {
-      if is_home(rooms, hallways, door.first) and is_home(rooms, hallways, door.second) {
+      if is_apartment_room(rooms, hallways, door.first)
+          and is_apartment_room(rooms, hallways, door.second) {
         side.has(door.first) == side.has(door.second)
       }
     }) {
@@ -176,7 +184,9 @@ pub fn apartments(rooms: [Room], doors: [Pair], hallways: Set<Size>) -> List<Siz
   // A hallway, or any other room that isn't private, is in nobody's apartment.
   claim every room in 0..rooms.size {
     every other in 0..rooms.size {
-      if not is_home(rooms, hallways, room) and other != room { result[other] != result[room] }
+      if not is_apartment_room(rooms, hallways, room) and other != room {
+        result[other] != result[room]
+      }
     }
   }
 
@@ -188,7 +198,7 @@ pub fn apartments(rooms: [Room], doors: [Pair], hallways: Set<Size>) -> List<Siz
   }))
 }
 
-pub spec fn is_home(rooms: [Room], hallways: Set<Size>, room: Size) -> Bool {
+pub spec fn is_apartment_room(rooms: [Room], hallways: Set<Size>, room: Size) -> Bool {
   room < rooms.size and rooms[room].is_used_as(:private) and not hallways.has(room)
 }
 
@@ -196,14 +206,14 @@ pub spec fn is_home(rooms: [Room], hallways: Set<Size>, room: Size) -> Bool {
 pub fn shafts(rooms: [Room], boundaries: [Boundary]) -> List<Size> {
   claim result.size == rooms.size
   claim every boundary in boundaries {
-    if opens_shaft(rooms, boundary.rooms) {
+    if are_shafts_on_two_floors(rooms, boundary.rooms) {
       result[boundary.rooms.first] == result[boundary.rooms.second]
     }
   }
 
   claim every side: [Int] {
     if (every boundary in boundaries {
-      if opens_shaft(rooms, boundary.rooms) {
+      if are_shafts_on_two_floors(rooms, boundary.rooms) {
         side.has(boundary.rooms.first) == side.has(boundary.rooms.second)
       }
     }) {
@@ -219,18 +229,17 @@ pub fn shafts(rooms: [Room], boundaries: [Boundary]) -> List<Size> {
   }
 
   pairs = boundaries.map(boundary => boundary.rooms)
-  join(rooms.size, pairs.filter(pair => is_shaft_opening(rooms[pair.first], rooms[pair.second])))
+  join(rooms.size, pairs.filter(pair => {
+    (a, b) = (rooms[pair.first], rooms[pair.second])
+    a.is_shaft() and b.is_shaft() and a.floor != b.floor
+  }))
 }
 
-pub spec fn opens_shaft(rooms: [Room], pair: Pair) -> Bool {
+pub spec fn are_shafts_on_two_floors(rooms: [Room], pair: Pair) -> Bool {
   pair.second < rooms.size
     and rooms[pair.first].is_used_as(:shaft)
     and rooms[pair.second].is_used_as(:shaft)
     and rooms[pair.first].floor != rooms[pair.second].floor
-}
-
-fn is_shaft_opening(a: Room, b: Room) -> Bool {
-  a.is_shaft() and b.is_shaft() and a.floor != b.floor
 }
 
 // For each room, gives the first room that it's connected to by a chain of links.

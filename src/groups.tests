@@ -6,7 +6,7 @@ fn apartments_in(drawing: Str) -> List<Size> { apartments_of("floor 1\n{drawing}
 fn apartments_of(plan: Str) -> List<Size> {
   tower = building_of(plan)
   doors = survey.measure(tower).doors
-  apartments(tower.rooms, doors, shared_hallways(tower.rooms, doors, cores(tower.rooms, doors)))
+  apartments(tower.rooms, doors, shared_hallways(tower.rooms, doors, suites(tower.rooms, doors)))
 }
 
 test "a chain of doors makes one apartment, and a wall parts two" {

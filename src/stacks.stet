@@ -50,14 +50,14 @@ pub fn Stack.of(building: Building) -> Stack {
     result.shared_hallways,
     building.rooms,
     doors,
-    groups.cores(building.rooms, doors),
+    groups.suites(building.rooms, doors),
   )
 
   // No door to a hallway merges apartments, even if it's part of an open-plan room. Two wholly
   // private rooms are only in one apartment if doors between such rooms join them.
   claim every side: [Int] {
     if (every pair: Pair {
-      if groups.is_core_door(building.rooms, pair) and is_doorway(building.floors, pair) {
+      if groups.is_suite_door(building.rooms, pair) and is_doorway(building.floors, pair) {
         side.has(pair.first) == side.has(pair.second)
       }
     }) {
@@ -75,7 +75,7 @@ pub fn Stack.of(building: Building) -> Stack {
 
   // A hallway, or any other room that isn't private, is in nobody's apartment.
   claim every at in 0..result.rooms.size {
-    groups.is_home(result.rooms, result.shared_hallways, at)
+    groups.is_apartment_room(result.rooms, result.shared_hallways, at)
       or every other, first in result.apartments { other == at or first != result.apartments[at] }
   }
 
@@ -83,20 +83,22 @@ pub fn Stack.of(building: Building) -> Stack {
   claim groups.follows(result.shafts, pair => is_shaft_opening(building, pair))
 
   measured = survey.measure(building)
-  cores = groups.cores(building.rooms, measured.doors)
-  shared_hallways = groups.shared_hallways(building.rooms, measured.doors, cores)
+  suite_of = groups.suites(building.rooms, measured.doors)
+  shared_hallways = groups.shared_hallways(building.rooms, measured.doors, suite_of)
   apartments = groups.apartments(building.rooms, measured.doors, shared_hallways)
   prove every a in 0..building.rooms.size {
     every b in 0..building.rooms.size {
       if building.rooms[a].is_wholly_private()
           and building.rooms[b].is_wholly_private()
           and apartments[a] == apartments[b] {
-        cores[a] == cores[b]
+        suite_of[a] == suite_of[b]
       }
     }
   } by {
     if building.rooms[a].is_wholly_private() {
-      groups.cores_stay_apart(building.rooms, measured.doors, cores, shared_hallways, apartments, a)
+      groups.suites_stay_apart(
+        building.rooms, measured.doors, suite_of, shared_hallways, apartments, a,
+      )
     }
   }
 
@@ -115,13 +117,13 @@ pub fn Stack.use(self, room: Size) -> Use? {
 }
 
 spec fn is_inner_door(building: Building, hallways: Set<Size>, pair: Pair) -> Bool {
-  groups.is_home(building.rooms, hallways, pair.first)
-    and groups.is_home(building.rooms, hallways, pair.second)
+  groups.is_apartment_room(building.rooms, hallways, pair.first)
+    and groups.is_apartment_room(building.rooms, hallways, pair.second)
     and is_doorway(building.floors, pair)
 }
 
 spec fn is_shaft_opening(building: Building, pair: Pair) -> Bool {
-  groups.opens_shaft(building.rooms, pair) and shared_units(building.floors, pair) > 0
+  groups.are_shafts_on_two_floors(building.rooms, pair) and shared_units(building.floors, pair) > 0
 }
 
 pub fn Stack.is_wall(self, pair: Pair) -> Bool {
