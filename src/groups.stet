@@ -10,25 +10,19 @@ pub fn suites(rooms: [Room], doors: [Pair]) -> List<Size> {
   require every door in doors { door.second < rooms.size }
   claim result.size == rooms.size
   claim follows(result, pair => doors.has(pair) and is_suite_door(rooms, pair))
-  claim are_others_alone(rooms, result)
+  claim leaves_others_alone(result, room => is_suite_room(rooms, room))
 
   join(rooms.size, doors.filter(door => {
     rooms[door.first].is_wholly_private() and rooms[door.second].is_wholly_private()
   }))
 }
 
-spec fn are_others_alone(rooms: [Room], suite_of: [Size]) -> Bool {
-  suite_of.size == rooms.size and every room in 0..rooms.size {
-    every other in 0..rooms.size {
-      if not rooms[room].is_wholly_private() and other != room { suite_of[other] != suite_of[room] }
-    }
-  }
+spec fn is_suite_room(rooms: [Room], room: Size) -> Bool {
+  room < rooms.size and rooms[room].is_wholly_private()
 }
 
 pub spec fn is_suite_door(rooms: [Room], pair: Pair) -> Bool {
-  pair.second < rooms.size
-    and rooms[pair.first].is_wholly_private()
-    and rooms[pair.second].is_wholly_private()
+  is_suite_room(rooms, pair.first) and is_suite_room(rooms, pair.second)
 }
 
 // A door from a partly common room, and the room that it leads to.
@@ -122,14 +116,9 @@ pub proof fn suites_stay_apart(
     if is_suite_door(rooms, door) { suite_of[door.first] == suite_of[door.second] }
   }
 
-  require are_others_alone(rooms, suite_of)
+  require leaves_others_alone(suite_of, room => is_suite_room(rooms, room))
   require are_shared(hallways, rooms, doors, suite_of)
-  require follows(
-    joined,
-    pair => doors.has(pair)
-      and is_apartment_room(rooms, hallways, pair.first)
-      and is_apartment_room(rooms, hallways, pair.second),
-  )
+  require follows(joined, pair => doors.has(pair) and is_apartment_door(rooms, hallways, pair))
 
   claim every b in 0..rooms.size {
     if rooms[b].is_wholly_private() and joined[a] == joined[b] { suite_of[a] == suite_of[b] }
@@ -139,10 +128,7 @@ pub proof fn suites_stay_apart(
   spec side = range_list(0, rooms.size).filter(room => is_near(rooms, doors, suite_of, a, room))
   prove every room: Int { side.has(room) == is_near(rooms, doors, suite_of, a, room) }
   prove every door in doors {
-    if is_apartment_room(rooms, hallways, door.first)
-        and is_apartment_room(rooms, hallways, door.second) {
-      side.has(door.first) == side.has(door.second)
-    }
+    if is_apartment_door(rooms, hallways, door) { side.has(door.first) == side.has(door.second) }
   }
 }
 
@@ -159,36 +145,8 @@ spec fn is_near(rooms: [Room], doors: [Pair], suite_of: [Size], a: Size, room: I
 pub fn apartments(rooms: [Room], doors: [Pair], hallways: Set<Size>) -> List<Size> {
   require every door in doors { door.second < rooms.size }
   claim result.size == rooms.size
-
-  // A door between two private rooms puts them in one apartment.
-  claim every door in doors {
-    if is_apartment_room(rooms, hallways, door.first)
-        and is_apartment_room(rooms, hallways, door.second) {
-      result[door.first] == result[door.second]
-    }
-  }
-
-  // Take any set of rooms whose every door to the rest has a hallway, or another room that isn't
-  // private, on one side. No apartment is partly in that set and partly out of it.
-  claim every side: [Int] {
-    if (every door in doors {
-      if is_apartment_room(rooms, hallways, door.first)
-          and is_apartment_room(rooms, hallways, door.second) {
-        side.has(door.first) == side.has(door.second)
-      }
-    }) {
-      every room in 0..rooms.size { side.has(result[room]) == side.has(room) }
-    }
-  }
-
-  // A hallway, or any other room that isn't private, is in nobody's apartment.
-  claim every room in 0..rooms.size {
-    every other in 0..rooms.size {
-      if not is_apartment_room(rooms, hallways, room) and other != room {
-        result[other] != result[room]
-      }
-    }
-  }
+  claim follows(result, pair => doors.has(pair) and is_apartment_door(rooms, hallways, pair))
+  claim leaves_others_alone(result, room => is_apartment_room(rooms, hallways, room))
 
   join(rooms.size, doors.filter(door => {
     rooms[door.first].is_private()
@@ -202,31 +160,20 @@ pub spec fn is_apartment_room(rooms: [Room], hallways: Set<Size>, room: Size) ->
   room < rooms.size and rooms[room].is_used_as(:private) and not hallways.has(room)
 }
 
+pub spec fn is_apartment_door(rooms: [Room], hallways: Set<Size>, pair: Pair) -> Bool {
+  is_apartment_room(rooms, hallways, pair.first) and is_apartment_room(rooms, hallways, pair.second)
+}
+
 // For each room, gives the lowest room of its shaft. A room that isn't in a shaft is alone.
 pub fn shafts(rooms: [Room], boundaries: [Boundary]) -> List<Size> {
   claim result.size == rooms.size
-  claim every boundary in boundaries {
-    if are_shafts_on_two_floors(rooms, boundary.rooms) {
-      result[boundary.rooms.first] == result[boundary.rooms.second]
-    }
-  }
+  claim follows(
+    result,
+    pair => are_shafts_on_two_floors(rooms, pair)
+      and any boundary in boundaries { boundary.rooms == pair },
+  )
 
-  claim every side: [Int] {
-    if (every boundary in boundaries {
-      if are_shafts_on_two_floors(rooms, boundary.rooms) {
-        side.has(boundary.rooms.first) == side.has(boundary.rooms.second)
-      }
-    }) {
-      every room in 0..rooms.size { side.has(result[room]) == side.has(room) }
-    }
-  }
-
-  // Any other kind of room is alone.
-  claim every room in 0..rooms.size {
-    every other in 0..rooms.size {
-      if not rooms[room].is_used_as(:shaft) and other != room { result[other] != result[room] }
-    }
-  }
+  claim leaves_others_alone(result, room => room < rooms.size and rooms[room].is_used_as(:shaft))
 
   pairs = boundaries.map(boundary => boundary.rooms)
   join(rooms.size, pairs.filter(pair => {
@@ -245,19 +192,8 @@ pub spec fn are_shafts_on_two_floors(rooms: [Room], pair: Pair) -> Bool {
 // For each room, gives the first room that it's connected to by a chain of links.
 fn join(room_count: Size, links: [Pair]) -> List<Size> {
   claim result.size == room_count
-  claim every link in links {
-    if link.second < room_count { result[link.first] == result[link.second] }
-  }
-
-  claim every side: [Int] {
-    if never_leave(links, side) {
-      every room in 0..room_count { side.has(result[room]) == side.has(room) }
-    }
-  }
-
-  claim every room in 0..room_count {
-    result[room] == room or (is_linked(links, room) and is_linked(links, result[room]))
-  }
+  claim follows(result, pair => links.has(pair))
+  claim leaves_others_alone(result, room => is_linked(links, room))
 
   var sets = UnionFind.new()
   for at, link in links {
@@ -267,7 +203,7 @@ fn join(room_count: Size, links: [Pair]) -> List<Size> {
     }
 
     invariant every side: [Int] {
-      if never_leave(links, side) {
+      if no_link_leaves(side, pair => links.has(pair)) {
         every room: Int { side.has(sets.smallest_in_set(room)) == side.has(room) }
       }
     }
@@ -290,16 +226,25 @@ pub spec fn follows(groups: [Size], is_link: fn(Pair) -> Bool) -> Bool {
     if pair.second < groups.size and is_link(pair) { groups[pair.first] == groups[pair.second] }
   })
     and every side: [Int] {
-      if (every pair: Pair {
-        if is_link(pair) { side.has(pair.first) == side.has(pair.second) }
-      }) {
+      if no_link_leaves(side, is_link) {
         every room in 0..groups.size { side.has(groups[room]) == side.has(room) }
       }
     }
 }
 
-spec fn never_leave(links: [Pair], side: [Int]) -> Bool {
-  every link in links { side.has(link.first) == side.has(link.second) }
+pub spec fn no_link_leaves(side: [Int], is_link: fn(Pair) -> Bool) -> Bool {
+  every pair: Pair {
+    if is_link(pair) { side.has(pair.first) == side.has(pair.second) }
+  }
+}
+
+// A room that can't join a group has one to itself.
+pub spec fn leaves_others_alone(groups: [Size], can_join: fn(Size) -> Bool) -> Bool {
+  every room in 0..groups.size {
+    every other in 0..groups.size {
+      if not can_join(room) and other != room { groups[other] != groups[room] }
+    }
+  }
 }
 
 spec fn is_linked(links: [Pair], room: Int) -> Bool {

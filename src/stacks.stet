@@ -56,11 +56,10 @@ pub fn Stack.of(building: Building) -> Stack {
   // No door to a hallway merges apartments, even if it's part of an open-plan room. Two wholly
   // private rooms are only in one apartment if doors between such rooms join them.
   claim every side: [Int] {
-    if (every pair: Pair {
-      if groups.is_suite_door(building.rooms, pair) and is_doorway(building.floors, pair) {
-        side.has(pair.first) == side.has(pair.second)
-      }
-    }) {
+    if groups.no_link_leaves(
+      side,
+      pair => groups.is_suite_door(building.rooms, pair) and is_doorway(building.floors, pair),
+    ) {
       every a, room in result.rooms {
         every b, other in result.rooms {
           if room.is_wholly_private()
@@ -74,10 +73,10 @@ pub fn Stack.of(building: Building) -> Stack {
   }
 
   // A hallway, or any other room that isn't private, is in nobody's apartment.
-  claim every at in 0..result.rooms.size {
-    groups.is_apartment_room(result.rooms, result.shared_hallways, at)
-      or every other, first in result.apartments { other == at or first != result.apartments[at] }
-  }
+  claim groups.leaves_others_alone(
+    result.apartments,
+    room => groups.is_apartment_room(result.rooms, result.shared_hallways, room),
+  )
 
   // A shaft is joined where its rooms share a floor, if only a strip of one, and nowhere else.
   claim groups.follows(result.shafts, pair => is_shaft_opening(building, pair))
@@ -117,9 +116,7 @@ pub fn Stack.use(self, room: Size) -> Use? {
 }
 
 spec fn is_inner_door(building: Building, hallways: Set<Size>, pair: Pair) -> Bool {
-  groups.is_apartment_room(building.rooms, hallways, pair.first)
-    and groups.is_apartment_room(building.rooms, hallways, pair.second)
-    and is_doorway(building.floors, pair)
+  groups.is_apartment_door(building.rooms, hallways, pair) and is_doorway(building.floors, pair)
 }
 
 spec fn is_shaft_opening(building: Building, pair: Pair) -> Bool {
