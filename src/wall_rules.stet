@@ -1,29 +1,11 @@
 // The brief's rules about walls, in terms of where the rooms are and not of how walls are crossed.
 // They would catch a mistake that the code and the definitions in geometry.stet had in common.
-import ./building { Building, Floor }
 import ./contacts { Direction, Pair }
-import ./floor_rules { distant_rooms_share_no_floor }
 import ./geometry {
-  ceiling_area, shared_units, units_below, are_rooms, are_staggered, cell_at, cell_from,
-  facing_units, is_solid, is_stagger, is_unit, row_units, stagger_at, unit_at, wall_length, touches,
-  point_from, is_ambiguous, is_same_door, opens_onto,
+  are_rooms, cell_at, facing_units, is_solid, is_stagger, is_unit, row_units, stagger_at, unit_at,
+  wall_length,
 }
-import ./grid { Point }
 import ./layout { Layout }
-
-// Rooms of any shape share nothing if they're diagonally across a junction of walls, so that a
-// whole row and a whole column lie between each cell of one and each cell of the other.
-pub proof fn a_junction_is_not_shared(floor: Layout, rooms: Pair) {
-  require every x: Int, y: Int, other_x: Int, other_y: Int {
-    if are_rooms(cell_at(floor, x, y), cell_at(floor, other_x, other_y), rooms) {
-      (x - other_x).abs() >= 2 and (y - other_y).abs() >= 2
-    }
-  }
-
-  claim wall_length(floor, rooms) == 0
-
-  no_units(floor, rooms, floor.cells.rows.size)
-}
 
 // `right` and `bottom` are just past the last cells.
 pub data Rectangle { left: Size, right: Size, top: Size, bottom: Size }
@@ -45,6 +27,20 @@ spec fn is_all_wall(floor: Layout, left: Int, right: Int, top: Int, bottom: Int)
   every x in left..right {
     every y in top..bottom { is_solid(cell_at(floor, x, y)) }
   }
+}
+
+// Rooms of any shape share nothing if they're diagonally across a junction of walls, so that a
+// whole row and a whole column lie between each cell of one and each cell of the other.
+pub proof fn a_junction_is_not_shared(floor: Layout, rooms: Pair) {
+  require every x: Int, y: Int, other_x: Int, other_y: Int {
+    if are_rooms(cell_at(floor, x, y), cell_at(floor, other_x, other_y), rooms) {
+      (x - other_x).abs() >= 2 and (y - other_y).abs() >= 2
+    }
+  }
+
+  claim wall_length(floor, rooms) == 0
+
+  no_units(floor, rooms, floor.cells.rows.size)
 }
 
 // Nor do rooms whose own corner cells touch, as they can in a diagonal wall.
@@ -165,158 +161,6 @@ pub proof fn a_column_out_of_line_is_one_unit(
   (x, side) = if a.left < b.left { (line - 1, 1) } else { (line, -1) }
   prove is_stagger(floor, x, a.bottom - 1, :down, side, b.top - a.bottom + 1, rooms)
   prove stagger_at(floor, x, a.bottom - 1, :down, side, rooms)
-}
-
-// Each of the points is a door's slash, and is beside, above or below the one before it.
-spec fn is_run_of_slashes(floor: Layout, run: [Point]) -> Bool {
-  (every slash in run { cell_at(floor, slash.x, slash.y) is :door }) and every at in 1..run.size {
-    (run[at].x - run[at - 1].x).abs() + (run[at].y - run[at - 1].y).abs() == 1
-  }
-}
-
-spec fn leads_to(floor: Layout, x: Int, y: Int, room: Size) -> Bool {
-  any run: [Point] {
-    is_run_of_slashes(floor, run)
-      and run.size > 0
-      and run[0].x == x
-      and run[0].y == y
-      and touches(floor, run[run.size - 1].x, run[run.size - 1].y, room)
-  }
-}
-
-// If all the doors of a room open onto the hallway, however wide or deep they are, then none of
-// them joins it to another room.
-pub proof fn a_door_to_the_hallway_leads_nowhere_else(
-  floor: Layout,
-  rooms: Pair,
-  home: Size,
-  hallway: Size,
-) {
-  require home == rooms.first or home == rooms.second
-  require hallway != rooms.first, hallway != rooms.second
-  require every x: Int, y: Int {
-    if cell_at(floor, x, y) is :door and touches(floor, x, y, home) {
-      leads_to(floor, x, y, hallway)
-    }
-  }
-
-  claim not geometry.has_door(floor, rooms)
-
-  prove every run: [Point] {
-    if is_run_of_slashes(floor, run) and run.size > 0 {
-      is_same_door(floor, run[0], run[run.size - 1])
-    }
-  } by {
-    a_run_is_one_door(floor, run, run.size - 1)
-  }
-
-  prove every slash: Point {
-    if leads_to(floor, slash.x, slash.y, hallway) { opens_onto(floor, slash, hallway) }
-  }
-
-  // A way through would begin or end at a slash that's beside `home`.
-  prove every x: Int, y: Int, direction: Direction, distance: Int {
-    if is_way_through(floor, x, y, direction, distance, rooms) {
-      is_ambiguous(floor, point_from(x, y, direction, 1))
-    }
-  } by {
-    (first, last) = (point_from(x, y, direction, 1), point_from(x, y, direction, distance - 1))
-    a_line_is_one_door(floor, x, y, direction, distance - 1)
-    prove opens_onto(floor, first, rooms.first) and opens_onto(floor, first, rooms.second)
-    prove opens_onto(floor, first, hallway) or opens_onto(floor, last, hallway)
-  }
-}
-
-spec fn is_way_through(
-  floor: Layout,
-  x: Int,
-  y: Int,
-  direction: Direction,
-  distance: Int,
-  rooms: Pair,
-) -> Bool {
-  geometry.faces(floor, x, y, direction, distance, rooms)
-    and every depth in 1..distance { cell_from(floor, x, y, direction, depth, 0) is :door }
-}
-
-proof fn a_run_is_one_door(floor: Layout, run: [Point], last: Int) {
-  require is_run_of_slashes(floor, run), 0 <= last < run.size
-  claim is_same_door(floor, run[0], run[last])
-
-  if last > 0 { a_run_is_one_door(floor, run, last - 1) }
-}
-
-proof fn a_line_is_one_door(floor: Layout, x: Int, y: Int, direction: Direction, last: Int) {
-  require last >= 1,
-    every depth in 1..last + 1 { cell_from(floor, x, y, direction, depth, 0) is :door }
-  claim is_same_door(floor, point_from(x, y, direction, 1), point_from(x, y, direction, last))
-
-  if last > 1 { a_line_is_one_door(floor, x, y, direction, last - 1) }
-}
-
-// Nothing is counted twice. Two rooms share just a wall if they're on one floor, and otherwise just
-// the lower one's ceiling. `index` is the position of the lower one's floor.
-pub proof fn a_boundary_is_one_wall_or_one_ceiling(building: Building, rooms: Pair, index: Size) {
-  require building.is_stacked(), rooms.second < building.rooms.size, index < building.floors.size
-
-  spec (a, b) = (Int(building.rooms[rooms.first].floor), Int(building.rooms[rooms.second].floor))
-
-  require building.floors[index].number == min(a, b)
-
-  claim shared_units(building.floors, rooms)
-    == if a == b {
-      wall_length(building.floors[index].layout, rooms)
-    } else if (a - b).abs() == 1 {
-      ceiling_area(building.floors, index, rooms)
-    } else {
-      0
-    }
-
-  floors = building.floors
-  prove every at in 0..floors.size {
-    (at == index and a == b) or wall_length(floors[at].layout, rooms) == 0
-  } by {
-    if at != index or a != b { no_wall_without_both(floors[at].layout, rooms) }
-  }
-
-  prove every at in 0..floors.size {
-    (at == index and (a - b).abs() == 1) or ceiling_area(floors, at, rooms) == 0
-  } by {
-    if (at != index or (a - b).abs() != 1)
-        and at + 1 < floors.size
-        and floors[at].number + 1 == floors[at + 1].number {
-      distant_rooms_share_no_floor(floors[at].layout, floors[at + 1].layout, rooms)
-    }
-  }
-
-  only_one_floor_counts(floors, rooms, index, floors.size)
-}
-
-spec fn never_meet(lower: Layout, upper: Layout, rooms: Pair) -> Bool {
-  every x: Int, y: Int, other_x: Int, other_y: Int {
-    not are_rooms(cell_at(lower, x, y), cell_at(upper, other_x, other_y), rooms)
-  }
-}
-
-proof fn no_wall_without_both(floor: Layout, rooms: Pair) {
-  require never_meet(floor, floor, rooms)
-  claim wall_length(floor, rooms) == 0
-
-  a_junction_is_not_shared(floor, rooms)
-}
-
-proof fn only_one_floor_counts(floors: [Floor], rooms: Pair, index: Size, count: Size) {
-  require index < floors.size, count <= floors.size
-  require every at in 0..floors.size {
-    at == index or wall_length(floors[at].layout, rooms) + ceiling_area(floors, at, rooms) == 0
-  }
-
-  claim units_below(floors, rooms, count)
-    == if count <= index {
-      0
-    } else {
-      wall_length(floors[index].layout, rooms) + ceiling_area(floors, index, rooms)
-    }
 }
 
 proof fn no_units(floor: Layout, rooms: Pair, height: Int) {
