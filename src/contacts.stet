@@ -1,9 +1,9 @@
 // Finds each grid unit at which two rooms meet.
 import ./doors
 import ./geometry {
-  are_staggered, stagger_at, is_stagger, cell_from, door_at, faces, has_door, is_solid, overlap,
-  row_overlap, row_units, unit_at, facing_units, is_unit, floor_area, strip, row_strip, strip_at,
-  are_rooms, cell_at, cell_over,
+  are_rooms, are_staggered, cell_at, cell_from, cell_over, door_at, faces, facing_units, floor_area,
+  has_door, is_solid, is_stagger, overlap, row_overlap, row_strip, row_units, stagger_at, strip,
+  strip_at, unit_at,
 }
 import ./grid { Point, neighbor_steps }
 import ./layout { Cell, Layout }
@@ -76,6 +76,20 @@ fn cross_wall(
 ) -> WallContact? {
   proved require doors.marks_ambiguous(ambiguous, floor)
 
+  // It finds exactly the unit of wall that starts here, and says whether that's a door.
+  claim every pair: Pair {
+    (result is some(contact) and contact.rooms == pair)
+      == unit_at(floor, start.x, start.y, direction, pair)
+  }
+
+  claim every pair: Pair {
+    (result is some(contact) and contact.rooms == pair and contact.is_door)
+      == door_at(floor, start.x, start.y, direction, pair)
+  }
+
+  // The last two claims follow from the first. They're here as checks on its `unit_at`, and would
+  // catch a mistake that this code and that definition had in common.
+  //
   // The two rooms face each other along one row or one column, with only wall or door between.
   claim if result is some(contact) {
     any distance: Int {
@@ -91,19 +105,9 @@ fn cross_wall(
     }
   }
 
-  claim every pair: Pair {
-    (result is some(contact) and contact.rooms == pair)
-      == unit_at(floor, start.x, start.y, direction, pair)
-  }
-
-  claim every pair: Pair {
-    (result is some(contact) and contact.rooms == pair and contact.is_door)
-      == door_at(floor, start.x, start.y, direction, pair)
-  }
-
   :room(near) = floor.at(start) else return none
   var distance = 1
-  while floor.at(direction.ahead(start, distance)) is :wall | :door { distance += 1 }
+  while is_wall_or_door(floor, direction.ahead(start, distance)) { distance += 1 }
 
   // The line ends at the first cell that isn't wall, so no other distance can be a unit.
   prove every pair: Pair, other: Int {
@@ -123,7 +127,7 @@ fn cross_wall(
     // With anything else beside its core, the line is running down the length of another wall.
     one_side = floor.at(direction.aside(start, depth, 1))
     other_side = floor.at(direction.aside(start, depth, -1))
-    is_between_rooms = rooms.is_side_or_wall(one_side) and rooms.is_side_or_wall(other_side)
+    is_between_rooms = not rooms.is_foreign(one_side) and not rooms.is_foreign(other_side)
     prove is_between_rooms == geometry.is_flanked(floor, start.x, start.y, direction, depth, rooms)
     if is_core(depth, distance) and not is_between_rooms { return none }
 
@@ -151,13 +155,14 @@ fn Direction.aside(self, start: Point, distance: Int, side: Int) -> Point {
   }
 }
 
-fn is_wall(floor: Layout, point: Point) -> Bool { floor.at(point) is :wall | :door }
+fn is_wall_or_door(floor: Layout, point: Point) -> Bool { floor.at(point) is :wall | :door }
 
 fn Pair.has(self, cell: Cell) -> Bool {
   cell is :room(room) and (room == @first or room == @second)
 }
 
-fn Pair.is_side_or_wall(self, cell: Cell) -> Bool { cell is :wall | :door or @has(cell) }
+// Whether the cell is the outdoors, or is in a room that's neither of these two.
+fn Pair.is_foreign(self, cell: Cell) -> Bool { cell is :outdoors | :room(_) and not @has(cell) }
 
 // Returns the rooms that are on the two sides of a wall, one cell out of line with each other. They
 // may have no cells face to face, yet their outlines share more than a corner:
@@ -205,13 +210,13 @@ fn cross_stagger(floor: Layout, start: Point, direction: Direction, side: Int) -
   }
 
   :room(near) = floor.at(start) else return none
-  if not is_wall(floor, direction.aside(start, 0, side))
-      or not is_wall(floor, direction.ahead(start, 1)) {
+  if not is_wall_or_door(floor, direction.aside(start, 0, side))
+      or not is_wall_or_door(floor, direction.ahead(start, 1)) {
     return none
   }
 
   var distance = 2
-  while is_wall(floor, direction.aside(start, distance, side)) {
+  while is_wall_or_door(floor, direction.aside(start, distance, side)) {
     invariant distance >= 2 and every depth in 2..distance {
       is_solid(cell_from(floor, start.x, start.y, direction, depth, side))
     }
@@ -221,14 +226,14 @@ fn cross_stagger(floor: Layout, start: Point, direction: Direction, side: Int) -
     }
 
     // The first line is checked a cell behind, so that this stops short of the far room's corner.
-    if not is_wall(floor, direction.ahead(start, distance - 1)) { return none }
+    if not is_wall_or_door(floor, direction.ahead(start, distance - 1)) { return none }
     distance += 1
   }
 
   :room(far) = floor.at(direction.aside(start, distance, side)) else return none
   rooms = try pair_of(near, far)
-  if not is_wall(floor, direction.ahead(start, distance))
-      or not is_wall(floor, direction.aside(start, distance - 1, side)) {
+  if not is_wall_or_door(floor, direction.ahead(start, distance))
+      or not is_wall_or_door(floor, direction.aside(start, distance - 1, side)) {
     return none
   }
 
@@ -244,8 +249,8 @@ fn cross_stagger(floor: Layout, start: Point, direction: Direction, side: Int) -
     }
 
     // With something else on both sides, the lines are running down the length of a double wall.
-    is_between_rooms = rooms.is_side_or_wall(floor.at(direction.aside(start, depth, -side)))
-      or rooms.is_side_or_wall(floor.at(direction.aside(start, depth, 2 * side)))
+    is_between_rooms = not rooms.is_foreign(floor.at(direction.aside(start, depth, -side)))
+      or not rooms.is_foreign(floor.at(direction.aside(start, depth, 2 * side)))
     if is_core(depth, distance) and not is_between_rooms { return none }
   }
 
