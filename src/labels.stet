@@ -83,7 +83,8 @@ pub fn in_phrase(types: RoomTypes, phrase: Str) -> List<Label> {
     for at, label in take found {
       // An & joins the first label after it to the last one before it.
       if at == 0 and edit chains.last() is some(chain) {
-        chain.text.add("{ampersand_between(pieces[index - 1], piece)}{label.text}")
+        chain.text.add(ampersand_between(pieces[index - 1], piece))
+        chain.text.add(label.text)
         chain.parts.push(label)
       } else {
         chains.push(Chain { text: label.text, parts: [label] })
