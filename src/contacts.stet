@@ -139,6 +139,7 @@ fn cross_wall(
     }
   }
 
+  prove geometry.is_unit(floor, start.x, start.y, direction, distance, rooms)
   WallContact { rooms, is_door }
 }
 
