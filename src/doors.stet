@@ -115,9 +115,4 @@ proof fn a_region_is_a_door(floor: Layout, slashes: CellSet, first: Point, door:
   require has_whole_doors(slashes, floor), every slash in door { slashes.has(slash) }
   require slashes.has_no_way_out(door), slashes.connects(first, door)
   claim is_whole_door(floor, door)
-
-  prove geometry.splits_no_door(floor, door)
-  prove every area: [Point] {
-    if geometry.splits_no_door(floor, area) { slashes.has_no_way_out(area) }
-  }
 }

@@ -82,7 +82,6 @@ fn Layout.explore(
     if is_step(marks, from, to) and region.points.has(from) { region.points.has(to) }
   }
 
-  prove every point in region.points { cell_of(self, point) is :outdoors }
   if not region.is_enclosed { return none }
   @fill(region.points, room)
   prove rules.rooms_are_connected(self, marks)

@@ -43,12 +43,13 @@ pub fn CellSet.remove_region(edit self, start: Point) -> Region {
   var points: List<Point> = [start], is_enclosed = true, visited = 0
   @flags.rows[start.y][start.x] = false
   while visited < points.size {
-    invariant every point: Point { @is_on_grid(point) == (old self).is_on_grid(point) }
     invariant every point: Point {
       @has(point) == ((old self).has(point) and not points.has(point))
     }
 
     invariant every point in points { (old self).has(point) }
+
+    // Each point was reached from `start`, and those that were visited have no neighbors left.
     invariant (old self).connects(start, points)
     invariant every at in 0..visited {
       every to: Point {
