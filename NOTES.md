@@ -66,8 +66,7 @@ Labels:
 - An enclosure with several labels is noisy if any of them is, and quiet if any of them is.
 - A room's name is cut to 60 characters, except in a warning, which gives all its labels.
 
-Apartments and shafts:
-- An apartment has one floor, so the floor inside a duplex counts as one between neighbors.
+Shafts:
 - Shafts that are side by side are only one shaft if shaft rooms on other floors join them.
   Otherwise a noisy one is a source of noise for the other. The boundary between them is then a side
   of each, and needs the most that's asked through either.

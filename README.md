@@ -1,13 +1,35 @@
 # Noisy Neighbor Floor Plans
 
-Stacks text floor plans to find every wall, floor and shaft where a noisy room meets someone else's
-bedroom. It can also [choose and price a treatment](#schedule) for each.
+This command gives soundproofing engineers an early check of an apartment building. It stacks rough
+floor plans that are typed as text, and lists every wall, floor and shaft where a noisy room meets
+someone else's bedroom. It can also [choose and price a treatment](#schedule) for each.
 
-    stet build
-    cd examples
-    ../tmp/main --types types.csv tower.plan
+## A first run
+The command needs a table of room types and a plan. The table says which rooms are noisy or quiet,
+and which can be part of an apartment. This one is examples/types.csv:
 
-Given this plan:
+```
+room,sound,use,level,limit
+bedroom,quiet,private,,30
+bed,quiet,private,,30
+study,quiet,private,,35
+kitchen,noisy,private,75,
+living room,noisy,private,80,
+living,noisy,private,80,
+bath,noisy,private,70,
+studio,both,private,80,30
+entry,neutral,private,,
+closet,neutral,private,,
+hallway,neutral,common,,
+stairs,noisy,common,72,
+gym,noisy,common,95,
+lift,noisy,shaft,78,
+chute,noisy,shaft,74,
+duct,neutral,shaft,,
+```
+
+The plan draws each floor, with `/` for a door and `@` for a column that all the floors share. This
+one is examples/tower.plan:
 
 ```
 floor 1
@@ -27,7 +49,13 @@ floor 2  ; Typed further to the right. The @ lines it up.
     +------------+------+-------------------+
 ```
 
-it prints:
+Build the command, and run it on those two files:
+
+    stet build
+    cd examples
+    ../tmp/main --types types.csv tower.plan
+
+It prints this report:
 
 ```
 Walls, by length in grid units
@@ -47,10 +75,15 @@ Warnings
 13 rooms, 3 apartments, 25 shared boundaries: 5 needing attention, 1 warning
 ```
 
-Apartments are named by floor and letter, in reading order, and each room by the file, line and
-column of its label. `--all` also lists every room with its apartment, and every shared boundary.
+The first row says that the kitchen of apartment 1B, which is noisy, shares 2 units of wall with the
+bedroom of 1A, which is quiet. Its wall with its own bedroom isn't listed, since a door puts the two
+in one apartment. Apartments are named by floor and letter, in reading order, and each room by the
+file, line and column of its label. `--all` also lists every room with its apartment, and every
+shared boundary.
+
 The exit code is 0 if all is clear, 1 if there's a boundary to attend to or a warning, 2 for input
 that can't be used, and 3 if the report couldn't be written, or 141 if a pipe's reader left early.
+Before you trust an all clear, see [what to check by hand](#what-to-check-by-hand).
 
 ## Plans
 Each floor starts with a heading such as `floor 2` or `floor -1`. Floors may come in any order, and
@@ -74,23 +107,16 @@ A `/` or `\` is a wall, just as a `#` is, if both of these are true of the plan 
   below it, both hold a wall, the `@` or either slash.
 
 Every other slash is a door. So two doors on the two sides of a corner stay doors, and a door in a
-slanting wall is typed with the opposite slash. A lone slash can't be told from a door, even if it's
-all that's left of a slanting wall on one side of its door. Nor can one that ends a slanting wall
-inside a straight one. Type those with `#`, and a slanting wall that's more than one cell thick too.
-Also type a slanting wall with `#` if it's steeper or shallower than the diagonal. Otherwise some of
-its slashes are read as doors, which can merge two homes with no warning.
+slanting wall is typed with the opposite slash.
 
 Door slashes that touch, side by side or one above the other, are one door, however wide or deep. If
 it opens onto more than two rooms in all, it joins none, since one may be the hallway. It gets one
 warning for that, at its first slash in reading order.
 
-Draw the corners of a wall that's three or more cells thick. Without them the row at each open end
-isn't counted, which hides the wall between rooms that face each other for only one or two cells.
-
 Warnings point out an enclosure with two labels (a possible missing wall), a room with no label or
 an unknown one, a label that isn't enclosed, a door that opens onto a wall or onto more than two
-rooms, and a missing or empty floor. Mend those first. A room without exactly one known label joins
-no apartment, and one with no known label isn't checked.
+rooms, and a missing or empty floor. A room without exactly one known label joins no apartment, and
+one with no known label isn't checked.
 
 ## Room types
 The table is a CSV file, such as [examples/types.csv](examples/types.csv), with three columns:
@@ -103,15 +129,13 @@ The table is a CSV file, such as [examples/types.csv](examples/types.csv), with 
 - `use` is `private`, `common` or `shaft`. Doors join private rooms into apartments, so a hallway
   that neighbors share has to be `common`.
 
-A [schedule](#schedule) needs two more, which are otherwise ignored.
+A [schedule](#schedule) needs two more, `level` and `limit`, which are otherwise ignored.
 
+## What's listed
 A wall or a floor is listed if it has a noisy room on one side and a quiet one on the other, and
 they aren't in the same apartment. A shaft is taken to carry noise along its whole height. Its sides
 are listed where noise gets in and where someone else would hear it, whether that noise is a room's
 or the shaft's own. A size is a wall's length after `beside`, or an area after `above` or `below`.
-
-Noise isn't followed through two shafts. So `|gym|duct|duct|bed|` is all clear, even with a door
-between the ducts, and you have to check such a route yourself.
 
 A floor's area is the cells that two rooms on consecutive floors have in common. If they have none,
 they share a strip of floor wherever a cell of one lies straight beside a cell of the other, and
@@ -146,11 +170,8 @@ is otherwise common. It's named as typed, is placed at its first character, and 
   otherwise in one apartment. `--all` shows which it was taken for.
 
 ## Schedule
-`--schedule CATALOG` works out what each boundary needs, and what that costs. In examples/:
-
-    ../tmp/main --types types.csv --schedule catalog.csv tower.plan
-
-Given the plan above and this catalog:
+`--schedule CATALOG` works out what each boundary needs, and what that costs. The catalog lists the
+treatments to choose from. This one is examples/catalog.csv:
 
 ```
 name,for,rating,cost
@@ -161,7 +182,11 @@ plain slab,floor,50,30
 floating floor,floor,65,85
 ```
 
-it prints:
+Add it to the first run, in examples/:
+
+    ../tmp/main --types types.csv --schedule catalog.csv tower.plan
+
+It prints this schedule:
 
 ```
 Walls with single stud, rated 35 dB: length 12, cost 480
@@ -205,6 +230,44 @@ A boundary's need is the most that any pair asks of it. It gets the cheapest tre
 is at least that, even if it's 0: a `wall` one if its rooms are on one floor, and otherwise a
 `floor` one. Ties go to the higher rating, and then the earlier row. If none is good enough, it's
 untreated, and is listed first.
+
+## What to check by hand
+Mend the warnings first. Then run with `--all`, and see that the rooms and apartments are the ones
+that you meant, since none of the cases in the next two lists gets a warning.
+
+These can hide noise:
+- A slash that you meant as a wall can be read as a door, and merge two homes. A lone slash can't be
+  told from a door, even at a bend, or if it's all that's left of a slanting wall on one side of its
+  door. Nor can one that ends a slanting wall inside a straight one. Type those with `#`. Do the
+  same for a slanting wall that's more than one cell thick, or steeper or shallower than the
+  diagonal.
+- A wall that's three or more cells thick needs its corners drawn. Without them the row at each open
+  end isn't counted, which hides the wall between rooms that face each other for only one or two
+  cells.
+- Shared stairs can be taken for part of a home. If only one apartment has a door to
+  `closet & stairs`, that room joins it, even with a door on to the common hallway. Its wall with
+  that apartment's bedroom then isn't listed.
+- Noise isn't followed through two shafts. So `|gym|duct|duct|bed|` is all clear, even with a door
+  between the ducts, and you have to check such a route yourself.
+- Noise from several rooms isn't added up. A schedule lets each of two neighbors' kitchens bring a
+  bedroom right up to its limit.
+
+These can list or price too much:
+- Two doors on the two sides of a corner can be read as a slanting wall if the corner is left out,
+  so that one home is taken for two. That happens with `+--/ ---` under `|bed/kitchen|`, and drawing
+  the corner mends it.
+- A door in a double wall joins nothing if the outdoors or a third room is beside it. That happens
+  to `|bed//kitchen|` in a plan that's one row deep and has no corners there.
+- A partly common room can't hold an apartment together. `bedroom / living & stairs / bath` is taken
+  for two homes, since it looks just like two neighbors on one stairway.
+- Some boundaries are listed that you may not want to treat. They include the floor inside a duplex,
+  since an apartment has only one floor, the tips of two diagonal walls that meet, and the two ends
+  of a long wall that's three or more cells thick. A need of 0 dB is paid for too.
+
+A few labels that look right don't match the table, and those do get a warning. Type a plain space
+between words, and not a no-break one. Type `bed 2b`, and not `bed2b` or `bed-2b`. Use the same
+apostrophe as the table, straight or curly. Turkish capitals such as `YATAK ODASI` don't match
+`yatak odası`.
 
 ## What's proved
 The proofs start from the grid of walls, doors and spaces that was read for each floor. They end at
@@ -252,9 +315,9 @@ Apartments and shafts:
 - Shaft rooms that share a ceiling, even a strip, are one shaft, and nothing else joins shafts.
 
 Results, where a room with no known label counts as neither noisy nor quiet:
-- The boundaries that need attention, as [Room types](#room-types) describes, are picked out once
-  each, with their sizes, and no others are. Each is rightly filed as a wall, a floor or a shaft's
-  side.
+- The boundaries that need attention, as [What's listed](#whats-listed) describes, are picked out
+  once each, with their sizes, and no others are. Each is rightly filed as a wall, a floor or a
+  shaft's side.
 - Every room that was given two labels or more gets a warning of a possible missing wall.
 - The exit code chosen for a report is 1 if there's a warning or a boundary that needs attention,
   and otherwise 0.
@@ -271,23 +334,26 @@ The schedule, for the levels, limits and treatments that were read:
 - Each section's cost, and the total, is the sum of its boundaries' costs. An untreated boundary
   adds nothing.
 
-The terms that these claims use are defined in src/enclosures.stet, src/geometry.stet and
-src/needs.stet, and the checks on them are in src/wall_rules.stet, src/floor_rules.stet and
+Most of the terms that these claims use are defined in src/enclosures.stet, src/geometry.stet,
+src/groups.stet, src/findings.stet and src/needs.stet. The checks on them are in
+src/wall_rules.stet, src/door_rules.stet, src/floor_rules.stet, src/building_rules.stet and
 src/schedule_rules.stet.
 
 ## What's only tested
-- Reading the plans, the table and the catalog, matching labels to room types, and giving each room
-  its labels. So what makes a slash a wall or a door, and a room noisy, quiet, private or a shaft,
-  is tested, and what follows is proved.
-- Which names a table accepts, and that each can then be typed as a label. Which lines are comments.
-- Which `&` is accepted, finding an open-plan label's parts, and what an unknown part or a shaft
-  does to it. So it's only tested that their order changes nothing else in what's printed.
-- The other warnings, and a room's area, place and name.
-- The text of the report: that each finding and warning is printed once, in its section, with the
-  noisy room first. So are the few lines of src/main.stet that pass each step's result to the next,
-  and exit with the chosen code.
-- The text of the schedule, the order of its sections and rows, which of two equally cheap
-  treatments it shows, and its count of untreated boundaries.
+- It's only tested that the plans, the table and the catalog are read rightly, that labels are
+  matched to room types, and that each room is given its labels. So what makes a slash a wall or a
+  door, and a room noisy, quiet, private or a shaft, is tested, and what follows is proved.
+- Tests check which names a table accepts, that each can then be typed as a label, and which lines
+  are comments.
+- They check which `&` is accepted, how an open-plan label's parts are found, and what an unknown
+  part or a shaft does to it. So it's only tested that their order changes nothing else in what's
+  printed.
+- They check the warnings other than a possible missing wall, and a room's area, place and name.
+- They check that the report prints each finding and warning once, in its section, with the noisy
+  room first. They also cover the few lines of src/main.stet that pass each step's result to the
+  next, and exit with the chosen code.
+- They check the text of the schedule, the order of its sections and rows, which of two equally
+  cheap treatments it shows, and its count of untreated boundaries.
 
 The tests compare the whole report, the whole schedule and the exit code with a plain model's, on
 generated buildings with walls up to four cells thick. A second model checks the rooms, lengths,
@@ -298,3 +364,19 @@ table's name, schedule a shaft of 100,000 floors, and run a building of 90,000 r
 about a second.
 
 That each door and boundary names rooms that exist is also checked at run time.
+
+## Working on the code
+`stet prove` proves the claims, and `stet test --scripts` runs the tests. [NOTES.md](NOTES.md) has
+the rules that a change has to keep. src/main.stet passes the input through these steps:
+
+| Step | Files in src/ |
+|-|-|
+| Read the table, the catalog and the plans | type_table.stet, catalog.stet, drawings.stet |
+| Find each floor's rooms, labels and flawed doors | building.stet, layout.stet, labels.stet, doors.stet |
+| Measure the boundaries, and group the rooms | stacks.stet, survey.stet, contacts.stet, groups.stet |
+| Pick the boundaries that need attention | findings.stet, shaft_reach.stet |
+| Work out their needs and treatments | needs.stet, schedule.stet |
+| Word the results | report.stet |
+
+A module's tests are beside it. Those in src/command/ run the whole command on a simulated machine,
+with a file for each topic, and the scripts in test/ run the built program.
