@@ -1,4 +1,4 @@
-// Puts the floors in order, and gives each room its labels.
+// Puts the floors in order, gives each room its labels, and gathers the warnings.
 import ./doors { DoorFlaw, FlawedDoors }
 import ./drawings { Drawing, Phrase }
 import ./enclosures { is_layout_of }
@@ -11,6 +11,8 @@ import ./room_types { RoomTypes }
 import ./rooms { Flaw, Room }
 import ./source { InputError, Place }
 
+// `ambiguous_slashes` are found for their warnings, and kept so that the survey joins no rooms
+// through them.
 pub type Floor {
   pub readonly number: i32,
   pub readonly layout: Layout,

@@ -1,8 +1,6 @@
 // Finds the enclosed rooms of one floor.
 import ./drawings { Drawing, Mark }
-import ./enclosures as rules {
-  cell_of, is_layout_of, has_rooms, is_at_edge, is_open, is_sealed, is_step,
-}
+import ./enclosures as rules { cell_of, has_rooms, is_layout_of, is_open, is_step }
 import ./grid { Grid, Point }
 import ./regions { CellSet }
 

@@ -3,7 +3,8 @@
 import server/scenarios { CommandResult, run_command, start_command, write_file }
 import ./samples
 
-// The short names of samples.tests, and the longer ones that a user would type.
+// The short names of samples.tests, and the longer ones that a user would type. The blank line ends
+// the last row of the sample.
 pub const types_csv = samples.types_csv + """
 
   bedroom,quiet,private,,30
